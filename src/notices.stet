@@ -1,0 +1,141 @@
+// Works backward from a hearing to the last day on which each of its notices can go out.
+import ./days { Calendar, Day, Period }
+
+pub data Newspaper { name: Text, issues: Calendar, copy_due: Period }
+
+pub type Positive = Int where 1 <= it
+
+// How often a notice appears. The gaps are the plain difference between one date and the next.
+pub data Runs {
+  count: Positive = 1,
+  min_gap: Positive = 1,
+  max_gap: Positive = 1,
+  last_at_least: Period? = none,
+}
+
+pub data Notice {
+  name: Text,
+  at_least: Period,              // from its first appearance to the hearing
+  at_most: Period? = none,       // likewise
+  newspaper: Newspaper? = none,  // Without one, the office mails or posts it.
+  runs: Runs = Runs {},
+}
+
+// The clerk has to act by `send_by` for the notice to appear on these days.
+pub data Timing { send_by: Day, appears: List<Day> }
+
+// What's wrong with the days on which a notice appears.
+pub table Defect | message: Str {
+  wrong_count    | "it doesn't appear as many times as the rules say"
+  no_issue       | "the newspaper doesn't come out on that day"
+  wrong_gap      | "its runs aren't as far apart as the rules say"
+  too_late       | "it's too close to the hearing"
+  too_early      | "it's too long before the hearing"
+  before_filing  | "it's before the application was filed"
+}
+
+fn Runs.allows_gap(self, earlier: Day, later: Day) -> Bool {
+  @min_gap <= later - earlier <= @max_gap
+}
+
+// Judges the days on which this notice appears, whether they're planned or already past.
+pub fn Notice.defect(self, office: Calendar, filed: Day, appears: [Day], hearing: Day) -> Defect? {
+  if appears.size != @runs.count { return :wrong_count }
+  first = appears[0]
+  last = appears[appears.size - 1]
+  if @newspaper is some(paper) and not appears.all(day => paper.issues.has(day)) {
+    return :no_issue
+  }
+
+  for at in 1..appears.size {
+    if not @runs.allows_gap(appears[at - 1], appears[at]) { return :wrong_gap }
+  }
+
+  if first < filed { return :before_filing }
+  if last >= hearing or not @at_least.has_passed(office, first, hearing) { return :too_late }
+  if @runs.last_at_least is some(period) and not period.has_passed(office, last, hearing) {
+    return :too_late
+  }
+
+  if @at_most is some(period) and not period.covers(office, first, hearing) { return :too_early }
+  none
+}
+
+// The last safe timing for this notice, or none if no day since the filing will do.
+pub fn Notice.last_safe(self, office: Calendar, filed: Day, hearing: Day) -> Timing? {
+  if @newspaper is some(paper) { return @last_safe_ad(paper, office, filed, hearing) }
+  day = try @last_safe_day(office, filed, hearing)
+  Timing { send_by: day, appears: [day] }
+}
+
+// A notice that the office mails or posts counts from the day that it goes out.
+fn Notice.last_safe_day(self, office: Calendar, filed: Day, hearing: Day) -> Day? {
+  for day in reverse filed..hearing {
+    if office.has(day) and @defect(office, filed, [day], hearing) is none { return day }
+  }
+
+  none
+}
+
+fn Notice.last_safe_ad(
+  self,
+  paper: Newspaper,
+  office: Calendar,
+  filed: Day,
+  hearing: Day,
+) -> Timing? {
+  for first in reverse filed..hearing {
+    appears = paper.runs_from(first, @runs, hearing) else continue
+    match @defect(office, filed, appears, hearing) {
+      none => return Timing { send_by: try paper.copy_deadline(office, filed, first), appears }
+      some(:too_early) => return none
+      some(_) => {}
+    }
+  }
+
+  none
+}
+
+// The last business day on which the clerk can order an ad for this issue.
+fn Newspaper.copy_deadline(self, office: Calendar, filed: Day, issue: Day) -> Day? {
+  for day in reverse filed..issue + 1 {
+    if office.has(day) and @copy_due.has_passed(office, day, issue) { return day }
+  }
+
+  none
+}
+
+// The issues for an ad that starts on `first`, chosen so that it finishes as soon as it can. Taking
+// the next issue each time won't do, since that may leave no issue in reach for the run after it.
+fn Newspaper.runs_from(self, first: Day, runs: Runs, hearing: Day) -> List<Day>? {
+  if not @issues.has(first) { return none }
+
+  // There's one series for each day on which the latest run could appear, soonest first.
+  var series: List<List<Day>> = [[first]]
+  for run in 1..runs.count {
+    var longer = List<List<Day>>()
+    latest = (try series.last())[run - 1]
+    for day in first..hearing {
+      if day - latest > runs.max_gap { break }
+      if not @issues.has(day) { continue }
+      start = series.first_where(start => runs.allows_gap(start[run - 1], day)) else continue
+      longer.push(start + [day])
+    }
+
+    series = longer
+  }
+
+  try series.first()
+}
+
+// The first business day on which the office may mail or post this notice, if the rules have one.
+pub fn Notice.first_safe_day(self, office: Calendar, filed: Day, hearing: Day) -> Day? {
+  period = try @at_most
+  var earliest: Day? = none
+  for day in reverse filed..hearing {
+    if not period.covers(office, day, hearing) { break }
+    if office.has(day) { earliest = day }
+  }
+
+  earliest
+}
