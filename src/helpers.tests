@@ -1,5 +1,7 @@
 import time
-import ./days { Calendar, Day }
+import ./days { Calendar, Day, Period }
+import ./notices { Notice }
+import ./town { Case, Meeting, Member, Town }
 
 pub fn day(text: Str) -> Day {
   (time.Date.parse(text) else panic("not a date")).day_number()
@@ -10,5 +12,31 @@ pub fn office() -> Calendar {
   Calendar {
     weekdays: [:monday, :tuesday, :wednesday, :thursday, :friday],
     exceptions: Set.of([day("2027-01-18")]),
+  }
+}
+
+// It takes an hour, and needs two members and a letter that's mailed 14 days ahead.
+pub fn sample_case(id: Str, group: Size) -> Case {
+  Case {
+    id,
+    kind: "variance",
+    filed: day("2027-01-04"),
+    deadline: day("2027-03-09"),
+    length: 60,
+    voters_needed: 2,
+    notices: [Notice { name: "mail", at_least: Period { days: 14, unit: :calendar, ends: :last } }],
+    group,
+  }
+}
+
+// Its three members meet from 7 to 9 pm on four Tuesdays.
+pub fn sample_town(take cases: List<Case>) -> Town {
+  dates = ["2027-01-26", "2027-02-09", "2027-03-09", "2027-03-23"]
+  Town {
+    board: "Zoning Board",
+    office: office(),
+    members: ["Ann", "Bo", "Cy"].map(name => Member { name }),
+    meetings: dates.map(date => Meeting { day: day(date), starts: 19 * 60, ends: 21 * 60 }),
+    cases,
   }
 }

@@ -1,0 +1,66 @@
+// What the clerk has entered, and the rule for when a case may be heard.
+import ./days { Calendar, Day }
+import ./notices { Notice, Positive }
+
+pub type Minute = Int where 0 <= it < 24 * 60  // since midnight
+pub type Length = Int where 0 < it < 24 * 60   // in minutes
+
+pub data Span { first: Day, last: Day }
+
+pub data Member { name: Text, away: List<Span> = [], sits_out: Set<Text> = Set() }
+
+pub data Meeting { day: Day, starts: Minute, ends: Minute }
+
+// When a hearing begins.
+pub data Slot { day: Day, start: Minute }
+
+// The clerk's record that a notice has gone out, or that its ad has been ordered.
+pub data Sent { notice: Text, appears: List<Day> }
+
+pub data Case {
+  id: Text,
+  title: Text = "",
+  kind: Text,
+  filed: Day,
+  deadline: Day,  // the last day on which it may be heard
+  length: Length,
+  voters_needed: Positive,
+  notices: List<Notice>,
+  group: Size,  // Related cases have the same one.
+  advertised: Slot? = none,
+  sent: List<Sent> = [],
+}
+
+pub data Town {
+  board: Text,
+  office: Calendar,
+  members: List<Member>,
+  meetings: List<Meeting>,  // in order of date
+  cases: List<Case>,        // the open ones, in order of filing
+}
+
+pub fn Member.can_vote(self, case: Case, day: Day) -> Bool {
+  not @sits_out.has(case.id) and not @away.any(span => span.first <= day <= span.last)
+}
+
+pub fn Town.has_enough_voters(self, case: Case, day: Day) -> Bool {
+  @members.count(member => member.can_vote(case, day)) >= case.voters_needed
+}
+
+// Why a case can't be heard on some day.
+pub type Obstacle = past_deadline | too_few_voters | late_notice(Text)
+
+// What keeps a case that isn't advertised yet from being heard on `day`, if anything does.
+pub fn Town.obstacle(self, case: Case, day: Day, today: Day) -> Obstacle? {
+  if day > case.deadline { return :past_deadline }
+  for notice in case.notices {
+    if not @can_send(notice, case, day, today) { return :late_notice(notice.name) }
+  }
+
+  if not @has_enough_voters(case, day) { return :too_few_voters }
+  none
+}
+
+fn Town.can_send(self, notice: Notice, case: Case, hearing: Day, today: Day) -> Bool {
+  notice.last_safe(@office, case.filed, hearing) is some(timing) and timing.send_by >= today
+}
