@@ -40,3 +40,31 @@ pub fn sample_town(take cases: List<Case>) -> Town {
     cases,
   }
 }
+
+// These are the first 23 lines of a town's file.
+pub const rules_text = """
+  board Zoning Board
+    office open: Mon, Tue, Wed, Thu, Fri
+    office closed: 2027-01-18
+    counting: the last day
+    deadline on a closed day: next business day
+    meetings start: 7:00 pm
+    meetings end by: 9:00 pm
+  kind variance
+    heard within: 65 calendar days
+    needs: 2 members
+    takes: 60 minutes
+    notices: ad, mail
+  notice ad
+    newspaper: Courier
+    at least: 14 calendar days
+    runs: 2 times
+    apart: 7 days
+  notice mail
+    at least: 10 calendar days, counting neither day
+    at most: 30 calendar days
+  newspaper Courier
+    comes out: Thu
+    copy due: 2 business days
+
+  """
