@@ -1,0 +1,174 @@
+// Reads the town's file: its rules, and then its members, meetings and cases.
+import graph
+import unicode
+import ./days { Day }
+import ./rulebook { Kind, Rulebook, unknown }
+import ./sections { Field, Mistake, Section }
+import ./town { Case, Meeting, Member, Sent, Town }
+import ./values
+
+const headings: [Str; 7] = ["board", "newspaper", "notice", "kind", "member", "meeting", "case"]
+
+pub fn parse(text: Str) -> Town {
+  all = sections.split(text)
+  check_headings(all)
+  rules = rulebook.read_rules(all)
+  case_sections = all.filter(section => section.word == "case")
+  var positions = Map<Text, Size>()
+  for position, section in case_sections { positions[section.name] = position }
+
+  var members = List<Member>(), meetings = List<Meeting>(), cases = List<Case>()
+  for section in all {
+    if section.word == "member" { members.push(read_member(section, positions)) }
+    if section.word == "meeting" { meetings.push(read_meeting(section, rules)) }
+  }
+
+  groups = read_groups(case_sections, positions)
+  for position, section in case_sections {
+    if is_open(section) {
+      cases.push(read_case(section, groups[position], rules, meetings))
+    }
+  }
+
+  meetings.sort_by(meeting => meeting.day)
+  cases.sort_by(case => case.filed)
+  Town { board: rules.board, office: rules.office, members, meetings, cases }
+}
+
+// Names are compared loosely here, since a member who was entered twice would have two votes.
+fn check_headings(all: [Section]) {
+  var seen = Set<(Text, Text)>()
+  for section in all {
+    if not headings.has(section.word) {
+      fail Mistake {
+        line: section.line,
+        message: "indent this line, or begin it with one of: {headings.join(", ")}",
+      }
+    }
+
+    if not seen.add((section.word, unicode.name_key(section.name))) {
+      fail section.mistake("this is in the file twice")
+    }
+  }
+}
+
+fn read_member(section: Section, positions: Map<Text, Size>) -> Member {
+  section.allow_only(["away", "sits out"])
+  var member = Member {
+    name: section.name,
+    away: section.items("away").map(item => values.span(item)),
+  }
+
+  for item in section.items("sits out") {
+    if not positions.has(item.value) { fail unknown(item, "case") }
+    member.sits_out.add(item.value)
+  }
+
+  member
+}
+
+fn read_meeting(section: Section, rules: Rulebook) -> Meeting {
+  section.allow_only(["starts", "ends by"])
+  var meeting = Meeting {
+    day: values.day(Field { line: section.line, key: "meeting", value: section.name }),
+    starts: rules.meetings_start,
+    ends: rules.meetings_end,
+  }
+
+  if section.optional("starts") is some(field) { meeting.starts = values.minute(field) }
+  if section.optional("ends by") is some(field) { meeting.ends = values.minute(field) }
+  if meeting.ends <= meeting.starts { fail section.mistake("it has to end after it starts") }
+  meeting
+}
+
+// Links go both ways, and pass through closed cases, so withdrawing one doesn't part the others.
+fn read_groups(case_sections: [Section], positions: Map<Text, Size>) -> List<Size> {
+  var links = graph.UnionFind.new()
+  for position, section in case_sections {
+    for item in section.items("related") {
+      _ = links.union(position, positions.get(item.value) else fail unknown(item, "case"))
+    }
+  }
+
+  links.labels(case_sections.size)
+}
+
+fn is_open(section: Section) -> Bool {
+  section.allow_only([
+    "title", "kind", "filed", "takes", "deadline", "related", "advertised", "sent", "closed",
+  ])
+  field = section.optional("closed") else return true
+  _ = values.choice(field, ["heard", "withdrawn"])
+  false
+}
+
+fn read_case(section: Section, group: Size, rules: Rulebook, meetings: [Meeting]) -> Case {
+  kind_field = section.required("kind")
+  kind = rules.kinds.get(kind_field.value) else fail unknown(kind_field, "kind")
+  filed = values.day(section.required("filed"))
+  var case = Case {
+    id: section.name,
+    title: section.optional("title")?.value else "",
+    kind: kind_field.value,
+    filed,
+    deadline: read_deadline(section, filed, kind, rules),
+    length: if section.optional("takes") is some(field) {
+      values.length(field)
+    } else {
+      kind.length
+    },
+    voters_needed: kind.voters_needed,
+    notices: kind.notices,
+    group,
+  }
+
+  if section.optional("advertised") is some(field) {
+    slot = values.slot(field)
+    if not meetings.any(meeting => meeting.day == slot.day) {
+      fail field.mistake("there's no meeting on that day. {how_to_start_over}")
+    }
+
+    case.advertised = slot
+  }
+
+  for field in section.repeated("sent") { case.sent.push(read_sent(field, case)) }
+
+  case
+}
+
+pub const how_to_start_over = "To set a new date, delete the case's 'advertised' and 'sent' lines."
+
+fn read_deadline(section: Section, filed: Day, kind: Kind, rules: Rulebook) -> Day {
+  if section.optional("deadline") is some(field) {
+    agreed = values.day(field)
+    if agreed < filed { fail field.mistake("this is before the case was filed") }
+    return agreed
+  }
+
+  if kind.heard_within.end(rules.office, filed) is some(end)
+      and rules.roll.apply(rules.office, end) is some(deadline) {
+    return deadline
+  }
+
+  fail section.mistake("its deadline falls outside the years 0 to 9999")
+}
+
+// Reads "ad on 2027-01-21, 2027-01-28 for 2027-02-09". The line names its hearing, so that a notice
+// of one date is never taken for a notice of another.
+fn read_sent(field: Field, case: Case) -> Sent {
+  malformed = field.mistake("expected a line such as 'sent: mail on 2027-01-21 for 2027-02-09'")
+  words = field.value.words().list()
+  [.., "for", hearing] = words else fail malformed
+  on = words.find_last_where(word => word == "on") else fail malformed
+  if values.day(Field { ..field, value: hearing }) != case.advertised?.day {
+    fail field.mistake("the case isn't advertised for {hearing}. {how_to_start_over}")
+  }
+
+  notice = words[..on].join(" ")
+  if not case.notices.any(each => each.name == notice) {
+    fail field.mistake("a {case.kind} has no notice named '{notice}'")
+  }
+
+  dates = Field { ..field, value: words[on + 1..words.size - 2].join(" ") }
+  Sent { notice, appears: dates.items().map(item => values.day(item)) }
+}

@@ -1,0 +1,87 @@
+import ./helpers { day, rules_text }
+import ./town { Slot, Span }
+
+fn case_text(id: Str, filed: Str, more: Str = "") -> Text {
+  "case {id}\n  kind: variance\n  filed: {filed}\n{more}\n"
+}
+
+fn mistake_in(rest: Str) -> Text {
+  _ = parse(rules_text + rest) catch e { return "{e.line}: {e.message}" }
+  "no mistake"
+}
+
+const advertised = "  advertised: 2027-02-09 at 7:30 pm\n"
+
+test "members and meetings" {
+  found = parse(
+    rules_text + case_text("A", "2027-01-04") + """
+      member Ann Lee
+        away: 2027-02-09, 2027-03-01 to 2027-03-05
+        sits out: A
+      meeting 2027-03-09
+        ends by: 10:30 pm
+      meeting 2027-02-09
+      """
+  )
+
+  expect found.members[0].sits_out.has("A")
+  expect found.members[0].away[1] == Span { first: day("2027-03-01"), last: day("2027-03-05") }
+  expect found.meetings == [
+    Meeting { day: day("2027-02-09"), starts: 19 * 60, ends: 21 * 60 },
+    Meeting { day: day("2027-03-09"), starts: 19 * 60, ends: 22 * 60 + 30 },
+  ]
+}
+
+test "cases come in order of filing, with deadlines by the town's rules" {
+  cases = parse(
+    rules_text
+      + case_text("rolled", "2027-01-07")
+      + case_text("plain", "2027-01-04")
+      + case_text("agreed", "2027-01-07", "  deadline: 2027-04-03\n  takes: 5 minutes")
+  ).cases
+
+  expect cases.map(case => "{case.id} {days.show(case.deadline)} {case.length}")
+    == ["plain Wed 2027-03-10 60", "rolled Mon 2027-03-15 60", "agreed Sat 2027-04-03 5"]
+}
+
+test "cases stay related through one that was withdrawn" {
+  cases = parse(
+    rules_text
+      + case_text("A", "2027-01-04", "  related: B")
+      + case_text("C", "2027-01-04")
+      + case_text("D", "2027-01-04")
+      + "case B\n  closed: withdrawn\n  related: C"
+  ).cases
+
+  expect cases.map(case => case.group == cases[0].group) == [true, true, false]
+}
+
+test "what was advertised and sent" {
+  sent = "  sent: ad on 2027-01-21, 2027-01-28 for 2027-02-09"
+  case = parse(
+    rules_text + case_text("A", "2027-01-04", advertised + sent) + "meeting 2027-02-09"
+  ).cases[0]
+  expect case.advertised == Slot { day: day("2027-02-09"), start: 19 * 60 + 30 }
+  expect case.sent == [Sent { notice: "ad", appears: [day("2027-01-21"), day("2027-01-28")] }]
+}
+
+test "a slip that would lose a rule or add a vote is refused" {
+  expect mistake_in("member Ann\nmember ANN") == "25: member ANN: this is in the file twice"
+  expect mistake_in("member Ann\naway: 2027-02-09").starts_with("25: indent this line")
+  expect mistake_in("member Ann\n  sits out: Z") == "25: sits out: the file has no case named 'Z'"
+  expect mistake_in("meeting 2027-02-09\n  starts: 9 pm").contains("has to end after it starts")
+  expect mistake_in(case_text("A", "2027-01-04", "  related: Z")).starts_with("27: related: ")
+  expect mistake_in(case_text("A", "2027-01-04", "  closed: no")).starts_with("27: closed: ")
+  expect mistake_in(case_text("A", "2027-01-04", "  deadline: 2026-04-01")).contains("before")
+  expect mistake_in(case_text("A", "9999-12-01")).contains("outside the years")
+  expect mistake_in(case_text("A", "2027-01-04", advertised)).contains("no meeting on that day")
+}
+
+test "a notice counts only for the hearing that it named" {
+  start = "meeting 2027-02-09\n" + case_text("A", "2027-01-04", advertised)
+  expect mistake_in(start + "  sent: mail on 2027-01-11 for 2027-01-26")
+    .contains("isn't advertised")
+  expect mistake_in(start + "  sent: sign on 2027-01-11 for 2027-02-09").contains("no notice named")
+  expect mistake_in(start + "  sent: mail 2027-01-11").contains("expected a line such as")
+  expect mistake_in(start + "  sent: mail on for 2027-02-09").contains("expected a date")
+}
