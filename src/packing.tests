@@ -1,0 +1,75 @@
+import random
+
+fn item(size: Int, take choices: List<Size>) -> Item { Item { size, choices } }
+
+test "each item gets its best bin that has room" {
+  expect pack([60, 60], [item(40, [0, 1]), item(40, [0, 1]), item(20, [1, 0]), item(5, [])])
+    == [:placed(0), :placed(1), :placed(1), :no_room]
+}
+
+test "items move along to make room for one that has no other bin" {
+  expect pack([60, 60, 60], [item(60, [0, 1]), item(60, [1, 2]), item(60, [0]), item(1, [0, 1, 2])])
+    == [:placed(1), :placed(2), :placed(0), :no_room]
+}
+
+test "a search that's cut short says so" {
+  expect pack([60, 60], [item(60, [0, 1]), item(60, [0])], effort: 1) == [:placed(0), :gave_up]
+}
+
+// Tries every arrangement.
+fn all_fit(free: [Int], items: [Item]) -> Bool {
+  first = items.first() else return true
+  first.choices.any(bin => {
+    var left = copy free
+    left[bin] -= first.size
+    left[bin] >= 0 and all_fit(left, items[1..])
+  })
+}
+
+test "an item is left out only if no arrangement holds it" (seed: u64) {
+  var rng = random.new(seed)
+  capacities = List.filled_by(4, _ => 3 + rng.below(8))
+  items = List.filled_by(10, _ => {
+    var choices: List<Size> = [0, 1, 2, 3]
+    rng.shuffle(edit choices)
+    item(1 + rng.below(6), choices[..rng.below(5)])
+  })
+
+  outcomes = pack(capacities, items)
+  var kept = List<Item>(), free = copy capacities
+  for index, each in items {
+    if outcomes[index] is :placed(bin) {
+      expect each.choices.has(bin)
+      free[bin] -= each.size
+      kept.push(each)
+    } else {
+      expect outcomes[index] == :no_room and not all_fit(capacities, kept + [each])
+    }
+  }
+
+  expect free.all(room => room >= 0)
+  for index, each in items {
+    :placed(bin) = outcomes[index] else continue
+    expect each.choices.first_where(other => other == bin or free[other] >= each.size) == bin
+  }
+}
+
+// Returns how many of 60 cases had to be given up on, when only about 30 fit in six evenings.
+fn undecided_in_backlog(seed: u64) -> Int {
+  var rng = random.new(seed)
+  items = List.filled_by(60, _ => {
+    last = 1 + rng.below(5)
+    evenings: List<Size> = [0, 1, 2, 3, 4, 5]
+    item(
+      [15, 20, 30, 30, 45, 60, 90][rng.below(7)],
+      evenings.filter(bin => bin <= last and rng.below(5) > 0),
+    )
+  })
+
+  pack(List.filled(6, 180), items).count(outcome => outcome is :gave_up)
+}
+
+test "a heavy backlog is settled without giving up" {
+  set_time_limit(120s)
+  expect List.filled_by(20, seed => undecided_in_backlog(u64(seed))) == List.filled(20, 0)
+}
