@@ -1,0 +1,132 @@
+// Builds the agendas, by fitting each group of related cases into the time that's still free.
+import ./days { Day }
+import ./packing { Item }
+import ./town { Case, Meeting, Minute, Slot, Town }
+
+// A case is `undecided` if the search for room was given up.
+pub type Placement = advertised(Slot) | proposed(Slot) | left_off | undecided
+
+pub fn Placement.slot(self) -> Slot? {
+  match self {
+    :advertised(slot) | :proposed(slot) => slot
+    :left_off | :undecided => none
+  }
+}
+
+// A stretch of a meeting with no advertised hearing in it. `after` and `before` are the groups of
+// the hearings on either side.
+data Gap { day: Day, start: Int, end: Int, after: Size?, before: Size? }
+
+// Related cases that aren't advertised yet. `cases` are positions in the town's list.
+pub data Group { number: Size, cases: List<Size> }
+
+// The groups are in the order of their first filings.
+pub fn waiting_groups(town: Town) -> List<Group> {
+  var groups = Map<Size, Group>()
+  for index, case in town.cases {
+    if case.advertised is none {
+      groups.get_or_insert(case.group, Group { number: case.group, cases: [] }).cases.push(index)
+    }
+  }
+
+  groups.values()
+}
+
+pub fn Group.length(self, town: Town) -> Int { @cases.sum(index => Int(town.cases[index].length)) }
+
+pub fn Group.deadline(self, town: Town) -> Day {
+  @cases.map(index => town.cases[index].deadline).min() else panic("a group has a case")
+}
+
+fn gaps_in(meeting: Meeting, cases: [Case]) -> List<Gap> {
+  var fixed = List<(Int, Int, Size)>()
+  for case in cases {
+    if case.advertised is some(slot) and slot.day == meeting.day {
+      fixed.push((slot.start, slot.start + case.length, case.group))
+    }
+  }
+
+  var gaps = List<Gap>()
+  var rest = Gap {
+    day: meeting.day,
+    start: meeting.starts,
+    end: meeting.ends,
+    after: none,
+    before: none,
+  }
+
+  for (start, end, group) in fixed.sorted() {
+    gaps.push(Gap { ..rest, end: min(start, rest.end), before: group })
+    if end >= rest.start { rest = Gap { ..rest, start: end, after: group } }
+  }
+
+  gaps.push(rest)
+  gaps.filter(gap => gap.start < gap.end)
+}
+
+// The gaps in which the whole group could be heard. Those on an evening when a related case is
+// advertised are best, and otherwise the soonest are.
+fn Group.choices(self, town: Town, gaps: [Gap], today: Day) -> List<Size> {
+  deadline = @deadline(town)
+  var choices = List<Size>()
+  for at, gap in gaps {
+    if gap.day > deadline { break }
+    if @cases.all(index => town.obstacle(town.cases[index], gap.day, today) is none) {
+      choices.push(at)
+    }
+  }
+
+  joined =
+    town.cases.filter_map(case => if case.group == @number { case.advertised?.day } else { none })
+  choices.sorted_by(at => (not joined.has(gaps[at].day), @rank_in(gaps[at]) == 1))
+}
+
+// A group goes first or last in a gap if that puts it beside a related hearing.
+fn Group.rank_in(self, gap: Gap) -> Int {
+  if gap.after == @number { 0 } else if gap.before == @number { 2 } else { 1 }
+}
+
+// Returns a placement for each of the town's cases. An advertised one is left for the caller.
+fn propose(town: Town, today: Day) -> List<Placement> {
+  gaps = town.meetings
+    .filter(meeting => meeting.day >= today)
+    .flat_map(meeting => gaps_in(meeting, town.cases))
+  groups = waiting_groups(town)
+  outcomes = packing.pack(
+    gaps.map(gap => gap.end - gap.start),
+    groups.map(group => Item {
+      size: group.length(town),
+      choices: group.choices(town, gaps, today),
+    }),
+  )
+
+  var placements = List.filled(town.cases.size, Placement.left_off)
+  var contents = List.filled(gaps.size, List<Group>())
+  for at, group in groups {
+    match outcomes[at] {
+      :placed(gap) => contents[gap].push(group)
+      :no_room => {}
+      :gave_up => for index in group.cases { placements[index] = :undecided }
+    }
+  }
+
+  for at, gap in gaps {
+    var start = gap.start
+    for group in contents[at].sorted_by(group => group.rank_in(gap)) {
+      for index in group.cases {
+        placements[index] = :proposed(Slot { day: gap.day, start: Minute(start) })
+        start += town.cases[index].length
+      }
+    }
+  }
+
+  placements
+}
+
+// Returns a placement for each of the town's cases, in the same order.
+pub fn place_cases(town: Town, today: Day) -> List<Placement> {
+  proposals = propose(town, today)
+  List.filled_by(town.cases.size, index => {
+    if town.cases[index].advertised is some(slot) { :advertised(slot) } else { proposals[index] }
+  })
+}

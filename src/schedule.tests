@@ -1,0 +1,65 @@
+import ./helpers { day, sample_case, sample_town }
+import ./town { Span }
+import ./values
+
+fn agenda(town: Town) -> List<Text> {
+  place_cases(town, day("2027-01-07")).map(placement => {
+    slot = placement.slot() else return "off"
+    "{days.show(slot.day)[9..]} {values.show_minute(slot.start)}"
+  })
+}
+
+fn advertised(id: Str, group: Size, date: Str, start: Minute) -> Case {
+  Case { ..sample_case(id, group), advertised: Slot { day: day(date), start } }
+}
+
+fn urgent(id: Str, group: Size) -> Case {
+  Case { ..sample_case(id, group), deadline: day("2027-01-26") }
+}
+
+test "cases fill the soonest evenings, up to the hour and the deadline" {
+  expect agenda(sample_town(List.filled_by(7, n => sample_case("{n}", n)))) == [
+    "01-26 7:00 pm", "01-26 8:00 pm", "02-09 7:00 pm", "02-09 8:00 pm", "03-09 7:00 pm",
+    "03-09 8:00 pm", "off",
+  ]
+}
+
+test "related cases are heard back to back, on an evening that suits them all" {
+  var town = sample_town([sample_case("A", 0), sample_case("B", 1), sample_case("C", 0)])
+  expect agenda(town) == ["01-26 7:00 pm", "02-09 7:00 pm", "01-26 8:00 pm"]
+
+  town.members[0].sits_out.add("C")
+  town.members[1].away.push(Span { first: day("2027-01-26"), last: day("2027-01-26") })
+  expect agenda(town) == ["02-09 7:00 pm", "01-26 7:00 pm", "02-09 8:00 pm"]
+}
+
+test "related cases that are too long for an evening aren't split" {
+  expect agenda(sample_town(["A", "B", "C"].map(id => sample_case(id, 0)))) == ["off", "off", "off"]
+}
+
+test "a case that isn't advertised moves for a newer one with a nearer deadline" {
+  expect agenda(sample_town([sample_case("A", 0), sample_case("B", 1), urgent("C", 2)]))
+    == ["01-26 7:00 pm", "02-09 7:00 pm", "01-26 8:00 pm"]
+}
+
+test "an advertised case doesn't, even if the newer one then misses its deadline" {
+  cases = [
+    advertised("A", 0, "2027-01-26", 19 * 60),
+    advertised("B", 1, "2027-01-26", 20 * 60),
+    urgent("C", 2),
+  ]
+  expect agenda(sample_town(cases)) == ["01-26 7:00 pm", "01-26 8:00 pm", "off"]
+}
+
+test "a case fills the time before an advertised one only if it fits" {
+  short = Case { ..sample_case("C", 2), length: 30 }
+  cases = [advertised("A", 0, "2027-01-26", 19 * 60 + 30), sample_case("B", 1), short]
+  expect agenda(sample_town(cases)) == ["01-26 7:30 pm", "02-09 7:00 pm", "01-26 7:00 pm"]
+}
+
+test "a case joins a related one that's advertised, if there's room" {
+  first = advertised("A", 0, "2027-02-09", 19 * 60 + 30)
+  expect agenda(sample_town([first, Case { ..sample_case("B", 0), length: 30 }]))[1]
+    == "02-09 7:00 pm"
+  expect agenda(sample_town([first, sample_case("B", 0)]))[1] == "01-26 7:00 pm"
+}
