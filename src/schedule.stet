@@ -1,4 +1,5 @@
 // Builds the agendas, by fitting each group of related cases into the time that's still free.
+import ./audit
 import ./days { Day }
 import ./packing { Item }
 import ./town { Case, Meeting, Minute, Slot, Town }
@@ -126,7 +127,10 @@ fn propose(town: Town, today: Day) -> List<Placement> {
 // Returns a placement for each of the town's cases, in the same order.
 pub fn place_cases(town: Town, today: Day) -> List<Placement> {
   proposals = propose(town, today)
-  List.filled_by(town.cases.size, index => {
+  placements: List<Placement> = List.filled_by(town.cases.size, index => {
     if town.cases[index].advertised is some(slot) { :advertised(slot) } else { proposals[index] }
   })
+
+  if not audit.is_sound(town, today, placements) { panic("the calendar breaks a rule") }
+  placements
 }

@@ -1,5 +1,6 @@
+import random
 import ./helpers { day, sample_case, sample_town }
-import ./town { Span }
+import ./town { Length, Span }
 import ./values
 
 fn agenda(town: Town) -> List<Text> {
@@ -62,4 +63,45 @@ test "a case joins a related one that's advertised, if there's room" {
   expect agenda(sample_town([first, Case { ..sample_case("B", 0), length: 30 }]))[1]
     == "02-09 7:00 pm"
   expect agenda(sample_town([first, sample_case("B", 0)]))[1] == "01-26 7:00 pm"
+}
+
+fn random_town(edit rng: random.Rng) -> Town {
+  var town = sample_town([])
+  for n in 0..rng.below(12) {
+    var case = sample_case("{n}", rng.below(10))
+    case.length = Length(15 * (1 + rng.below(5)))
+    case.deadline = day("2027-01-20") + rng.below(70)
+    if rng.below(5) == 0 {
+      start = Minute(18 * 60 + 45 + 15 * rng.below(11))
+      case.advertised = Slot { day: town.meetings[rng.below(4)].day, start }
+    }
+
+    if rng.below(3) == 0 { town.members[rng.below(3)].sits_out.add(case.id) }
+    town.cases.push(case)
+  }
+
+  for meeting in town.meetings {
+    if rng.below(2) == 0 {
+      town.members[rng.below(3)].away.push(Span { first: meeting.day, last: meeting.day })
+    }
+  }
+
+  town
+}
+
+// place_cases panics if a calendar fails its audit, so this also tests that none does.
+test "an unrelated new filing never costs an older case its place on the calendar" (seed: u64) {
+  var rng = random.new(seed)
+  var town = random_town(edit rng)
+  today = day("2027-01-07") + rng.below(10)
+  before = place_cases(town, today)
+  town.cases.push(urgent("new", 99))
+  after = place_cases(town, today)
+  for index, placement in before {
+    if placement is :proposed(_) {
+      expect after[index] is :proposed(_)
+    } else {
+      expect after[index] == placement
+    }
+  }
 }

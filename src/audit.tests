@@ -1,0 +1,27 @@
+import ./helpers { day, sample_case, sample_town }
+import ./town { Minute }
+
+fn at(date: Str, start: Minute) -> Placement { :proposed(Slot { day: day(date), start }) }
+
+// Both cases take half an hour, and are related if `group` is 0.
+fn accepts(group: Size, first: Placement, second: Placement) -> Bool {
+  cases = [sample_case("A", 0), sample_case("B", group)].map(case => Case { ..case, length: 30 })
+  is_sound(sample_town(cases), day("2027-01-07"), [first, second])
+}
+
+test "the audit accepts a fair calendar" {
+  expect accepts(each(0, 1), at("2027-01-26", 20 * 60 + 30), at("2027-01-26", 20 * 60))
+  expect accepts(1, at("2027-01-26", 19 * 60), each(at("2027-02-09", 19 * 60), :left_off))
+}
+
+test "the audit rejects a hearing that's late, outside a meeting or on top of another" {
+  expect not accepts(1, at("2027-03-23", 19 * 60), :left_off)
+  expect not accepts(1, at("2027-01-27", 19 * 60), :left_off)
+  expect not accepts(1, at("2027-01-26", each(18 * 60 + 59, 20 * 60 + 31)), :left_off)
+  expect not accepts(1, at("2027-01-26", 19 * 60), at("2027-01-26", 19 * 60 + 29))
+}
+
+test "the audit rejects related cases that are apart" {
+  second = each(at("2027-01-26", 19 * 60 + 31), at("2027-02-09", 19 * 60 + 30), :left_off)
+  expect not accepts(0, at("2027-01-26", 19 * 60), second)
+}
