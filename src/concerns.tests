@@ -1,0 +1,69 @@
+import ./helpers { day, sample_case, sample_town }
+import ./town { Sent, Span }
+
+fn lines(town: Town, today: Str) -> List<Text> {
+  find(town, day(today), schedule.place_cases(town, day(today))).flat_map(concern => {
+    [concern.heading] + concern.details.filter(detail => detail != how_to_start_over)
+  })
+}
+
+// Its letter is due by January 26.
+fn advertised(id: Str, mailed: [Str] = []) -> Case {
+  Case {
+    ..sample_case(id, 0),
+    advertised: Slot { day: day("2027-02-09"), start: 19 * 60 },
+    sent: mailed.map(date => Sent { notice: "mail", appears: [day(date)] }),
+  }
+}
+
+fn thin_out(edit town: Town) {
+  town.members[0].sits_out.add("A")
+  town.members[1].away.push(Span { first: day("2027-02-09"), last: day("2027-02-09") })
+}
+
+const shortage_line = "1 of the 2 members needed can vote on A (Ann sits out, Bo is away)"
+
+test "a case with no hearing has a reason for each meeting before its deadline" {
+  var town = sample_town([sample_case("A", 0), Case { ..sample_case("B", 0), length: 61 }])
+  thin_out(edit town)
+  expect lines(town, "2027-01-13") == [
+    "A, B are related, and have no hearing, and must be heard by Tue 2027-03-09",
+    "Tue 2027-01-26: 'mail' can't go out in time for A",
+    "Tue 2027-02-09: {shortage_line}",
+    "Tue 2027-03-09: there's no room for 121 minutes before 9:00 pm",
+  ]
+
+  expect lines(town, "2027-03-10")[1..] == ["That day has passed."]
+  town.meetings.clear()
+  expect lines(town, "2027-01-13")[1..] == ["There's no meeting by then."]
+}
+
+test "a notice is a concern once its last safe day has gone by with no record" {
+  expect lines(sample_town([advertised("A")]), "2027-01-26") == []
+  expect lines(sample_town([advertised("A", ["2027-01-26"])]), each("2027-01-27", "2027-06-01"))
+    == []
+  expect lines(sample_town([advertised("A")]), "2027-01-27") == [
+    "A is advertised for Tue 2027-02-09, and has to be heard by Tue 2027-03-09",
+    "'mail' was due by Tue 2027-01-26, and isn't recorded as sent",
+  ]
+}
+
+test "a notice that was sent late doesn't count, even after the hearing's day" {
+  expect lines(sample_town([advertised("A", ["2027-01-27"])]), "2027-02-10")[1..] == [
+    "the 'mail' that was sent doesn't count, because it's too close to the hearing",
+    "'mail' was due by Tue 2027-01-26, and isn't recorded as sent",
+    "If it was held, add the line 'closed: heard' to the case.",
+  ]
+}
+
+test "an advertised hearing is flagged when the facts change under it" {
+  late = Case { ..advertised("A"), deadline: day("2027-02-08"), length: 121 }
+  var town = sample_town([late, advertised("B")])
+  thin_out(edit town)
+  expect lines(town, "2027-01-07")[1..5] == [
+    shortage_line,
+    "the hearing is after the deadline",
+    "the hearing doesn't fit in the meeting's hours",
+    "the hearing overlaps that of B",
+  ]
+}
