@@ -1,0 +1,59 @@
+// These tests run the real main on a simulated machine.
+import server/scenarios { CommandResult, read_file, run_command, write_file }
+
+const example: [u8] = embed "../examples/maple-glen.txt"
+
+// Its dates were checked by hand against a calendar.
+const example_plan: [u8] = embed "../examples/maple-glen.plan.txt"
+
+fn with_example(scene: fn()) {
+  files: [(Str, [u8])] = [("town", example)]
+  scenarios.run(main, autostart: false, files: files, scene)
+}
+
+fn zoning(command: Str, today: Str = "2027-01-07") -> CommandResult {
+  run_command("town {command} --today {today}")
+}
+
+fn town_text() -> Text { read_file("town") else panic("the file is missing") }
+
+fn edit_town(from: Str, to: Str) {
+  expect town_text().contains(from)
+  write_file("town", town_text().replace(from, to))
+}
+
+test "plan prints the example's agendas" with scenarios {
+  with_example(() => {
+    expect zoning("plan") == CommandResult { stdout: example_plan.utf8_lossy() }
+  })
+}
+
+test "plan exits with 1 when something needs attention, and says that first" with scenarios {
+  with_example(() => {
+    outcome = zoning("plan", today: "2027-01-20")
+    expect outcome.exit_code == 1 and outcome.stdout.lines()[3] == "NEEDS ATTENTION"
+    expect outcome.stdout.contains("27-04 has no hearing, and must be heard by Mon 2027-02-22")
+    expect outcome.stdout.contains("letters: MISSED")
+  })
+}
+
+test "plan says when related cases are apart" with scenarios {
+  with_example(() => {
+    edit_town("kind: appeal", "kind: appeal\n  related: 26-41")
+    expect zoning("plan").stdout.contains("related to 26-41 (apart, on Tue 2027-01-26)")
+  })
+}
+
+test "a bad file or a bad option exits with 2" with scenarios {
+  with_example(() => {
+    expect zoning("plan", today: "tomorrow").exit_code == 2
+    expect run_command("none plan")
+      == CommandResult { exit_code: 2, stderr: "zoning: \"none\": no such file or folder\n" }
+
+    edit_town("sits out: 27-03", "sits out: 27-3")
+    expect zoning("plan") == CommandResult {
+      exit_code: 2,
+      stderr: "zoning: town, line 52: sits out: the file has no case named '27-3'\n",
+    }
+  })
+}
