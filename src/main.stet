@@ -21,7 +21,8 @@ Options is cli.Cli {
 }
 
 type Command =
-  | plan  // print the agendas
+  | plan     // print the agendas
+  | notices  // list the notices still to send, the most urgent first
 
 fn read_today(options: Options) -> Day {
   date = options.today else zone.local(system.time_zone()).to_local(Clock.now()).date
@@ -33,6 +34,7 @@ fn run(options: Options) -> u8 {
   plan = Plan(town_file.parse(io.read_text(options.file.path())), today)
   text = match options.command {
     :plan => plan.calendar()
+    :notices => plan.notices_due()
   }
 
   io.write_stdout(text) catch e { return io.report(3, "zoning: the output is incomplete: {e}") }

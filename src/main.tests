@@ -57,3 +57,19 @@ test "a bad file or a bad option exits with 2" with scenarios {
     }
   })
 }
+
+test "notices lists what's still to send, in order of date" with scenarios {
+  with_example(() => {
+    expect zoning("notices").stdout.lines()[3..9] == [
+      "letters: send by Fri 2027-01-08",
+      "  for 26-41, to be heard Tue 2027-01-26",
+      "sign: send by Fri 2027-01-15",
+      "  for 26-41, to be heard Tue 2027-01-26",
+      "legal ad: order by Tue 2027-01-19, to run in the Courier Thu 2027-01-21 and Thu 2027-01-28",
+      "  for 27-01, 27-02, 27-04, to be heard Tue 2027-02-09 [proposed]",
+    ]
+
+    later = zoning("notices", today: "2027-06-01")
+    expect later.exit_code == 1 and later.stdout.ends_with("No notice is waiting to go out.\n")
+  })
+}

@@ -117,3 +117,36 @@ fn Plan.instruction(self, case: Case, notice: Notice, hearing: Day, timing: Timi
     "send by {show(timing.send_by)}"
   }
 }
+
+// Notices that can go out together. They sort by these fields, in this order.
+data Batch { send_by: Day, hearing: Day, is_proposed: Bool, task: Text }
+
+Batch is Ordered
+
+// The notices that are still to go out, the most urgent first.
+pub fn Plan.notices_due(self) -> Text {
+  var batches = Map<Batch, List<Text>>()
+  for index, case in @town.cases {
+    slot = @placements[index].slot() else continue
+    for notice in case.notices {
+      :due(timing) = concerns.progress(@town, case, notice, slot.day, @today) else continue
+      batch = Batch {
+        send_by: timing.send_by,
+        hearing: slot.day,
+        is_proposed: case.advertised is none,
+        task: "{notice.name}: {@instruction(case, notice, slot.day, timing)}",
+      }
+
+      batches.get_or_insert(batch, []).push(case.id)
+    }
+  }
+
+  var text = @opening("Notices to send") + "\n"
+  if batches.is_empty() { text.add("No notice is waiting to go out.\n") }
+  for batch in batches.keys().sorted() {
+    text.add("{batch.task}\n  for {batches[batch].join(", ")}, to be heard {show(batch.hearing)}")
+    text.add(if batch.is_proposed { " [proposed]\n" } else { "\n" })
+  }
+
+  text
+}
