@@ -5,8 +5,10 @@ import system
 import time
 import zone
 import ./days { Day }
+import ./recording { Change, Refusal }
 import ./report { Plan }
-import ./sections
+import ./sections { Mistake }
+import ./town { Town }
 import ./town_file
 
 // Assigns applications to zoning board meetings, and gives the last safe date for every notice.
@@ -21,31 +23,66 @@ Options is cli.Cli {
 }
 
 type Command =
-  | plan     // print the agendas
-  | notices  // list the notices still to send, the most urgent first
+  | plan                           // print the agendas
+  | notices                        // list the notices still to send, the most urgent first
+  | advertise(meeting: time.Date)  // fix a meeting's hearings, before their notices go out
 
 fn read_today(options: Options) -> Day {
   date = options.today else zone.local(system.time_zone()).to_local(Clock.now()).date
   date.day_number()
 }
 
+fn print(text: Str, exit_code: u8) -> u8 {
+  io.write_stdout(text) catch e { return io.report(3, "zoning: the output is incomplete: {e}") }
+  exit_code
+}
+
+fn show_plan(path: Path, today: Day, word: fn(Plan) -> Text) -> u8 {
+  plan = Plan(town_file.parse(io.read_text(path)), today)
+  print(word(plan), if plan.concerns.is_empty() { 0 } else { 1 })
+}
+
+fn keeps_advertised(was: Town, now: Town) -> Bool {
+  was.cases.size == now.cases.size and every index, case in was.cases {
+    now.cases[index].id == case.id
+      and (case.advertised is none or now.cases[index].advertised == case.advertised)
+  }
+}
+
+// Every command that changes the file goes through here, and takes its turn with other runs.
+fn record<E>(path: Path, today: Day, decide: readonly fn(Plan) -> Change fails E) -> u8 {
+  var summary = ""
+  io.update(path, contents => {
+    bytes = contents else fail io.error(path, :missing)
+    text = bytes.utf8() else fail io.error(path, :not_utf8)
+    plan = Plan(town_file.parse(text), today)
+    change = decide(plan)
+    changed = change.apply(text)
+    if not keeps_advertised(plan.town, town_file.parse(changed)) { panic("a hearing would move") }
+    summary = change.summary
+    changed.into_bytes()
+  })
+
+  print(summary, 0)
+}
+
 fn run(options: Options) -> u8 {
   today = read_today(options)
-  plan = Plan(town_file.parse(io.read_text(options.file.path())), today)
-  text = match options.command {
-    :plan => plan.calendar()
-    :notices => plan.notices_due()
+  path = options.file.path()
+  match options.command {
+    :plan => show_plan(path, today, plan => plan.calendar())
+    :notices => show_plan(path, today, plan => plan.notices_due())
+    :advertise(meeting) =>
+      record(path, today, plan => recording.advertise(plan, meeting.day_number()))
   }
-
-  io.write_stdout(text) catch e { return io.report(3, "zoning: the output is incomplete: {e}") }
-  if plan.concerns.is_empty() { 0 } else { 1 }
 }
 
 fn main() -> u8 {
   options = cli.read<Options>("zoning") catch e { return cli.report(e) }
   run(options) catch failure {
     match failure {
-      sections.Mistake(mistake) => io.report(
+      Refusal(refusal) => io.report(1, "zoning: {system.unquoted_line(refusal.message)}")
+      Mistake(mistake) => io.report(
         2,
         "zoning: {options.file}, line {mistake.line}: {system.unquoted_line(mistake.message)}",
       )
