@@ -23,9 +23,17 @@ Options is cli.Cli {
 }
 
 type Command =
-  | plan                           // print the agendas
-  | notices                        // list the notices still to send, the most urgent first
+  | plan  // print the agendas
+  | notices  // list the notices still to send, the most urgent first
   | advertise(meeting: time.Date)  // fix a meeting's hearings, before their notices go out
+  | sent(meeting: time.Date, notice: Text, Sending)  // record that a notice has gone out
+
+data Sending {
+  cases: List<Text>,       // only for this case, and not for all of the meeting's
+  dates: List<time.Date>,  // the day it went out, or of each issue (default: today, or as planned)
+}
+
+Sending is cli.Cli { cases as "--case ID", dates as "--on DATE" }
 
 fn read_today(options: Options) -> Day {
   date = options.today else zone.local(system.time_zone()).to_local(Clock.now()).date
@@ -74,6 +82,10 @@ fn run(options: Options) -> u8 {
     :notices => show_plan(path, today, plan => plan.notices_due())
     :advertise(meeting) =>
       record(path, today, plan => recording.advertise(plan, meeting.day_number()))
+    :sent(meeting, notice, sending) => record(path, today, plan => {
+      dates = sending.dates.map(date => date.day_number())
+      recording.sent(plan, meeting.day_number(), notice, sending.cases, dates)
+    })
   }
 }
 

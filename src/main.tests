@@ -1,5 +1,7 @@
 // These tests run the real main on a simulated machine.
-import server/scenarios { CommandResult, check_all_or_nothing, read_file, run_command, write_file }
+import server/scenarios {
+  CommandResult, check_all_or_nothing, check_concurrent, read_file, run_command, write_file,
+}
 
 const example: [u8] = embed "../examples/maple-glen.txt"
 
@@ -118,4 +120,71 @@ test "advertise changes nothing when there's nothing to fix" with scenarios {
 
 test "whatever fails, the file has all of a meeting's hearings or none" with scenarios {
   with_example(() => check_all_or_nothing("town advertise 2027-02-09 --today 2027-01-07"))
+}
+
+test "a notice that's recorded as sent is no longer due, and is recorded once" with scenarios {
+  with_example(() => {
+    expect zoning("sent 2027-01-26 letters")
+      == CommandResult { stdout: "26-41: recorded letters for Thu 2027-01-07\n" }
+    expect zoning("sent 2027-01-26 letters", today: "2027-01-08")
+      == CommandResult { stdout: "26-41: letters was recorded already, for Thu 2027-01-07\n" }
+    expect town_text().count("  sent: letters on 2027-01-07 for 2027-01-26\n") == 1
+
+    outcome = zoning("plan", today: "2027-01-11")
+    expect outcome.exit_code == 0 and outcome.stdout.contains("letters: sent Thu 2027-01-07")
+  })
+}
+
+test "an ad is recorded for the planned issues, or for those that are named" with scenarios {
+  with_example(() => {
+    expect zoning("advertise 2027-02-09").exit_code == 0
+    expect zoning("sent 2027-02-09 'legal ad' --case 27-04 --on 2027-01-21 --on 2027-01-14").stdout
+      == "27-04: recorded legal ad for Thu 2027-01-14 and Thu 2027-01-21\n"
+    expect zoning("sent 2027-02-09 'legal ad'", today: "2027-01-20").stderr
+      .contains("too late to order")
+    expect zoning("sent 2027-02-09 'legal ad'", today: "2027-01-19").stdout.lines() == [
+      "27-01: recorded legal ad for Thu 2027-01-21 and Thu 2027-01-28",
+      "27-02: recorded legal ad for Thu 2027-01-21 and Thu 2027-01-28",
+      "27-04: legal ad was recorded already, for Thu 2027-01-14 and Thu 2027-01-21",
+    ]
+  })
+}
+
+fn refusal(command: Str, today: Str = "2027-01-07") -> Text {
+  before = town_text()
+  outcome = zoning(command, today)
+  expect outcome.exit_code == 1 and outcome.stdout == "" and town_text() == before
+  outcome.stderr
+}
+
+test "a notice that wouldn't count isn't recorded" with scenarios {
+  with_example(() => {
+    expect refusal("sent 2027-01-26 letters", today: "2027-01-11")
+      .contains("too close to the hearing")
+    expect refusal("sent 2027-01-26 sign --on 2027-01-05").contains("too long before the hearing")
+    expect refusal("sent 2027-01-26 letters --on 2026-12-11").contains("before the application")
+    expect refusal("sent 2027-01-26 letters --on 2027-01-08").contains("until it has gone out")
+    expect refusal("sent 2027-01-26 letters --case 27-01").contains("27-01 isn't advertised")
+    expect refusal("sent 2027-02-09 letters").contains("no case is advertised")
+
+    expect zoning("advertise 2027-02-09").exit_code == 0
+    ad = "sent 2027-02-09 'legal ad' --on 2027-01-14"
+    expect refusal(ad).contains("as many times")
+    expect refusal("{ad} --on 2027-01-22").contains("doesn't come out")
+    expect refusal("{ad} --on 2027-01-28").contains("as far apart")
+  })
+}
+
+table Concurrent | arguments: Str {
+  advertise      | "town advertise 2027-02-09 --today 2027-01-07"
+  letters        | "town sent 2027-01-26 letters --today 2027-01-07"
+  sign           | "town sent 2027-01-26 sign --today 2027-01-07"
+  plan           | "town plan --today 2027-01-07"
+}
+
+test "two commands at once act as if one ran after the other" (
+  first: Concurrent,
+  second: Concurrent,
+) with scenarios {
+  with_example(() => check_concurrent(first.arguments, second.arguments))
 }

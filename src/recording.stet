@@ -1,9 +1,11 @@
 // Adds lines to the town's file, and leaves everything that the clerk typed as it is.
 import time
+import ./concerns
 import ./days { Day, show }
-import ./report { Plan }
+import ./notices { Notice }
+import ./report { Plan, show_all }
 import ./sections
-import ./town { Meeting }
+import ./town { Case, Meeting }
 import ./values { show_minute }
 
 // The command can't be carried out, and nothing was recorded.
@@ -38,7 +40,7 @@ pub fn Change.apply(self, text: Str) -> Text {
   changed
 }
 
-pub fn find_meeting(plan: Plan, day: Day) -> Meeting {
+fn find_meeting(plan: Plan, day: Day) -> Meeting {
   plan.town.meetings.first_where(meeting => meeting.day == day)
     else fail Refusal { message: "there's no meeting on {show(day)}" }
 }
@@ -66,4 +68,55 @@ pub fn advertise(plan: Plan, day: Day) -> Change {
   }
 
   Change { lines, summary: "{news}\n\n{fixed.agenda(meeting)}" }
+}
+
+// Records that a notice has gone out for a meeting's advertised hearings, or just for those in
+// `only`. With no `dates`, it was mailed or posted today, or ordered for the issues on the agenda.
+pub fn sent(plan: Plan, day: Day, name: Str, only: [Text], dates: [Day]) -> Change {
+  _ = find_meeting(plan, day)
+  var lines = Map<Text, Text>(), summary = "", found = Set<Text>()
+  for case in plan.town.cases {
+    if case.advertised?.day != day or not (only.is_empty() or only.has(case.id)) { continue }
+    notice = case.notices.first_where(notice => notice.name == name) else continue
+    found.add(case.id)
+    if concerns.progress(plan.town, case, notice, day, plan.today) is :sent(earlier) {
+      summary.add("{case.id}: {name} was recorded already, for {show_all(earlier)}\n")
+      continue
+    }
+
+    appears = if dates.is_empty() { usual_dates(plan, case, notice, day) } else { dates.sorted() }
+    check_dates(plan, case, notice, appears, day)
+    written = appears.map(date => file_date(date)).join(", ")
+    lines[case.id] = "sent: {name} on {written} for {file_date(day)}"
+    summary.add("{case.id}: recorded {name} for {show_all(appears)}\n")
+  }
+
+  wanted = "advertised for {show(day)} with a notice named '{name}'"
+  if only.first_where(id => not found.has(id)) is some(id) {
+    fail Refusal { message: "{id} isn't {wanted}" }
+  }
+
+  if found.is_empty() { fail Refusal { message: "no case is {wanted}" } }
+  Change { lines, summary }
+}
+
+fn usual_dates(plan: Plan, case: Case, notice: Notice, hearing: Day) -> List<Day> {
+  if notice.newspaper is none { return [plan.today] }
+  :due(timing) = concerns.progress(plan.town, case, notice, hearing, plan.today) else fail Refusal {
+    message: "it's too late to order '{notice.name}' for {case.id}. If it was ordered earlier, give each issue's date with --on",
+  }
+
+  timing.appears
+}
+
+fn check_dates(plan: Plan, case: Case, notice: Notice, appears: [Day], hearing: Day) {
+  start = "'{notice.name}' for {case.id} on {show_all(appears)}"
+  if notice.defect(plan.town.office, case.filed, appears, hearing) is some(defect) {
+    fail Refusal { message: "{start} doesn't count, because {defect.message}" }
+  }
+
+  // An ad is recorded when it's ordered, so only its dates may be still to come.
+  if notice.newspaper is none and appears.any(day => day > plan.today) {
+    fail Refusal { message: "{start} can't be recorded until it has gone out" }
+  }
 }
