@@ -44,8 +44,33 @@ fn Period.counts_day(self, office: Calendar, day: Day) -> Bool {
   @unit is :calendar or office.has(day)
 }
 
+// The days from `first` to `last` that the rule counts.
+pub spec fn Period.counted(self, office: Calendar, first: Day, last: Day) -> Int {
+  range_list(first, last + 1).count(day => @is_counted(office, first, last, day))
+}
+
+spec fn Period.is_counted(self, office: Calendar, first: Day, last: Day, day: Int) -> Bool {
+  (day != first or @ends is :first | :both)
+    and (day != last or @ends is :last | :both)
+    and (@unit is :calendar or is_business_day(office, day))
+}
+
+pub spec fn is_business_day(office: Calendar, day: Int) -> Bool {
+  Day.of(day) is some(valid) and office.has(valid)
+}
+
 // How many days there are from `first` to `last`, by this period's way of counting.
 pub fn Period.count(self, office: Calendar, first: Day, last: Day) -> Int {
+  claim result == @counted(office, first, last)
+  claim if @unit is :calendar and first < last {
+    result
+      == last - first + match @ends {
+        :both => 1
+        :neither => -1
+        :first | :last => 0
+      }
+  }
+
   var total = 0
   for day in first..last + 1 {
     if day == first and not @ends.counts_first { continue }
@@ -66,10 +91,45 @@ pub fn Period.covers(self, office: Calendar, first: Day, last: Day) -> Bool {
   @count(office, first, last) <= @days
 }
 
+// The days before `stop` that the rule counts, if the period goes on to `stop` or beyond.
+spec fn Period.counted_before(self, office: Calendar, first: Day, stop: Int) -> Int {
+  range_list(first, stop).count(day => @counts_from(office, first, day))
+}
+
+spec fn Period.counts_from(self, office: Calendar, first: Day, day: Int) -> Bool {
+  (day != first or @ends.counts_first) and (@unit is :calendar or is_business_day(office, day))
+}
+
+// Only a period's last day is counted differently when the period goes on.
+proof fn split_off_last(period: Period, office: Calendar, first: Day, last: Day) {
+  require first <= last
+  claim period.counted(office, first, last)
+    == period.counted_before(office, first, last)
+      + Int(period.counts_from(office, first, last) and period.ends.counts_last)
+
+  count_same(
+    range_list(first, last),
+    day => period.is_counted(office, first, last, day),
+    day => period.counts_from(office, first, day),
+  )
+}
+
 // The day on which this period runs out, if it starts on `first`. It's none after the year 9999.
 pub fn Period.end(self, office: Calendar, first: Day) -> Day? {
+  claim if result is some(end) {
+    first <= end
+      and @counted(office, first, end) >= @days
+      and every day in first..end { @counted(office, first, day) < @days }
+  }
+
+  claim if result is none { @counted(office, first, last_day) < @days }
+
   var before = 0  // The days that have been counted before `day`.
   for day in first..last_day + 1 {
+    invariant before == @counted_before(office, first, day)
+    invariant every earlier in first..day { @counted(office, first, earlier) < @days }
+
+    proof split_off_last(self, office, first, day)
     counts = @counts_day(office, day) and (day != first or @ends.counts_first)
     if before + Int(counts and @ends.counts_last) >= @days { return day }
     if counts { before += 1 }
@@ -87,6 +147,17 @@ pub table Roll | words: Str {
 
 // It's none if the calendar has no business day in that direction.
 pub fn Roll.apply(self, office: Calendar, deadline: Day) -> Day? {
+  claim if self is :stay or office.has(deadline) { result == deadline }
+  claim if self is :forward and result is some(moved) {
+    deadline <= moved and office.has(moved) and every day in deadline..moved { not office.has(day) }
+  }
+
+  claim if self is :backward and result is some(moved) {
+    moved <= deadline
+      and office.has(moved)
+      and every day in moved + 1..deadline + 1 { not office.has(day) }
+  }
+
   var day = deadline
   while self is not :stay and not office.has(day) {
     day = try Day.of(if self is :forward { day + 1 } else { day - 1 })
