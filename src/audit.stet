@@ -4,6 +4,12 @@ import ./schedule { Placement }
 import ./town { Case, Slot, Town }
 
 pub fn is_sound(town: Town, today: Day, placements: [Placement]) -> Bool {
+  claim if result {
+    placements.size == town.cases.size and every index, case in town.cases {
+      if placements[index] is :proposed(slot) { town.may_hear(case, slot.day, today) }
+    }
+  }
+
   if placements.size != town.cases.size { return false }
   for index, case in town.cases {
     :proposed(slot) = placements[index] else continue

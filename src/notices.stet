@@ -38,8 +38,61 @@ fn Runs.allows_gap(self, earlier: Day, later: Day) -> Bool {
   @min_gap <= later - earlier <= @max_gap
 }
 
+// Whether a notice that appears on these days meets all of the town's rules.
+pub spec fn Notice.is_timely(
+  self,
+  office: Calendar,
+  filed: Day,
+  appears: [Day],
+  hearing: Day,
+) -> Bool {
+  if appears.size != @runs.count { return false }
+  first = appears[0]
+  last = appears[appears.size - 1]
+  filed <= first
+    and last < hearing
+    and @at_least.counted(office, first, hearing) >= @at_least.days
+    and (if @at_most is some(most) {
+      most.counted(office, first, hearing) <= most.days
+    } else {
+      true
+    })
+    and (if @runs.last_at_least is some(least) {
+      least.counted(office, last, hearing) >= least.days
+    } else {
+      true
+    })
+    and (if @newspaper is some(paper) {
+      every day in appears { paper.issues.has(day) }
+    } else {
+      true
+    })
+    and every at in 1..appears.size {
+      @runs.min_gap <= appears[at] - appears[at - 1] <= @runs.max_gap
+    }
+}
+
+// Whether the clerk can act on `send_by`, and the notice is then in time.
+pub spec fn Notice.is_safe(
+  self,
+  office: Calendar,
+  filed: Day,
+  timing: Timing,
+  hearing: Day,
+) -> Bool {
+  if not @is_timely(office, filed, timing.appears, hearing) { return false }
+  if not (office.has(timing.send_by) and filed <= timing.send_by <= timing.appears[0]) {
+    return false
+  }
+
+  paper = @newspaper else return timing.appears[0] == timing.send_by
+  paper.copy_due.counted(office, timing.send_by, timing.appears[0]) >= paper.copy_due.days
+}
+
 // Judges the days on which this notice appears, whether they're planned or already past.
 pub fn Notice.defect(self, office: Calendar, filed: Day, appears: [Day], hearing: Day) -> Defect? {
+  claim (result is none) == @is_timely(office, filed, appears, hearing)
+
   if appears.size != @runs.count { return :wrong_count }
   first = appears[0]
   last = appears[appears.size - 1]
@@ -63,6 +116,20 @@ pub fn Notice.defect(self, office: Calendar, filed: Day, appears: [Day], hearing
 
 // The last safe timing for this notice, or none if no day since the filing will do.
 pub fn Notice.last_safe(self, office: Calendar, filed: Day, hearing: Day) -> Timing? {
+  claim if result is some(timing) { @is_safe(office, filed, timing, hearing) }
+
+  // Whatever the rules are, nobody first hears of a hearing on its own day or after it.
+  claim if result is some(timing) { timing.send_by < hearing }
+
+  // The office can't mail or post it in time on any later day.
+  claim if @newspaper is none {
+    every day in filed..hearing {
+      if office.has(day) and @is_timely(office, filed, [day], hearing) {
+        result is some(timing) and day <= timing.send_by
+      }
+    }
+  }
+
   if @newspaper is some(paper) { return @last_safe_ad(paper, office, filed, hearing) }
   day = try @last_safe_day(office, filed, hearing)
   Timing { send_by: day, appears: [day] }
@@ -84,10 +151,13 @@ fn Notice.last_safe_ad(
   filed: Day,
   hearing: Day,
 ) -> Timing? {
+  proved require identical(@newspaper, some(paper))
+  claim if result is some(timing) { @is_safe(office, filed, timing, hearing) }
+
   for first in reverse filed..hearing {
     appears = paper.runs_from(first, @runs, hearing) else continue
     match @defect(office, filed, appears, hearing) {
-      none => return Timing { send_by: try paper.copy_deadline(office, filed, first), appears }
+      none => return Timing { send_by: try paper.copy_deadline(office, filed, appears[0]), appears }
       some(:too_early) => return none
       some(_) => {}
     }
@@ -98,6 +168,12 @@ fn Notice.last_safe_ad(
 
 // The last business day on which the clerk can order an ad for this issue.
 fn Newspaper.copy_deadline(self, office: Calendar, filed: Day, issue: Day) -> Day? {
+  claim if result is some(day) {
+    office.has(day)
+      and filed <= day <= issue
+      and @copy_due.counted(office, day, issue) >= @copy_due.days
+  }
+
   for day in reverse filed..issue + 1 {
     if office.has(day) and @copy_due.has_passed(office, day, issue) { return day }
   }

@@ -126,6 +126,13 @@ fn propose(town: Town, today: Day) -> List<Placement> {
 
 // Returns a placement for each of the town's cases, in the same order.
 pub fn place_cases(town: Town, today: Day) -> List<Placement> {
+  claim result.size == town.cases.size
+  claim every index, case in town.cases {
+    if case.advertised is some(slot) { result[index] == :advertised(slot) }
+  }
+
+  claim audit.is_sound(town, today, result)
+
   proposals = propose(town, today)
   placements: List<Placement> = List.filled_by(town.cases.size, index => {
     if town.cases[index].advertised is some(slot) { :advertised(slot) } else { proposals[index] }

@@ -44,7 +44,26 @@ pub fn Member.can_vote(self, case: Case, day: Day) -> Bool {
 }
 
 pub fn Town.has_enough_voters(self, case: Case, day: Day) -> Bool {
+  claim result == (@voters(case, day) >= case.voters_needed)
+
   @members.count(member => member.can_vote(case, day)) >= case.voters_needed
+}
+
+pub spec fn Town.voters(self, case: Case, day: Day) -> Int {
+  @members.count(member => {
+    not member.sits_out.has(case.id)
+      and every span in member.away { day < span.first or day > span.last }
+  })
+}
+
+// Whether a case may be put on the agenda for `day`. What makes a timing safe is claimed of
+// `last_safe` itself.
+pub spec fn Town.may_hear(self, case: Case, day: Day, today: Day) -> Bool {
+  day <= case.deadline
+    and @voters(case, day) >= case.voters_needed
+    and every notice in case.notices {
+      notice.last_safe(@office, case.filed, day) is some(timing) and timing.send_by >= today
+    }
 }
 
 // Why a case can't be heard on some day.
@@ -52,6 +71,8 @@ pub type Obstacle = past_deadline | too_few_voters | late_notice(Text)
 
 // What keeps a case that isn't advertised yet from being heard on `day`, if anything does.
 pub fn Town.obstacle(self, case: Case, day: Day, today: Day) -> Obstacle? {
+  claim (result is none) == @may_hear(case, day, today)
+
   if day > case.deadline { return :past_deadline }
   for notice in case.notices {
     if not @can_send(notice, case, day, today) { return :late_notice(notice.name) }
