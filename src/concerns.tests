@@ -67,3 +67,8 @@ test "an advertised hearing is flagged when the facts change under it" {
     "the hearing overlaps that of B",
   ]
 }
+
+test "a search that was given up isn't reported as a full evening" {
+  found = find(sample_town([sample_case("A", 0)]), day("2027-01-07"), [:undecided])
+  expect found[0].details[0].ends_with("though there were too many arrangements to try them all")
+}

@@ -1,0 +1,65 @@
+#!/bin/sh
+# Runs each command on a file far larger than a town's: 5,000 hearings from the last ten years of
+# weekly meetings, none of them marked closed, and a backlog of 2,000 cases.
+set -eu
+
+python3 - > town <<'PYTHON'
+import random
+from datetime import date, timedelta
+
+random.seed(1)
+start = date(2027, 1, 5)
+print("""board Big City
+  office open: Mon, Tue, Wed, Thu, Fri
+  counting: the last day
+  deadline on a closed day: next business day
+  meetings start: 7:00 pm
+  meetings end by: 10:00 pm
+newspaper Courier
+  comes out: Thu
+  copy due: 2 business days
+notice ad
+  newspaper: Courier
+  at least: 14 calendar days
+  runs: 2 times
+  apart: 7 days
+notice mail
+  at least: 10 business days
+kind variance
+  heard within: 65 calendar days
+  needs: 4 members
+  takes: 30 minutes
+  notices: ad, mail""")
+for member in range(6):
+    print(f"member Member {member}")
+    print("  away:", ", ".join(str(start + timedelta(weeks=w)) for w in random.sample(range(-520, 20), 50)))
+    print("  sits out:", ", ".join(f"c{n}" for n in random.sample(range(2000), 100)))
+for week in range(-520, 52):
+    print("meeting", start + timedelta(weeks=week))
+for n in range(5000):
+    heard = start - timedelta(weeks=1 + n // 10)
+    print(f"case old{n}\n  kind: variance\n  filed: {heard - timedelta(days=50)}")
+    print(f"  advertised: {heard} at 7:00 pm\n  sent: mail on {heard - timedelta(days=21)} for {heard}")
+    print(f"  sent: ad on {heard - timedelta(days=19)}, {heard - timedelta(days=12)} for {heard}")
+for n in range(2000):
+    print(f"case c{n}\n  kind: variance\n  filed: {start - timedelta(days=random.randrange(20))}")
+    print(f"  takes: {random.choice([15, 20, 30, 45, 60])} minutes")
+    if n % 10 == 9:
+        print(f"  related: c{n - 1}")
+PYTHON
+
+timed() {
+  expected=$1
+  shift
+  start=$(date +%s)
+  code=0
+  "$PROGRAM" town "$@" --today 2027-01-05 > out || code=$?
+  echo "$1 took $(( $(date +%s) - start )) s"
+  [ "$code" = "$expected" ] || { echo "$1: expected exit code $expected, but got $code"; exit 1; }
+}
+
+timed 1 plan
+[ "$(grep -c '\[proposed\]' out)" -gt 25 ]
+timed 1 notices
+timed 0 advertise 2027-02-09
+timed 0 sent 2027-02-09 mail
