@@ -188,3 +188,12 @@ test "two commands at once act as if one ran after the other" (
 ) with scenarios {
   with_example(() => check_concurrent(first.arguments, second.arguments))
 }
+
+test "the check before a save notices a hearing that has moved or gone" {
+  text = example.utf8_lossy()
+  was = town_file.parse(text)
+  expect keeps_advertised(was, was)
+  changed =
+    text.replace("26 at 7:00 pm", each("26 at 7:05 pm", "26 at 7:00 pm\n  closed: withdrawn"))
+  expect not keeps_advertised(was, town_file.parse(changed))
+}
