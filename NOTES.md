@@ -20,3 +20,26 @@
 5. An advertised hearing keeps its date and its time, whatever is filed later.
 6. Related applications that aren't advertised yet are heard back to back on one evening.
 7. A new hearing never overlaps another, or runs past the hour at which the meeting has to end.
+
+## Other rules
+- Cases take the soonest evening that has room, in order of filing, and in the file's order for a
+  tie. Related cases queue as of the first of them.
+- A proposed hearing may move to make room for a newer case, but is never put off the calendar for
+  an unrelated one.
+- In a very large backlog, the search for room may give up on a case. The plan then says so.
+- Being related goes both ways and along chains, even through a closed case.
+- A case whose relative is already advertised joins that evening if it can. Otherwise it's heard
+  apart, and the agenda says so.
+- A hearing may be held on its deadline, and a notice may go out on its last safe date, even if
+  that's today.
+- No notice goes out before its case is filed, or on the day of the hearing.
+- A last safe date is never moved later for a closed office, whatever the rule for deadlines is. Nor
+  is an agreed `deadline` moved.
+- A mailed notice counts from the day that it's sent. One that did go out on a closed day counts.
+- `copy due` counts the day of the order and not the day of the issue, unless it says otherwise.
+- A recorded notice stops counting if it no longer meets the rules, as when an issue is canceled.
+- A hearing whose day has passed is taken as held. If it lacked a notice or enough members, it's
+  flagged until its case is closed. A hearing that's continued to another evening isn't tracked.
+- Every member in the file may vote, so alternates are entered as members.
+- The whole file is refused for a line that isn't understood, a name that isn't in it, or a hearing
+  that's advertised for a day with no meeting.
