@@ -106,12 +106,6 @@ proof fn split_off_last(period: Period, office: Calendar, first: Day, last: Day)
   claim period.counted(office, first, last)
     == period.counted_before(office, first, last)
       + Int(period.counts_from(office, first, last) and period.ends.counts_last)
-
-  count_same(
-    range_list(first, last),
-    day => period.is_counted(office, first, last, day),
-    day => period.counts_from(office, first, day),
-  )
 }
 
 // The day on which this period runs out, if it starts on `first`. It's none after the year 9999.
@@ -127,7 +121,6 @@ pub fn Period.end(self, office: Calendar, first: Day) -> Day? {
   var before = 0  // The days that have been counted before `day`.
   for day in first..last_day + 1 {
     invariant before == @counted_before(office, first, day)
-    invariant every earlier in first..day { @counted(office, first, earlier) < @days }
 
     proof split_off_last(self, office, first, day)
     counts = @counts_day(office, day) and (day != first or @ends.counts_first)
