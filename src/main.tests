@@ -197,3 +197,174 @@ test "the check before a save notices a hearing that has moved or gone" {
     text.replace("26 at 7:00 pm", each("26 at 7:05 pm", "26 at 7:00 pm\n  closed: withdrawn"))
   expect not keeps_advertised(was, town_file.parse(changed))
 }
+
+// Its evenings are 150 minutes long, and the first is on February 9.
+const elm_falls = """
+  board Elm Falls Zoning Board
+    office open: Mon, Tue, Wed, Thu, Fri
+    counting: the last day
+    deadline on a closed day: next business day
+    meetings start: 7:00 pm
+    meetings end by: 9:30 pm
+  notice letters
+    at least: 14 calendar days
+  kind variance
+    heard within: 65 calendar days
+    needs: 3 members
+    takes: 45 minutes
+    notices: letters
+  member Ann
+  member Bo
+  member Cy
+  meeting 2027-02-09
+
+  """
+
+const february_23 = "meeting 2027-02-23\n"
+const opens_february_9 = "advertised: 2027-02-09 at 7:00 pm"
+
+// A case that was filed on that day of January.
+fn filing(id: Str, filed: Int, minutes: Int, line: Str = "") -> Text {
+  "case {id}\n  kind: variance\n  filed: 2027-01-0{filed}\n  takes: {minutes} minutes\n  {line}\n"
+}
+
+// Checks the exit code and the output, apart from each hearing's deadline, voters and notices.
+fn expect_outline(command: Str, entries: [Text], exit_code: u8, outline: Str) {
+  text = elm_falls + entries.join("")
+  files: [(Str, [u8])] = [("town", text.bytes)]
+  scenarios.run(main, autostart: false, files: files, () => {
+    outcome = zoning(command)
+    omitted = ["Elm Falls", "Hearing calendar", "variance", "can vote", "letters"]
+    lines = outcome.stdout.lines().map(line => line.trim())
+    kept = lines.filter(line => line != "" and not omitted.any(start => line.starts_with(start)))
+    expect kept.join("\n") == outline
+    expect outcome.exit_code == exit_code and outcome.stderr == ""
+  })
+}
+
+test "a proposed hearing gives way to a companion of an advertised one" with scenarios {
+  entries = [
+    february_23,
+    filing("A", 4, 90, opens_february_9),
+    filing("B", 5, 45),
+    filing("C", 6, 30, "related: A"),
+  ]
+  expect_outline("plan", entries, 0, """
+    Tue 2027-02-09: 2 hearings, ending at 9:00 pm
+    7:00 pm  A  [advertised]
+    related to C
+    8:30 pm  C  [proposed]
+    related to A
+    Tue 2027-02-23: 1 hearing, ending at 7:45 pm
+    7:00 pm  B  [proposed]
+    """)
+  expect_outline("advertise 2027-02-09", entries, 0, """
+    Advertised C. Send the notices from this agenda.
+    Tue 2027-02-09: 2 hearings, ending at 9:00 pm
+    7:00 pm  A  [advertised]
+    related to C
+    8:30 pm  C  [advertised]
+    related to A
+    """)
+}
+
+test "of two that could give way to a companion, the later filing does" with scenarios {
+  entries = [
+    february_23,
+    filing("A", 4, 60, opens_february_9),
+    filing("B", 5, 45),
+    filing("D", 6, 45),
+    filing("C", 7, 30, "related: A"),
+  ]
+  expect_outline("plan", entries, 0, """
+    Tue 2027-02-09: 3 hearings, ending at 9:15 pm
+    7:00 pm  A  [advertised]
+    related to C
+    8:00 pm  C  [proposed]
+    related to A
+    8:30 pm  B  [proposed]
+    Tue 2027-02-23: 1 hearing, ending at 7:45 pm
+    7:00 pm  D  [proposed]
+    """)
+}
+
+test "several proposed hearings move along for a companion" with scenarios {
+  entries = [
+    february_23,
+    "meeting 2027-03-09\n",
+    filing("A", 4, 90, opens_february_9),
+    filing("B", 5, 45, "deadline: 2027-02-23"),
+    filing("D", 6, 120),
+    filing("C", 7, 30, "related: A"),
+  ]
+  expect_outline("plan", entries, 0, """
+    Tue 2027-02-09: 2 hearings, ending at 9:00 pm
+    7:00 pm  A  [advertised]
+    related to C
+    8:30 pm  C  [proposed]
+    related to A
+    Tue 2027-02-23: 1 hearing, ending at 7:45 pm
+    7:00 pm  B  [proposed]
+    Tue 2027-03-09: 1 hearing, ending at 9:00 pm
+    7:00 pm  D  [proposed]
+    """)
+}
+
+test "the first companion filed has first claim, and the file's order breaks a tie" with scenarios {
+  entries = [
+    february_23,
+    filing("E", 4, 45, opens_february_9),
+    filing("A", 4, 60, "advertised: 2027-02-09 at 7:45 pm"),
+    filing("B", 5, 45),
+    filing("C", 6, 30, "related: A"),
+    filing("F", each(7, 6), 30, "related: E"),
+  ]
+  expect_outline("plan", entries, 0, """
+    Tue 2027-02-09: 3 hearings, ending at 9:15 pm
+    7:00 pm  E  [advertised]
+    related to F (apart, on Tue 2027-02-23)
+    7:45 pm  A  [advertised]
+    related to C
+    8:45 pm  C  [proposed]
+    related to A
+    Tue 2027-02-23: 2 hearings, ending at 8:15 pm
+    7:00 pm  B  [proposed]
+    7:45 pm  F  [proposed]
+    related to E (apart, on Tue 2027-02-09)
+    """)
+}
+
+test "a companion is heard apart if joining would cost a case its hearing" with scenarios {
+  entries = [
+    february_23,
+    filing("A", 4, 90, opens_february_9),
+    filing("B", 5, 45, "deadline: 2027-02-15"),
+    filing("C", 6, 30, "related: A"),
+  ]
+  expect_outline("plan", entries, 0, """
+    Tue 2027-02-09: 2 hearings, ending at 9:15 pm
+    7:00 pm  A  [advertised]
+    related to C (apart, on Tue 2027-02-23)
+    8:30 pm  B  [proposed]
+    Tue 2027-02-23: 1 hearing, ending at 7:30 pm
+    7:00 pm  C  [proposed]
+    related to A (apart, on Tue 2027-02-09)
+    """)
+}
+
+test "a companion that's filed last waits when the evenings are full" with scenarios {
+  entries = [
+    filing("A", 4, 90, opens_february_9),
+    filing("B", 5, 45),
+    filing("C", 6, 30, "related: A"),
+  ]
+  expect_outline("plan", entries, 1, """
+    NEEDS ATTENTION
+    C has no hearing, and must be heard by Fri 2027-03-12
+    Tue 2027-02-09: there's no room for 30 minutes before 9:30 pm
+    Tue 2027-02-09: 2 hearings, ending at 9:15 pm
+    7:00 pm  A  [advertised]
+    related to C (no hearing)
+    8:30 pm  B  [proposed]
+    """)
+}
