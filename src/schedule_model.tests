@@ -1,0 +1,152 @@
+// Lists every calendar that a small town could have, and checks that the scheduler picks the best.
+// It shares only the test of whether a case may be heard on a day.
+import random
+import ./days { Day }
+import ./helpers { day, sample_case, sample_town }
+import ./schedule
+import ./town { Case, Length, Minute, Slot, Span, Town }
+
+// A run of a meeting's minutes that no advertised hearing takes.
+data Stretch { day: Day, start: Int, minutes: Int }
+
+fn stretches_in(town: Town) -> List<Stretch> {
+  var stretches = List<Stretch>()
+  for meeting in town.meetings {
+    var start = Int(meeting.starts)
+    for minute in meeting.starts..=meeting.ends {
+      is_taken = town.cases.any(case => {
+        case.advertised is some(slot)
+          and slot.day == meeting.day
+          and slot.start <= minute < slot.start + case.length
+      })
+
+      if is_taken or minute == meeting.ends {
+        if start < minute {
+          stretches.push(Stretch { day: meeting.day, start, minutes: minute - start })
+        }
+
+        start = minute + 1
+      }
+    }
+  }
+
+  stretches
+}
+
+// Waiting cases that go as one, and their advertised relatives. `first` is a position in the town.
+data Party { first: Size, waiting: List<Case>, advertised: List<Case> }
+
+fn parties_in(town: Town) -> List<Party> {
+  var parties = List<Party>()
+  for first, case in town.cases {
+    related = town.cases.filter(other => other.group == case.group)
+    waiting = related.filter(other => other.advertised is none)
+    if waiting.first()?.id == case.id {
+      advertised = related.filter(other => other.advertised is not none)
+      parties.push(Party { first, waiting, advertised })
+    }
+  }
+
+  parties
+}
+
+fn Party.minutes(self) -> Int { @waiting.sum(case => Int(case.length)) }
+
+// Where each party is heard, if it is.
+type Arrangement = List<Stretch?>
+
+fn all_arrangements(town: Town, parties: [Party], today: Day) -> List<Arrangement> {
+  stretches = stretches_in(town)
+  var arrangements: List<Arrangement> = [[]]
+  for party in parties {
+    allowed = stretches.filter(stretch => {
+      party.waiting.all(case => town.obstacle(case, stretch.day, today) is none)
+    })
+
+    var longer = List<Arrangement>()
+    for earlier in arrangements {
+      longer.push(earlier + [none])
+      for stretch in allowed {
+        var used = party.minutes()
+        for at, other in earlier {
+          if other == stretch { used += parties[at].minutes() }
+        }
+
+        if used <= stretch.minutes { longer.push(earlier + [stretch]) }
+      }
+    }
+
+    arrangements = longer
+  }
+
+  arrangements
+}
+
+// What's wrong with a calendar, the worst thing first. Each list is in order of filing, so the
+// least of these is the calendar that the rules call for.
+data Faults { is_left_off: List<Bool> = [], is_apart: List<Bool> = [] }
+
+Faults is Ordered
+
+fn faults_of(parties: [Party], arrangement: Arrangement) -> Faults {
+  var faults = Faults {}
+  for at, party in parties {
+    faults.is_left_off.push(arrangement[at] is none)
+    stretch = arrangement[at] else continue
+    faults.is_apart.push(not party.advertised.any(case => case.advertised?.day == stretch.day))
+  }
+
+  faults
+}
+
+fn scheduled(town: Town, parties: [Party], today: Day) -> Arrangement {
+  placements = schedule.place_cases(town, today)
+  stretches = stretches_in(town)
+  parties.map(party => {
+    slot = placements[party.first].slot() else return none
+    stretches.last_where(stretch => (stretch.day, stretch.start) <= (slot.day, Int(slot.start)))
+  })
+}
+
+// Its three evenings are crowded, and about half of its waiting cases have an advertised relative.
+fn crowded_town(edit rng: random.Rng) -> Town {
+  var town = sample_town([])
+  for meeting in town.meetings[..3] {
+    var start = Int(meeting.starts)
+    for _ in 0..rng.below(3) {
+      if rng.below(3) == 0 { start += 15 * (1 + rng.below(3)) }
+      var case = sample_case("advertised {town.cases.size}", rng.below(4))
+      case.length = Length(15 * (1 + rng.below(3)))
+      case.advertised = Slot { day: meeting.day, start: Minute(start) }
+      start += case.length
+      town.cases.push(case)
+    }
+
+    if rng.below(2) == 0 {
+      town.members[0].away.push(Span { first: meeting.day, last: meeting.day })
+    }
+  }
+
+  for n in 0..3 + rng.below(4) {
+    var case = sample_case("{n}", if rng.below(2) == 0 { rng.below(4) } else { 4 + n })
+    case.length = Length(15 * (1 + rng.below(5)))
+    if rng.below(3) == 0 { case.deadline = town.meetings[rng.below(2)].day }
+    if rng.below(5) == 0 { town.members[1].sits_out.add(case.id) }
+    town.cases.push(case)
+  }
+
+  rng.shuffle(edit town.cases)
+  town
+}
+
+test "no calendar is better than the one that's proposed" (seed: u64) {
+  set_time_limit(120s)
+  var rng = random.new(seed)
+  today = day("2027-01-07")
+  for _ in 0..10 {
+    town = crowded_town(edit rng)
+    parties = parties_in(town)
+    best = all_arrangements(town, parties, today).map(each => faults_of(parties, each)).min()
+    expect faults_of(parties, scheduled(town, parties, today)) == best
+  }
+}
