@@ -20,6 +20,9 @@
 5. An advertised hearing keeps its date and its time, whatever is filed later.
 6. Related applications that aren't advertised yet are heard back to back on one evening.
 7. A new hearing never overlaps another, or runs past the hour at which the meeting has to end.
+8. A companion, which is a waiting case with an advertised relative, is heard apart from it only if
+   it can't join without breaking a rule, costing a case its hearing, or displacing an earlier
+   companion.
 
 ## Other rules
 - Cases take the soonest evening that has room, in order of filing, and in the file's order for a
@@ -28,8 +31,10 @@
   an unrelated one.
 - In a very large backlog, the search for room may give up on a case. The plan then says so.
 - Being related goes both ways and along chains, even through a closed case.
-- A case whose relative is already advertised joins that evening if it can. Otherwise it's heard
-  apart, and the agenda says so.
+- Any number of proposed hearings move to let a companion join its relative's evening, but being a
+  companion has no bearing on who gets a hearing at all. The one filed first has first claim, and
+  the file's order breaks a tie. The agenda says when one is heard apart.
+- A companion with relatives on several evenings has joined if it's on any of them.
 - A hearing may be held on its deadline, and a notice may go out on its last safe date, even if
   that's today.
 - No notice goes out before its case is filed, or on the day of the hearing.

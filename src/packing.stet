@@ -11,26 +11,63 @@ pub type Outcome = placed(Size) | no_room | gave_up
 // How many bins a search may look at for one item. It bounds both time and memory.
 const usual_effort = 4_000_000
 
-type Packer { items: [Item], free: List<Int>, outcomes: List<Outcome> = [] }
+pub type Packer {
+  items: [Item],
+  effort: Int,
+  free: List<Int>,
+  allowed: List<List<Size>>,  // for each item, the choices that `settle` has left it
+  outcomes: List<Outcome> = [],
+}
 
-pub fn pack(capacities: [Int], items: [Item], effort: Int = usual_effort) -> List<Outcome> {
-  var packer = Packer { items, free: copy capacities }
-  for index, item in items {
+// Decides which items get a bin. Nothing that's done afterward changes that.
+pub fn Packer.new(capacities: [Int], items: [Item], effort: Int = usual_effort) -> Packer {
+  allowed = items.map(item => item.choices)
+  var packer = Packer { items, effort, free: copy capacities, allowed }
+  for index in 0..items.size {
     packer.outcomes.push(:no_room)
-    if item.choices.first_where(bin => packer.free[bin] >= item.size) is some(bin) {
-      packer.move(index, bin)
-    } else {
-      packer.make_room(index, effort)
-    }
+    packer.place(index)
   }
 
-  while packer.improve() {}
+  packer
+}
 
-  packer.outcomes
+// Moves an item to a bin of the lowest rank for which room can be made. From then on, others can
+// only move it to bins of that rank.
+pub fn Packer.settle<R: Ordered>(edit self, index: Size, rank: fn(Size) -> R) {
+  choices = copy @allowed[index]
+  while @outcomes[index] is :placed(current) {
+    @allowed[index] = choices.filter(bin => rank(bin) < rank(current))
+    @take_out(index)
+    @place(index)
+    if @outcomes[index] is not :placed(_) {
+      @allowed[index] = choices.filter(bin => rank(bin) == rank(current))
+      @move(index, current)
+      return
+    }
+  }
+}
+
+pub fn Packer.finish(take self) -> List<Outcome> {
+  while @improve() {}
+
+  @outcomes
+}
+
+fn Packer.place(edit self, index: Size) {
+  if @allowed[index].first_where(bin => @free[bin] >= @items[index].size) is some(bin) {
+    @move(index, bin)
+  } else {
+    @make_room(index)
+  }
+}
+
+fn Packer.take_out(edit self, index: Size) {
+  if @outcomes[index] is :placed(from) { @free[from] += @items[index].size }
+  @outcomes[index] = :no_room
 }
 
 fn Packer.move(edit self, index: Size, bin: Size) {
-  if @outcomes[index] is :placed(from) { @free[from] += @items[index].size }
+  @take_out(index)
   @free[bin] -= @items[index].size
   @outcomes[index] = :placed(bin)
 }
@@ -59,28 +96,33 @@ fn Packer.neighborhood(self, newcomer: Size) -> (List<Size>, List<Size>) {
 
   var movers: List<Size> = [newcomer], bins = Set<Size>(), done = 0
   while done < movers.size {
-    for bin in @items[movers[done]].choices {
+    for bin in @allowed[movers[done]] {
       if bins.add(bin) { movers.extend(contents[bin]) }
     }
 
     done += 1
   }
 
-  (movers.sorted_by(index => (@items[index].last_choice(), index)), bins.keys().sorted())
+  // Those that have been narrowed down go first, so that the rest are fitted around them.
+  movers.sort_by(index => {
+    (@allowed[index].size == @items[index].choices.size, @items[index].last_choice(), index)
+  })
+
+  (movers, bins.keys().sorted())
 }
 
 fn Item.last_choice(self) -> Size {
   @choices.max() else panic("an item with no choices can't move")
 }
 
-fn Packer.make_room(edit self, newcomer: Size, effort: Int) {
-  if @items[newcomer].choices.is_empty() { return }
+fn Packer.make_room(edit self, newcomer: Size) {
+  if @allowed[newcomer].is_empty() { return }
   (movers, bins) = @neighborhood(newcomer)
 
   // The search numbers these bins from 0. Each mover tries the one that it's in first.
   var free = bins.map(bin => @free[bin]), items = List<Item>()
   for index in movers {
-    var choices = copy @items[index].choices
+    var choices = copy @allowed[index]
     if @outcomes[index] is :placed(current) {
       choices.sort_by(bin => bin != current)
       free[position(bins, current)] += @items[index].size
@@ -89,7 +131,7 @@ fn Packer.make_room(edit self, newcomer: Size, effort: Int) {
     items.push(Item { size: @items[index].size, choices: choices.map(bin => position(bins, bin)) })
   }
 
-  var search = Search.new(items, free, effort)
+  var search = Search.new(items, free, @effort)
   if search.place_from(0) {
     for at, index in movers { @move(index, bins[search.chosen[at]]) }
   } else if search.effort < 0 {

@@ -2,6 +2,10 @@ import random
 
 fn item(size: Int, take choices: List<Size>) -> Item { Item { size, choices } }
 
+fn pack(capacities: [Int], items: [Item], effort: Int = usual_effort) -> List<Outcome> {
+  Packer(capacities, items, effort).finish()
+}
+
 test "each item gets its best bin that has room" {
   expect pack([60, 60], [item(40, [0, 1]), item(40, [0, 1]), item(20, [1, 0]), item(5, [])])
     == [:placed(0), :placed(1), :placed(1), :no_room]
@@ -14,6 +18,13 @@ test "items move along to make room for one that has no other bin" {
 
 test "a search that's cut short says so" {
   expect pack([60, 60], [item(60, [0, 1]), item(60, [0])], effort: 1) == [:placed(0), :gave_up]
+}
+
+test "an item keeps its bin if the search for a better one is cut short" {
+  items = [item(60, [0, 1]), item(60, [0, 1])]
+  var packer = Packer([60, 60], items, effort: 1)
+  packer.settle(1, bin => bin)
+  expect packer.finish() == [:placed(0), :placed(1)]
 }
 
 // Tries every arrangement.

@@ -1,7 +1,7 @@
 // Builds the agendas, by fitting each group of related cases into the time that's still free.
 import ./audit
 import ./days { Day }
-import ./packing { Item }
+import ./packing { Item, Outcome, Packer }
 import ./town { Case, Meeting, Minute, Slot, Town }
 
 // A case is `undecided` if the search for room was given up.
@@ -18,16 +18,22 @@ pub fn Placement.slot(self) -> Slot? {
 // the hearings on either side.
 data Gap { day: Day, start: Int, end: Int, after: Size?, before: Size? }
 
-// Related cases that aren't advertised yet. `cases` are positions in the town's list.
-pub data Group { number: Size, cases: List<Size> }
+// Related cases that aren't advertised yet. `cases` are positions in the town's list, and `joins`
+// has the days on which their other relatives are advertised.
+pub data Group { number: Size, cases: List<Size> = [], joins: List<Day> = [] }
 
 // The groups are in the order of their first filings.
 pub fn waiting_groups(town: Town) -> List<Group> {
   var groups = Map<Size, Group>()
   for index, case in town.cases {
     if case.advertised is none {
-      groups.get_or_insert(case.group, Group { number: case.group, cases: [] }).cases.push(index)
+      groups.get_or_insert(case.group, Group { number: case.group }).cases.push(index)
     }
+  }
+
+  for case in town.cases {
+    slot = case.advertised else continue
+    if edit groups.get(case.group) is some(group) { group.joins.push(slot.day) }
   }
 
   groups.values()
@@ -77,14 +83,28 @@ fn Group.choices(self, town: Town, gaps: [Gap], today: Day) -> List<Size> {
     }
   }
 
-  joined =
-    town.cases.filter_map(case => if case.group == @number { case.advertised?.day } else { none })
-  choices.sorted_by(at => (not joined.has(gaps[at].day), @rank_in(gaps[at]) == 1))
+  choices.sorted_by(at => (@is_apart_in(gaps[at]), @rank_in(gaps[at]) == 1))
 }
+
+fn Group.is_apart_in(self, gap: Gap) -> Bool { not @joins.has(gap.day) }
 
 // A group goes first or last in a gap if that puts it beside a related hearing.
 fn Group.rank_in(self, gap: Gap) -> Int {
   if gap.after == @number { 0 } else if gap.before == @number { 2 } else { 1 }
+}
+
+// Decides who is heard at all, and then who joins an advertised relative. Each step goes in order
+// of filing, and can't undo the one before it.
+fn choose_gaps(town: Town, groups: [Group], gaps: [Gap], today: Day) -> List<Outcome> {
+  items = groups.map(group => Item {
+    size: group.length(town),
+    choices: group.choices(town, gaps, today),
+  })
+
+  var packer = Packer(gaps.map(gap => gap.end - gap.start), items)
+  for index, group in groups { packer.settle(index, at => group.is_apart_in(gaps[at])) }
+
+  packer.finish()
 }
 
 // Returns a placement for each of the town's cases. An advertised one is left for the caller.
@@ -93,13 +113,7 @@ fn propose(town: Town, today: Day) -> List<Placement> {
     .filter(meeting => meeting.day >= today)
     .flat_map(meeting => gaps_in(meeting, town.cases))
   groups = waiting_groups(town)
-  outcomes = packing.pack(
-    gaps.map(gap => gap.end - gap.start),
-    groups.map(group => Item {
-      size: group.length(town),
-      choices: group.choices(town, gaps, today),
-    }),
-  )
+  outcomes = choose_gaps(town, groups, gaps, today)
 
   var placements = List.filled(town.cases.size, Placement.left_off)
   var contents = List.filled(gaps.size, List<Group>())
