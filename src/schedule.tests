@@ -52,6 +52,12 @@ test "an advertised case doesn't, even if the newer one then misses its deadline
   expect agenda(sample_town(cases)) == ["01-26 7:00 pm", "01-26 8:00 pm", "off"]
 }
 
+test "the later filing gives way, even if its deadline is the nearer" {
+  later = Case { ..sample_case("B", 1), deadline: day("2027-02-09") }
+  expect agenda(sample_town([sample_case("A", 0), later, urgent("C", 2)]))
+    == ["01-26 7:00 pm", "02-09 7:00 pm", "01-26 8:00 pm"]
+}
+
 test "a case fills the time before an advertised one only if it fits" {
   short = Case { ..sample_case("C", 2), length: 30 }
   cases = [advertised("A", 0, "2027-01-26", 19 * 60 + 30), sample_case("B", 1), short]
@@ -63,6 +69,30 @@ test "a case joins a related one that's advertised, if there's room" {
   expect agenda(sample_town([first, Case { ..sample_case("B", 0), length: 30 }]))[1]
     == "02-09 7:00 pm"
   expect agenda(sample_town([first, sample_case("B", 0)]))[1] == "01-26 7:00 pm"
+}
+
+fn taking(minutes: Length, take case: Case) -> Case { Case { ..case, length: minutes } }
+
+test "the later filing gives way to a companion, even if its deadline is the nearer" {
+  cases = [
+    taking(30, advertised("A", 0, "2027-01-26", 19 * 60)),
+    taking(45, sample_case("B", 1)),
+    taking(45, Case { ..sample_case("D", 2), deadline: day("2027-02-09") }),
+    taking(30, sample_case("C", 0)),
+  ]
+  expect agenda(sample_town(cases))
+    == ["01-26 7:00 pm", "01-26 8:00 pm", "02-09 7:00 pm", "01-26 7:30 pm"]
+}
+
+test "nobody is put off for a companion if all fit around the advertised hearing" {
+  cases = [
+    taking(15, advertised("A", 0, "2027-01-26", 20 * 60)),
+    taking(45, sample_case("B", 1)),
+    taking(30, sample_case("D", 2)),
+    taking(30, sample_case("C", 0)),
+  ]
+  expect agenda(sample_town(cases))
+    == ["01-26 8:00 pm", "01-26 8:15 pm", "01-26 7:00 pm", "01-26 7:30 pm"]
 }
 
 fn random_town(edit rng: random.Rng) -> Town {
