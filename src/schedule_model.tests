@@ -9,6 +9,12 @@ import ./town { Case, Length, Minute, Slot, Span, Town }
 // A run of a meeting's minutes that no advertised hearing takes.
 data Stretch { day: Day, start: Int, minutes: Int }
 
+fn Stretch.touches(self, case: Case) -> Bool {
+  case.advertised is some(slot)
+    and slot.day == @day
+    and (slot.start + case.length == @start or slot.start == @start + @minutes)
+}
+
 fn stretches_in(town: Town) -> List<Stretch> {
   var stretches = List<Stretch>()
   for meeting in town.meetings {
@@ -84,7 +90,12 @@ fn all_arrangements(town: Town, parties: [Party], today: Day) -> List<Arrangemen
 
 // What's wrong with a calendar, the worst thing first. Each list is in order of filing, so the
 // least of these is the calendar that the rules call for.
-data Faults { is_left_off: List<Bool> = [], is_apart: List<Bool> = [] }
+data Faults {
+  is_left_off: List<Bool> = [],
+  is_apart: List<Bool> = [],
+  evenings: List<(Bool, Day)> = [],  // The Bool is false for a stretch that's next to a relative.
+  starts: List<Int> = [],
+}
 
 Faults is Ordered
 
@@ -94,6 +105,8 @@ fn faults_of(parties: [Party], arrangement: Arrangement) -> Faults {
     faults.is_left_off.push(arrangement[at] is none)
     stretch = arrangement[at] else continue
     faults.is_apart.push(not party.advertised.any(case => case.advertised?.day == stretch.day))
+    faults.evenings.push((not party.advertised.any(case => stretch.touches(case)), stretch.day))
+    faults.starts.push(stretch.start)
   }
 
   faults
