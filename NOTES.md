@@ -25,8 +25,11 @@
    companion.
 
 ## Other rules
-- Cases take the soonest evening that has room, in order of filing, and in the file's order for a
-  tie. Related cases queue as of the first of them.
+- Once companions have joined, cases take the soonest evening that has room, in order of filing, and
+  in the file's order for a tie. So where either of two could give way, whether to a companion or to
+  a nearer deadline, the later filing does. Related cases queue as of the first of them.
+- Where advertised hearings split an evening's free time, the evening has room for a case if earlier
+  filings can make it by taking another stretch of the same evening.
 - A proposed hearing may move to make room for a newer case, but is never put off the calendar for
   an unrelated one.
 - In a very large backlog, the search for room may give up on a case. The plan then says so.
@@ -34,7 +37,8 @@
 - Any number of proposed hearings move to let a companion join its relative's evening, but being a
   companion has no bearing on who gets a hearing at all. The one filed first has first claim, and
   the file's order breaks a tie. The agenda says when one is heard apart.
-- A companion with relatives on several evenings has joined if it's on any of them.
+- A companion with relatives on several evenings has joined if it's on any of them. It takes free
+  time that's next to a relative before any other, and otherwise the soonest.
 - A hearing may be held on its deadline, and a notice may go out on its last safe date, even if
   that's today.
 - No notice goes out before its case is filed, or on the day of the hearing.

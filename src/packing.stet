@@ -8,7 +8,7 @@ pub data Item { size: Int, choices: List<Size> }
 // With `gave_up`, there were too many arrangements to tell.
 pub type Outcome = placed(Size) | no_room | gave_up
 
-// How many bins a search may look at for one item. It bounds both time and memory.
+// How many bins one search may look at. It bounds both time and memory.
 const usual_effort = 4_000_000
 
 pub type Packer {
@@ -72,7 +72,8 @@ fn Packer.move(edit self, index: Size, bin: Size) {
   @outcomes[index] = :placed(bin)
 }
 
-// Moves items into better bins, where a rearrangement has left room. Returns whether any moved.
+// Moves items into better bins, where a rearrangement has left room that `settle` didn't claim, as
+// when it gave up. Returns whether any moved.
 fn Packer.improve(edit self) -> Bool {
   var moved = false
   for index, item in @items {

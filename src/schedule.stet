@@ -83,18 +83,20 @@ fn Group.choices(self, town: Town, gaps: [Gap], today: Day) -> List<Size> {
     }
   }
 
-  choices.sorted_by(at => (@is_apart_in(gaps[at]), @rank_in(gaps[at]) == 1))
+  choices.sorted_by(at => (@is_apart_in(gaps[at]), not @has_neighbor_in(gaps[at])))
 }
 
 fn Group.is_apart_in(self, gap: Gap) -> Bool { not @joins.has(gap.day) }
+
+fn Group.has_neighbor_in(self, gap: Gap) -> Bool { gap.after == @number or gap.before == @number }
 
 // A group goes first or last in a gap if that puts it beside a related hearing.
 fn Group.rank_in(self, gap: Gap) -> Int {
   if gap.after == @number { 0 } else if gap.before == @number { 2 } else { 1 }
 }
 
-// Decides who is heard at all, and then who joins an advertised relative. Each step goes in order
-// of filing, and can't undo the one before it.
+// Decides who is heard at all, then who joins an advertised relative, then the evenings, and then
+// the gaps within them. Each step goes in order of filing, and can't undo the ones before it.
 fn choose_gaps(town: Town, groups: [Group], gaps: [Gap], today: Day) -> List<Outcome> {
   items = groups.map(group => Item {
     size: group.length(town),
@@ -103,6 +105,11 @@ fn choose_gaps(town: Town, groups: [Group], gaps: [Gap], today: Day) -> List<Out
 
   var packer = Packer(gaps.map(gap => gap.end - gap.start), items)
   for index, group in groups { packer.settle(index, at => group.is_apart_in(gaps[at])) }
+  for index, group in groups {
+    packer.settle(index, at => (not group.has_neighbor_in(gaps[at]), gaps[at].day))
+  }
+
+  for index in 0..groups.size { packer.settle(index, at => at) }
 
   packer.finish()
 }
