@@ -1,13 +1,7 @@
 # Notes
 
 ## Open questions
-- **What if an advertised hearing can no longer go ahead,** because a member is now away or a notice
-  was missed? SPEC.md wants enough members at each hearing, and also that an advertised one stays
-  put. It stays, and is flagged on every run until the clerk mends the cause or takes it off.
-- **What if related applications can only meet their deadlines apart?** They aren't split. All of
-  them are left off and flagged, and the clerk may remove the link or enter an agreed deadline.
-- **Who waits when the evenings are full?** The application that was filed last, even if its
-  deadline is the nearest.
+None.
 
 ## Rules that must always hold
 1. No case is put on an evening when too few members can vote on it. A member who is away, or who
@@ -23,6 +17,12 @@
 8. A companion, which is a waiting case with an advertised relative, is heard apart from it only if
    it can't join without breaking a rule, costing a case its hearing, or displacing an earlier
    companion.
+9. An advertised hearing that can no longer go ahead, because a member is now away or a notice was
+   missed, stays put. It's flagged on every run until the clerk mends the cause or takes it off.
+10. Related applications that can only meet their deadlines apart aren't split. All of them are left
+    off and flagged, and the clerk may remove the link or enter an agreed deadline.
+11. When the evenings are full, the application that was filed last waits, even if its deadline is
+    the nearest.
 
 ## Other rules
 - Once companions have joined, cases take the soonest evening that has room, in order of filing, and
