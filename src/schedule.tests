@@ -95,6 +95,15 @@ test "nobody is put off for a companion if all fit around the advertised hearing
     == ["01-26 8:00 pm", "01-26 8:15 pm", "01-26 7:00 pm", "01-26 7:30 pm"]
 }
 
+test "a companion comes just before a relative that's advertised for after hours" {
+  cases = [
+    taking(45, advertised("E", 1, "2027-01-26", 19 * 60 + 45)),
+    advertised("A", 0, "2027-01-26", 21 * 60 + 15),
+    taking(30, sample_case("C", 0)),
+  ]
+  expect agenda(sample_town(cases))[2] == "01-26 8:30 pm"
+}
+
 fn random_town(edit rng: random.Rng) -> Town {
   var town = sample_town([])
   for n in 0..rng.below(12) {

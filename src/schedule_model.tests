@@ -9,10 +9,14 @@ import ./town { Case, Length, Minute, Slot, Span, Town }
 // A run of a meeting's minutes that no advertised hearing takes.
 data Stretch { day: Day, start: Int, minutes: Int }
 
-fn Stretch.touches(self, case: Case) -> Bool {
-  case.advertised is some(slot)
-    and slot.day == @day
-    and (slot.start + case.length == @start or slot.start == @start + @minutes)
+// Whether `case` is advertised for that evening, with no other advertised hearing in between.
+fn Stretch.is_next_to(self, case: Case, town: Town) -> Bool {
+  slot = case.advertised else return false
+  slot.day == @day and not town.cases.any(other => {
+    other.advertised is some(between)
+      and between.day == @day
+      and min(@start, slot.start) < between.start < max(@start, slot.start)
+  })
 }
 
 fn stretches_in(town: Town) -> List<Stretch> {
@@ -99,13 +103,14 @@ data Faults {
 
 Faults is Ordered
 
-fn faults_of(parties: [Party], arrangement: Arrangement) -> Faults {
+fn faults_of(town: Town, parties: [Party], arrangement: Arrangement) -> Faults {
   var faults = Faults {}
   for at, party in parties {
     faults.is_left_off.push(arrangement[at] is none)
     stretch = arrangement[at] else continue
     faults.is_apart.push(not party.advertised.any(case => case.advertised?.day == stretch.day))
-    faults.evenings.push((not party.advertised.any(case => stretch.touches(case)), stretch.day))
+    has_neighbor = party.advertised.any(case => stretch.is_next_to(case, town))
+    faults.evenings.push((not has_neighbor, stretch.day))
     faults.starts.push(stretch.start)
   }
 
@@ -159,7 +164,7 @@ test "no calendar is better than the one that's proposed" (seed: u64) {
   for _ in 0..10 {
     town = crowded_town(edit rng)
     parties = parties_in(town)
-    best = all_arrangements(town, parties, today).map(each => faults_of(parties, each)).min()
-    expect faults_of(parties, scheduled(town, parties, today)) == best
+    best = all_arrangements(town, parties, today).map(each => faults_of(town, parties, each)).min()
+    expect faults_of(town, parties, scheduled(town, parties, today)) == best
   }
 }
