@@ -63,3 +63,14 @@ timed 1 plan
 timed 1 notices
 timed 0 advertise 2027-02-09
 timed 0 sent 2027-02-09 mail
+
+# In that backlog, a case trades evenings to join a relative, and nobody loses a hearing by it.
+printf 'case anchor\n  kind: variance\n  filed: 2026-12-17\n  advertised: 2027-02-02 at 7:00 pm\n' >> town
+proposed() { awk '/\[proposed\]/ { print $3 }'; }
+timed 1 plan
+proposed < out | sort > before
+companion=$(sed '/^Tue 2027-02-23:/,$d' out | proposed | tail -n 1)  # the last on February 16
+echo "  related: $companion" >> town
+timed 1 plan
+proposed < out | sort | diff before -
+grep -q "related to $companion\$" out
