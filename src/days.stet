@@ -108,15 +108,19 @@ proof fn split_off_last(period: Period, office: Calendar, first: Day, last: Day)
       + Int(period.counts_from(office, first, last) and period.ends.counts_last)
 }
 
+// Whether `end` is the first day that completes the count of a period that starts on `first`.
+pub spec fn Period.runs_out_on(self, office: Calendar, first: Day, end: Day) -> Bool {
+  first <= end
+    and @counted(office, first, end) >= @days
+    and every day in first..end { @counted(office, first, day) < @days }
+}
+
 // The day on which this period runs out, if it starts on `first`. It's none after the year 9999.
 pub fn Period.end(self, office: Calendar, first: Day) -> Day? {
-  claim if result is some(end) {
-    first <= end
-      and @counted(office, first, end) >= @days
-      and every day in first..end { @counted(office, first, day) < @days }
+  claim if result is some(end) { @runs_out_on(office, first, end) }
+  claim if result is none {
+    every day in first..last_day + 1 { @counted(office, first, day) < @days }
   }
-
-  claim if result is none { @counted(office, first, last_day) < @days }
 
   var before = 0  // The days that have been counted before `day`.
   for day in first..last_day + 1 {
@@ -138,17 +142,29 @@ pub table Roll | words: Str {
   stay         | "same day"
 }
 
+// Whether a period that runs out on `end` has its deadline on `deadline`.
+pub spec fn Roll.moves(self, office: Calendar, end: Day, deadline: Day) -> Bool {
+  match self {
+    :stay => deadline == end
+    :forward => end <= deadline
+      and office.has(deadline)
+      and every day in end..deadline { not office.has(day) }
+    :backward => deadline <= end
+      and office.has(deadline)
+      and every day in deadline + 1..end + 1 { not office.has(day) }
+  }
+}
+
 // It's none if the calendar has no business day in that direction.
 pub fn Roll.apply(self, office: Calendar, deadline: Day) -> Day? {
   claim if self is :stay or office.has(deadline) { result == deadline }
-  claim if self is :forward and result is some(moved) {
-    deadline <= moved and office.has(moved) and every day in deadline..moved { not office.has(day) }
-  }
-
-  claim if self is :backward and result is some(moved) {
-    moved <= deadline
-      and office.has(moved)
-      and every day in moved + 1..deadline + 1 { not office.has(day) }
+  claim if result is some(moved) { @moves(office, deadline, moved) }
+  claim if result is none {
+    every day: Day {
+      if office.has(day) {
+        if self is :forward { day < deadline } else { day > deadline }
+      }
+    }
   }
 
   var day = deadline

@@ -39,3 +39,11 @@ test "a deadline on a closed day moves as the town says" {
     == [day("2027-01-19"), day("2027-01-15"), day("2027-01-16")]
   expect each(Roll.all).apply(office(), day("2027-01-15")) == day("2027-01-15")
 }
+
+test "a deadline has nowhere to move only at the end of the calendar" {
+  mondays = Calendar { weekdays: [:monday], exceptions: Set() }
+  expect Roll.forward.apply(mondays, day("9999-12-26")) == day("9999-12-27")
+  expect Roll.forward.apply(mondays, day("9999-12-28")) is none
+  expect Roll.backward.apply(mondays, day("0000-01-04")) == day("0000-01-03")
+  expect Roll.backward.apply(mondays, day("0000-01-02")) is none
+}

@@ -103,6 +103,16 @@ fn is_open(section: Section) -> Bool {
 }
 
 fn read_case(section: Section, group: Size, rules: Rulebook, meetings: [Meeting]) -> Case {
+  // A case has its own kind's rules, and a deadline that's counted from its own filing.
+  claim if succeeds {
+    result.kind == section.required("kind").value
+      and result.filed == values.day(section.required("filed"))
+      and rules.kinds.get(result.kind) is some(kind)
+      and result.voters_needed == kind.voters_needed
+      and identical(result.notices, kind.notices)
+      and result.deadline == read_deadline(section, result.filed, kind, rules)
+  }
+
   kind_field = section.required("kind")
   kind = rules.kinds.get(kind_field.value) else fail unknown(kind_field, "kind")
   filed = values.day(section.required("filed"))
@@ -138,7 +148,28 @@ fn read_case(section: Section, group: Size, rules: Rulebook, meetings: [Meeting]
 
 pub const how_to_start_over = "To set a new date, delete the case's 'advertised' and 'sent' lines."
 
+spec fn is_deadline(kind: Kind, rules: Rulebook, filed: Day, end: Day, deadline: Day) -> Bool {
+  kind.heard_within.runs_out_on(rules.office, filed, end)
+    and rules.roll.moves(rules.office, end, deadline)
+}
+
 fn read_deadline(section: Section, filed: Day, kind: Kind, rules: Rulebook) -> Day {
+  // An agreed deadline is taken as it's written, and is refused only if it's before the filing.
+  claim if section.optional("deadline") returns some(field) and values.day(field) returns agreed {
+    if agreed < filed { fails } else { succeeds and result == agreed }
+  }
+
+  // Any other is the day that the kind's period runs out, moved as the town says.
+  claim if section.optional("deadline") returns none {
+    if succeeds {
+      any end: Day { is_deadline(kind, rules, filed, end, result) }
+    } else {
+      every end: Day {
+        every day: Day { not is_deadline(kind, rules, filed, end, day) }
+      }
+    }
+  }
+
   if section.optional("deadline") is some(field) {
     agreed = values.day(field)
     if agreed < filed { fail field.mistake("this is before the case was filed") }
