@@ -108,6 +108,49 @@ proof fn split_off_last(period: Period, office: Calendar, first: Day, last: Day)
       + Int(period.counts_from(office, first, last) and period.ends.counts_last)
 }
 
+// A period that starts sooner or ends later never counts fewer days.
+pub proof fn longer_counts_more(
+  period: Period,
+  office: Calendar,
+  first: Day,
+  last: Day,
+  sooner: Day,
+  later: Day,
+) {
+  require sooner <= first, last <= later
+  decreases first - sooner + later - last
+  claim period.counted(office, first, last) <= period.counted(office, sooner, later)
+
+  if sooner < first {
+    start_sooner(period, office, first, last)
+    longer_counts_more(period, office, first - 1, last, sooner, later)
+  } else if last < later {
+    end_later(period, office, first, last)
+    longer_counts_more(period, office, first, last + 1, sooner, later)
+  }
+}
+
+proof fn start_sooner(period: Period, office: Calendar, first: Day, last: Day) {
+  require Day.of(first - 1) is not none
+  claim period.counted(office, first, last) <= period.counted(office, first - 1, last)
+
+  if first <= last {
+    prove range_list(first - 1, last + 1) == [first - 1] + range_list(first, last + 1)
+    prove period.counted(office, first, last)
+      <= range_list(first, last + 1).count(day => period.is_counted(office, first - 1, last, day))
+  }
+}
+
+proof fn end_later(period: Period, office: Calendar, first: Day, last: Day) {
+  require last < last_day
+  claim period.counted(office, first, last) <= period.counted(office, first, last + 1)
+
+  if first <= last {
+    split_off_last(period, office, first, last)
+    split_off_last(period, office, first, last + 1)
+  }
+}
+
 // Whether `end` is the first day that completes the count of a period that starts on `first`.
 pub spec fn Period.runs_out_on(self, office: Calendar, first: Day, end: Day) -> Bool {
   first <= end

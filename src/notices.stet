@@ -206,12 +206,48 @@ fn Newspaper.runs_from(self, first: Day, runs: Runs, hearing: Day) -> List<Day>?
 
 // The first business day on which the office may mail or post this notice, if the rules have one.
 pub fn Notice.first_safe_day(self, office: Calendar, filed: Day, hearing: Day) -> Day? {
+  // It's the first business day since the filing that isn't too long before the hearing.
+  claim if result is some(earliest) {
+    @at_most is not none and filed <= earliest < hearing and office.has(earliest)
+  }
+
+  claim if @at_most is some(most) {
+    every day in filed..hearing {
+      if office.has(day) {
+        (most.counted(office, day, hearing) <= most.days)
+          == (result is some(earliest) and earliest <= day)
+      }
+    }
+  }
+
   period = try @at_most
   var earliest: Day? = none
   for day in reverse filed..hearing {
+    prove every sooner in filed..day {
+      period.counted(office, day, hearing) <= period.counted(office, sooner, hearing)
+    } by {
+      days.longer_counts_more(period, office, day, hearing, sooner, hearing)
+    }
+
     if not period.covers(office, day, hearing) { break }
     if office.has(day) { earliest = day }
   }
 
   earliest
+}
+
+// A clerk who mails or posts a notice between the two dates that she's given is never too early or
+// too late, and no other business day will do.
+pub proof fn window_is_exact(notice: Notice, office: Calendar, filed: Day, hearing: Day, day: Day) {
+  require notice.newspaper is none, office.has(day)
+  claim notice.is_timely(office, filed, [day], hearing)
+    == (notice.last_safe(office, filed, hearing) is some(timing)
+      and (notice.first_safe_day(office, filed, hearing) else filed) <= day <= timing.send_by)
+
+  if notice.last_safe(office, filed, hearing) is some(timing) and day <= timing.send_by {
+    days.longer_counts_more(notice.at_least, office, timing.send_by, hearing, day, hearing)
+    if notice.runs.last_at_least is some(least) {
+      days.longer_counts_more(least, office, timing.send_by, hearing, day, hearing)
+    }
+  }
 }

@@ -48,6 +48,12 @@ test "a notice may have an earliest day too" {
   expect last_safe(weekend, "2027-02-09") == "never"
 }
 
+test "a notice's earliest day is never before the filing" {
+  sign = Notice { name: "sign", at_least: calendar_days(10), at_most: calendar_days(30) }
+  expect sign.first_safe_day(office(), day("2027-01-16"), day("2027-02-09")) == day("2027-01-19")
+  expect sign.first_safe_day(office(), day("2027-02-10"), day("2027-02-09")) is none
+}
+
 test "an ad is ordered in time for the newspaper's last suitable issues" {
   expect last_safe(weekly_ad(), "2027-02-09") == "Tue 2027-01-19: Thu 2027-01-21, Thu 2027-01-28"
   expect last_safe(weekly_ad(), "2027-02-11") == "Tue 2027-01-26: Thu 2027-01-28, Thu 2027-02-04"
