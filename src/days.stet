@@ -1,4 +1,6 @@
 // Counts days in the ways that a town's rules may ask for.
+part proofs/days
+
 import time
 
 pub type Day = time.DayNumber
@@ -89,66 +91,6 @@ pub fn Period.has_passed(self, office: Calendar, first: Day, last: Day) -> Bool 
 // Whether `last` is at most this long after `first`.
 pub fn Period.covers(self, office: Calendar, first: Day, last: Day) -> Bool {
   @count(office, first, last) <= @days
-}
-
-// The days before `stop` that the rule counts, if the period goes on to `stop` or beyond.
-spec fn Period.counted_before(self, office: Calendar, first: Day, stop: Int) -> Int {
-  range_list(first, stop).count(day => @counts_from(office, first, day))
-}
-
-spec fn Period.counts_from(self, office: Calendar, first: Day, day: Int) -> Bool {
-  (day != first or @ends.counts_first) and (@unit is :calendar or is_business_day(office, day))
-}
-
-// Only a period's last day is counted differently when the period goes on.
-proof fn split_off_last(period: Period, office: Calendar, first: Day, last: Day) {
-  require first <= last
-  claim period.counted(office, first, last)
-    == period.counted_before(office, first, last)
-      + Int(period.counts_from(office, first, last) and period.ends.counts_last)
-}
-
-// A period that starts sooner or ends later never counts fewer days.
-pub proof fn longer_counts_more(
-  period: Period,
-  office: Calendar,
-  first: Day,
-  last: Day,
-  sooner: Day,
-  later: Day,
-) {
-  require sooner <= first, last <= later
-  decreases first - sooner + later - last
-  claim period.counted(office, first, last) <= period.counted(office, sooner, later)
-
-  if sooner < first {
-    start_sooner(period, office, first, last)
-    longer_counts_more(period, office, first - 1, last, sooner, later)
-  } else if last < later {
-    end_later(period, office, first, last)
-    longer_counts_more(period, office, first, last + 1, sooner, later)
-  }
-}
-
-proof fn start_sooner(period: Period, office: Calendar, first: Day, last: Day) {
-  require Day.of(first - 1) is not none
-  claim period.counted(office, first, last) <= period.counted(office, first - 1, last)
-
-  if first <= last {
-    prove range_list(first - 1, last + 1) == [first - 1] + range_list(first, last + 1)
-    prove period.counted(office, first, last)
-      <= range_list(first, last + 1).count(day => period.is_counted(office, first - 1, last, day))
-  }
-}
-
-proof fn end_later(period: Period, office: Calendar, first: Day, last: Day) {
-  require last < last_day
-  claim period.counted(office, first, last) <= period.counted(office, first, last + 1)
-
-  if first <= last {
-    split_off_last(period, office, first, last)
-    split_off_last(period, office, first, last + 1)
-  }
 }
 
 // Whether `end` is the first day that completes the count of a period that starts on `first`.

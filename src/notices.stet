@@ -1,4 +1,6 @@
 // Works backward from a hearing to the last day on which each of its notices can go out.
+part proofs/notices
+
 import ./days { Calendar, Day, Period }
 
 pub data Newspaper { name: Text, issues: Calendar, copy_due: Period }
@@ -19,7 +21,7 @@ pub data Notice {
   at_most: Period? = none,       // likewise
   newspaper: Newspaper? = none,  // Without one, the office mails or posts it.
   runs: Runs = Runs {},
-}
+} where newspaper is not none or runs.count == 1
 
 // The clerk has to act by `send_by` for the notice to appear on these days.
 pub data Timing { send_by: Day, appears: List<Day> }
@@ -92,6 +94,9 @@ pub spec fn Notice.is_safe(
 // Judges the days on which this notice appears, whether they're planned or already past.
 pub fn Notice.defect(self, office: Calendar, filed: Day, appears: [Day], hearing: Day) -> Defect? {
   claim (result is none) == @is_timely(office, filed, appears, hearing)
+  claim if result is some(:too_early) {
+    @at_most is some(most) and most.counted(office, appears[0], hearing) > most.days
+  }
 
   if appears.size != @runs.count { return :wrong_count }
   first = appears[0]
@@ -121,6 +126,13 @@ pub fn Notice.last_safe(self, office: Calendar, filed: Day, hearing: Day) -> Tim
   // Whatever the rules are, nobody first hears of a hearing on its own day or after it.
   claim if result is some(timing) { timing.send_by < hearing }
 
+  // If there's any safe way to give the notice, one is found, and none lets the clerk act later.
+  claim every other: Timing {
+    if @is_safe(office, filed, other, hearing) {
+      result is some(timing) and other.send_by <= timing.send_by
+    }
+  }
+
   // The office can't mail or post it in time on any later day.
   claim if @newspaper is none {
     every day in filed..hearing {
@@ -131,12 +143,28 @@ pub fn Notice.last_safe(self, office: Calendar, filed: Day, hearing: Day) -> Tim
   }
 
   if @newspaper is some(paper) { return @last_safe_ad(paper, office, filed, hearing) }
+  prove every other: Timing {
+    if @is_safe(office, filed, other, hearing) {
+      other.send_by < hearing and @is_timely(office, filed, [other.send_by], hearing)
+    }
+  }
+
   day = try @last_safe_day(office, filed, hearing)
   Timing { send_by: day, appears: [day] }
 }
 
 // A notice that the office mails or posts counts from the day that it goes out.
 fn Notice.last_safe_day(self, office: Calendar, filed: Day, hearing: Day) -> Day? {
+  claim if result is some(last) {
+    office.has(last) and @is_timely(office, filed, [last], hearing)
+  }
+
+  claim every day in filed..hearing {
+    if office.has(day) and @is_timely(office, filed, [day], hearing) {
+      result is some(last) and day <= last
+    }
+  }
+
   for day in reverse filed..hearing {
     if office.has(day) and @defect(office, filed, [day], hearing) is none { return day }
   }
@@ -153,9 +181,57 @@ fn Notice.last_safe_ad(
 ) -> Timing? {
   proved require identical(@newspaper, some(paper))
   claim if result is some(timing) { @is_safe(office, filed, timing, hearing) }
+  claim every other: Timing {
+    if @is_safe(office, filed, other, hearing) {
+      result is some(timing) and other.send_by <= timing.send_by
+    }
+  }
 
   for first in reverse filed..hearing {
+    invariant every other: Timing {
+      if @is_safe(office, filed, other, hearing) { other.appears[0] < first }
+    }
+
+    prove every other: Timing {
+      if @is_safe(office, filed, other, hearing) { paper.can_run(@runs, other.appears, hearing) }
+    } by {
+      safe_can_run(self, paper, office, filed, other, hearing)
+    }
+
     appears = paper.runs_from(first, @runs, hearing) else continue
+    prove every other: Timing {
+      if @is_safe(office, filed, other, hearing) and other.appears[0] == first {
+        @is_timely(office, filed, appears, hearing)
+      }
+    } by {
+      finishing_sooner_is_timely(self, paper, office, filed, other.appears, appears, hearing)
+    }
+
+    prove every other: Timing {
+      if @is_safe(office, filed, other, hearing) {
+        paper.copy_due.counted(office, other.send_by, first) >= paper.copy_due.days
+      }
+    } by {
+      days.longer_counts_more(
+        paper.copy_due,
+        office,
+        other.send_by,
+        other.appears[0],
+        other.send_by,
+        first,
+      )
+    }
+
+    if @at_most is some(most) {
+      prove every other: Timing {
+        if @is_safe(office, filed, other, hearing) {
+          most.counted(office, first, hearing) <= most.days
+        }
+      } by {
+        days.longer_counts_more(most, office, first, hearing, other.appears[0], hearing)
+      }
+    }
+
     match @defect(office, filed, appears, hearing) {
       none => return Timing { send_by: try paper.copy_deadline(office, filed, appears[0]), appears }
       some(:too_early) => return none
@@ -174,6 +250,12 @@ fn Newspaper.copy_deadline(self, office: Calendar, filed: Day, issue: Day) -> Da
       and @copy_due.counted(office, day, issue) >= @copy_due.days
   }
 
+  claim every day in filed..issue + 1 {
+    if office.has(day) and @copy_due.counted(office, day, issue) >= @copy_due.days {
+      result is some(last) and day <= last
+    }
+  }
+
   for day in reverse filed..issue + 1 {
     if office.has(day) and @copy_due.has_passed(office, day, issue) { return day }
   }
@@ -181,17 +263,72 @@ fn Newspaper.copy_deadline(self, office: Calendar, filed: Day, issue: Day) -> Da
   none
 }
 
+// Whether these are issues of the newspaper, each the right distance from the one before.
+spec fn Newspaper.is_series(self, runs: Runs, issues: [Day]) -> Bool {
+  (every day in issues { @issues.has(day) })
+    and every at in 1..issues.size { runs.min_gap <= issues[at] - issues[at - 1] <= runs.max_gap }
+}
+
+// Whether an ad could have all of its runs in these issues, before the hearing.
+spec fn Newspaper.can_run(self, runs: Runs, issues: [Day], hearing: Day) -> Bool {
+  issues.size == runs.count
+    and @is_series(runs, issues)
+    and every day in issues { issues[0] <= day < hearing }
+}
+
+// Whether each of these has `count` runs from `first`, and they're in order of their last runs.
+spec fn Newspaper.are_starts(
+  self,
+  runs: Runs,
+  first: Day,
+  count: Int,
+  series: [List<Day>],
+) -> Bool {
+  count >= 1
+    and (every start in series {
+      start.size == count and start[0] == first and @is_series(runs, start)
+    })
+    and every later in 0..series.size {
+      every at in 0..later { series[at][count - 1] < series[later][count - 1] }
+    }
+}
+
 // The issues for an ad that starts on `first`, chosen so that it finishes as soon as it can. Taking
 // the next issue each time won't do, since that may leave no issue in reach for the run after it.
 fn Newspaper.runs_from(self, first: Day, runs: Runs, hearing: Day) -> List<Day>? {
+  claim if result is some(issues) {
+    issues.size == runs.count and issues[0] == first and @is_series(runs, issues)
+  }
+
+  claim every other: List<Day> {
+    if @can_run(runs, other, hearing) and other[0] == first {
+      result is some(issues) and issues[runs.count - 1] <= other[runs.count - 1]
+    }
+  }
+
   if not @issues.has(first) { return none }
 
   // There's one series for each day on which the latest run could appear, soonest first.
   var series: List<List<Day>> = [[first]]
   for run in 1..runs.count {
+    invariant @are_starts(runs, first, run, series)
+    invariant every other: List<Day> {
+      if @can_run(runs, other, hearing) and other[0] == first {
+        any start in series { start[run - 1] == other[run - 1] }
+      }
+    }
+
     var longer = List<List<Day>>()
     latest = (try series.last())[run - 1]
     for day in first..hearing {
+      invariant @are_starts(runs, first, run + 1, longer)
+      invariant every start in longer { start[run] < day }
+      invariant every other: List<Day> {
+        if @can_run(runs, other, hearing) and other[0] == first and other[run] < day {
+          any start in longer { start[run] == other[run] }
+        }
+      }
+
       if day - latest > runs.max_gap { break }
       if not @issues.has(day) { continue }
       start = series.first_where(start => runs.allows_gap(start[run - 1], day)) else continue

@@ -101,20 +101,17 @@ fn Rulebook.optional_period(self, section: Section, key: Str) -> Period? {
 
 fn Rulebook.read_notice(self, section: Section) -> Notice {
   section.allow_only(["at least", "at most", "newspaper", "runs", "apart", "last run at least"])
-  var notice = Notice {
-    name: section.name,
-    at_least: values.period(section.required("at least"), @ends),
-    at_most: @optional_period(section, "at most"),
-    runs: @read_runs(section),
-  }
-
+  at_least = values.period(section.required("at least"), @ends)
+  at_most = @optional_period(section, "at most")
+  runs = @read_runs(section)
+  var newspaper: Newspaper? = none
   if section.optional("newspaper") is some(field) {
-    notice.newspaper = @newspapers.get(field.value) else fail unknown(field, "newspaper")
-  } else if notice.runs.count > 1 {
+    newspaper = @newspapers.get(field.value) else fail unknown(field, "newspaper")
+  } else if runs.count > 1 {
     fail section.mistake("only a notice in a newspaper can run more than once")
   }
 
-  notice
+  Notice { name: section.name, at_least, at_most, newspaper, runs }
 }
 
 fn Rulebook.read_runs(self, section: Section) -> Runs {

@@ -1,6 +1,6 @@
 // What the clerk has entered, and the rule for when a case may be heard.
 import ./days { Calendar, Day }
-import ./notices { Notice, Positive }
+import ./notices { Notice, Positive, Timing }
 
 pub type Minute = Int where 0 <= it < 24 * 60  // since midnight
 pub type Length = Int where 0 < it < 24 * 60   // in minutes
@@ -56,14 +56,18 @@ pub spec fn Town.voters(self, case: Case, day: Day) -> Int {
   })
 }
 
-// Whether a case may be put on the agenda for `day`. What makes a timing safe is claimed of
-// `last_safe` itself.
+// Whether there's still some way to give this notice that meets all of its rules.
+pub spec fn Town.has_time_for(self, notice: Notice, case: Case, hearing: Day, today: Day) -> Bool {
+  any timing: Timing {
+    notice.is_safe(@office, case.filed, timing, hearing) and timing.send_by >= today
+  }
+}
+
+// Whether a case may be put on the agenda for `day`.
 pub spec fn Town.may_hear(self, case: Case, day: Day, today: Day) -> Bool {
   day <= case.deadline
     and @voters(case, day) >= case.voters_needed
-    and every notice in case.notices {
-      notice.last_safe(@office, case.filed, day) is some(timing) and timing.send_by >= today
-    }
+    and every notice in case.notices { @has_time_for(notice, case, day, today) }
 }
 
 // Why a case can't be heard on some day.
@@ -83,5 +87,7 @@ pub fn Town.obstacle(self, case: Case, day: Day, today: Day) -> Obstacle? {
 }
 
 fn Town.can_send(self, notice: Notice, case: Case, hearing: Day, today: Day) -> Bool {
+  claim result == @has_time_for(notice, case, hearing, today)
+
   notice.last_safe(@office, case.filed, hearing) is some(timing) and timing.send_by >= today
 }
