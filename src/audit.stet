@@ -3,12 +3,61 @@ import ./days { Day }
 import ./schedule { Placement }
 import ./town { Case, Slot, Town }
 
-pub fn is_sound(town: Town, today: Day, placements: [Placement]) -> Bool {
-  claim if result {
-    placements.size == town.cases.size and every index, case in town.cases {
-      if placements[index] is :proposed(slot) { town.may_hear(case, slot.day, today) }
+// Whether the whole hearing falls within the hours of a meeting.
+pub spec fn keeps_hours(town: Town, case: Case, slot: Slot) -> Bool {
+  any meeting in town.meetings {
+    meeting.day == slot.day
+      and slot.start >= meeting.starts
+      and case.length <= meeting.ends - slot.start
+  }
+}
+
+// Whether every other hearing that evening is over before this one, or begins after it.
+pub spec fn has_the_floor(town: Town, placements: [Placement], index: Int, slot: Slot) -> Bool {
+  0 <= index < town.cases.size and every other, case in town.cases {
+    if other != index and placements.get(other) is some(:advertised(theirs) | :proposed(theirs)) {
+      theirs.day != slot.day
+        or theirs.start + case.length <= slot.start
+        or slot.start + town.cases[index].length <= theirs.start
     }
   }
+}
+
+// Whether all of the group's waiting cases are proposed for this evening, and this hearing is
+// either the first of them or begins just as another ends.
+pub spec fn is_back_to_back(town: Town, placements: [Placement], group: Size, slot: Slot) -> Bool {
+  every index, case in town.cases {
+    if case.group == group and case.advertised is none {
+      placements.get(index) is some(:proposed(theirs))
+        and theirs.day == slot.day
+        and (theirs.start >= slot.start or follows_relative(town, placements, group, slot))
+    }
+  }
+}
+
+spec fn follows_relative(town: Town, placements: [Placement], group: Size, slot: Slot) -> Bool {
+  any index, case in town.cases {
+    case.group == group
+      and case.advertised is none
+      and placements.get(index) is some(:proposed(theirs))
+      and theirs.start + case.length == slot.start
+  }
+}
+
+// Whether each proposed hearing keeps rules 1 to 3, 6 and 7 in NOTES.md.
+pub spec fn keeps_rules(town: Town, today: Day, placements: [Placement]) -> Bool {
+  placements.size == town.cases.size and every index, case in town.cases {
+    if placements[index] is :proposed(slot) {
+      town.may_hear(case, slot.day, today)
+        and keeps_hours(town, case, slot)
+        and has_the_floor(town, placements, index, slot)
+        and is_back_to_back(town, placements, case.group, slot)
+    }
+  }
+}
+
+pub fn is_sound(town: Town, today: Day, placements: [Placement]) -> Bool {
+  claim result == keeps_rules(town, today, placements)
 
   if placements.size != town.cases.size { return false }
   for index, case in town.cases {
@@ -23,6 +72,8 @@ pub fn is_sound(town: Town, today: Day, placements: [Placement]) -> Bool {
 }
 
 pub fn is_within_meeting(town: Town, case: Case, slot: Slot) -> Bool {
+  claim result == keeps_hours(town, case, slot)
+
   town.meetings.any(meeting => {
     meeting.day == slot.day
       and meeting.starts <= slot.start
@@ -32,6 +83,8 @@ pub fn is_within_meeting(town: Town, case: Case, slot: Slot) -> Bool {
 
 // Another case that's heard during the one at `index`, which begins at `slot`.
 pub fn overlap(town: Town, placements: [Placement], index: Size, slot: Slot) -> Size? {
+  claim (result is none) == has_the_floor(town, placements, index, slot)
+
   end = slot.start + town.cases[index].length
   for other, case in town.cases {
     other_slot = placements[other].slot() else continue
@@ -42,17 +95,34 @@ pub fn overlap(town: Town, placements: [Placement], index: Size, slot: Slot) -> 
   none
 }
 
-// Whether the group's cases that aren't advertised fill one stretch of the evening of `slot`.
 fn is_with_group(town: Town, placements: [Placement], group: Size, slot: Slot) -> Bool {
-  var start = Int(slot.start), end = Int(slot.start), total = 0
+  claim result == is_back_to_back(town, placements, group, slot)
+
+  var is_first = true, follows_another = false
   for index, case in town.cases {
+    invariant every at in 0..index {
+      if town.cases[at].group == group and town.cases[at].advertised is none {
+        placements.get(at) is some(:proposed(theirs))
+          and theirs.day == slot.day
+          and (theirs.start >= slot.start or not is_first)
+          and (theirs.start + town.cases[at].length != slot.start or follows_another)
+      }
+    }
+
+    invariant if follows_another { follows_relative(town, placements, group, slot) }
+    invariant is_first or any at in 0..index {
+      town.cases[at].group == group
+        and town.cases[at].advertised is none
+        and placements.get(at) is some(:proposed(theirs))
+        and theirs.start < slot.start
+    }
+
     if case.group != group or case.advertised is not none { continue }
     :proposed(other) = placements[index] else return false
     if other.day != slot.day { return false }
-    start = min(start, other.start)
-    end = max(end, other.start + case.length)
-    total += case.length
+    if other.start < slot.start { is_first = false }
+    if other.start + case.length == slot.start { follows_another = true }
   }
 
-  end - start == total
+  is_first or follows_another
 }

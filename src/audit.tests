@@ -25,3 +25,23 @@ test "the audit rejects related cases that are apart" {
   second = each(at("2027-01-26", 19 * 60 + 31), at("2027-02-09", 19 * 60 + 30), :left_off)
   expect not accepts(0, at("2027-01-26", 19 * 60), second)
 }
+
+// Three cases of half an hour on January 26, which start this many minutes after 7 pm.
+fn accepts_three(groups: [Size; 3], minutes: [Int; 3]) -> Bool {
+  cases = List.filled_by(3, n => Case { ..sample_case("{n}", groups[n]), length: 30 })
+  placements = minutes.map(after => at("2027-01-26", Minute(19 * 60 + after)))
+  is_sound(sample_town(cases), day("2027-01-07"), placements)
+}
+
+test "the audit rejects a pause or a stranger between related cases, in any order" {
+  expect accepts_three([0, 0, 0], each([0, 30, 60], [70, 10, 40]))
+  expect not accepts_three([0, 0, 0], each([0, 30, 61], [0, 31, 61], [70, 0, 40]))
+  expect not accepts_three([0, 1, 0], [0, 30, 60])
+}
+
+test "the audit rejects a hearing on top of an advertised one" {
+  slot = Slot { day: day("2027-01-26"), start: 19 * 60 }
+  town = sample_town([Case { ..sample_case("A", 0), advertised: slot }, sample_case("B", 1)])
+  expect is_sound(town, day("2027-01-07"), [:advertised(slot), at("2027-01-26", 20 * 60)])
+  expect not is_sound(town, day("2027-01-07"), [:advertised(slot), at("2027-01-26", 20 * 60 - 1)])
+}

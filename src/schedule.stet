@@ -116,6 +116,8 @@ fn choose_gaps(town: Town, groups: [Group], gaps: [Gap], today: Day) -> List<Out
 
 // Returns a placement for each of the town's cases. An advertised one is left for the caller.
 fn propose(town: Town, today: Day) -> List<Placement> {
+  claim every placement in result { placement is not :advertised(_) }
+
   gaps = town.meetings
     .filter(meeting => meeting.day >= today)
     .flat_map(meeting => gaps_in(meeting, town.cases))
@@ -149,10 +151,15 @@ fn propose(town: Town, today: Day) -> List<Placement> {
 pub fn place_cases(town: Town, today: Day) -> List<Placement> {
   claim result.size == town.cases.size
   claim every index, case in town.cases {
-    if case.advertised is some(slot) { result[index] == :advertised(slot) }
+    if case.advertised is some(slot) {
+      result[index] == :advertised(slot)
+    } else {
+      result[index] is not :advertised(_)
+    }
   }
 
-  claim audit.is_sound(town, today, result)
+  // This holds because of the audit below, and not because the search is proved.
+  claim audit.keeps_rules(town, today, result)
 
   proposals = propose(town, today)
   placements: List<Placement> = List.filled_by(town.cases.size, index => {
