@@ -12,7 +12,45 @@ import ./values { show_minute }
 pub type Progress = sent(List<Day>) | due(Timing) | missed(Day?)
 
 // A record that breaks the rules doesn't count as sent.
+pub spec fn is_given(town: Town, case: Case, notice: Notice, hearing: Day) -> Bool {
+  any record in case.sent {
+    record.notice == notice.name
+      and notice.is_timely(town.office, case.filed, record.appears, hearing)
+  }
+}
+
 pub fn progress(town: Town, case: Case, notice: Notice, hearing: Day, today: Day) -> Progress {
+  claim (result is :sent(_)) == is_given(town, case, notice, hearing)
+  claim if result is :sent(appears) {
+    notice.is_timely(town.office, case.filed, appears, hearing)
+      and any record in case.sent { record.notice == notice.name and record.appears == appears }
+  }
+
+  // The clerk is never told to act on a day that's unsafe or gone, nor that she's too late when she
+  // isn't.
+  claim if result is :due(timing) {
+    notice.is_safe(town.office, case.filed, timing, hearing) and timing.send_by >= today
+  }
+
+  claim if result is :missed(_) { not town.has_time_for(notice, case, hearing, today) }
+
+  // The date that she's given, whether it's to come or was missed, is the last safe one.
+  claim if result is :missed(some(day)) {
+    any timing: Timing {
+      notice.is_safe(town.office, case.filed, timing, hearing) and timing.send_by == day
+    }
+  }
+
+  claim every other: Timing {
+    if notice.is_safe(town.office, case.filed, other, hearing) {
+      match result {
+        :due(timing) => other.send_by <= timing.send_by
+        :missed(last) => last is some(day) and other.send_by <= day
+        :sent(_) => true
+      }
+    }
+  }
+
   for record in case.sent {
     if record.notice == notice.name
         and notice.defect(town.office, case.filed, record.appears, hearing) is none {

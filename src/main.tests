@@ -175,6 +175,21 @@ test "a notice that wouldn't count isn't recorded" with scenarios {
   })
 }
 
+test "a notice that wouldn't count for one case is recorded for none" with scenarios {
+  with_example(() => {
+    edit_town("filed: 2027-01-04\n  related", "filed: 2027-01-06\n  related")
+    expect zoning("advertise 2027-02-09").exit_code == 0
+    expect refusal("sent 2027-02-09 letters --on 2027-01-05").contains("for 27-02")
+  })
+}
+
+test "a letter that did go out on a closed day counts" with scenarios {
+  with_example(() => {
+    expect zoning("sent 2027-01-26 letters --on 2027-01-02").exit_code == 0
+    expect zoning("plan").stdout.contains("letters: sent Sat 2027-01-02")
+  })
+}
+
 table Concurrent | arguments: Str {
   advertise      | "town advertise 2027-02-09 --today 2027-01-07"
   letters        | "town sent 2027-01-26 letters --today 2027-01-07"
