@@ -4,6 +4,7 @@ import ./audit
 import ./days { Day, show }
 import ./notices { Notice, Timing }
 import ./schedule { Group, Placement }
+import ./text_lemmas
 import ./town { Case, Meeting, Slot, Town }
 import ./town_file { how_to_start_over }
 import ./values { show_minute }
@@ -62,38 +63,125 @@ pub fn progress(town: Town, case: Case, notice: Notice, hearing: Day, today: Day
   if timing.send_by >= today { :due(timing) } else { :missed(timing.send_by) }
 }
 
-pub data Concern { heading: Text, details: List<Text> }
+// `cases` are the positions of those that it's about.
+pub data Concern { cases: List<Size>, heading: Text, details: List<Text> }
+
+// Whether a notice that hasn't been given either can't be any more, or has a record that the clerk
+// may think is good.
+spec fn is_in_doubt(town: Town, case: Case, notice: Notice, hearing: Day, today: Day) -> Bool {
+  not is_given(town, case, notice, hearing)
+    and (not town.has_time_for(notice, case, hearing, today)
+      or any record in case.sent { record.notice == notice.name })
+}
+
+spec fn is_badly_timed(
+  town: Town,
+  placements: [Placement],
+  index: Int,
+  case: Case,
+  slot: Slot,
+) -> Bool {
+  slot.day > case.deadline
+    or not audit.keeps_hours(town, case, slot)
+    or not audit.has_the_floor(town, placements, index, slot)
+}
+
+// Whether the case at `index` has no hearing, or has an advertised one that's in trouble.
+pub spec fn needs_attention(town: Town, today: Day, placements: [Placement], index: Int) -> Bool {
+  case = town.cases.get(index) else return false
+  slot = case.advertised else return placements.get(index) is some(:left_off | :undecided)
+  town.voters(case, slot.day) < case.voters_needed
+    or (any notice in case.notices { is_in_doubt(town, case, notice, slot.day, today) })
+    or (slot.day >= today and is_badly_timed(town, placements, index, case, slot))
+}
+
+// Whether a concern is about some cases, all of which need attention and are named in its heading.
+pub spec fn is_warranted(
+  town: Town,
+  today: Day,
+  placements: [Placement],
+  concern: Concern,
+) -> Bool {
+  concern.cases.size > 0 and every index in concern.cases {
+    needs_attention(town, today, placements, index)
+      and concern.heading.contains(town.cases[index].id)
+  }
+}
+
+pub spec fn is_about(found: [Concern], index: Int) -> Bool {
+  any concern in found {
+    any each in concern.cases { each == index }
+  }
+}
 
 pub fn find(town: Town, today: Day, placements: [Placement]) -> List<Concern> {
-  var found = List<Concern>()
-  for group in schedule.waiting_groups(town) {
-    placement = placements[group.cases[0]]
-    if placement.slot() is none { found.push(left_off(town, group, placement, today)) }
+  claim every index in 0..town.cases.size {
+    if needs_attention(town, today, placements, index) { is_about(result, index) }
   }
 
-  for index, case in town.cases {
-    slot = case.advertised else continue
-    var details = notice_troubles(town, case, slot.day, today)
-    if not town.has_enough_voters(case, slot.day) { details.push(shortage(town, case, slot.day)) }
+  claim every concern in result { is_warranted(town, today, placements, concern) }
 
-    if slot.day >= today {
-      details.append(timing_troubles(town, placements, index, slot))
+  var found = List<Concern>()
+  groups = schedule.waiting_groups(town)
+  for done, group in groups {
+    invariant every at in 0..done {
+      every index in groups[at].cases {
+        if needs_attention(town, today, placements, index) { is_about(found, index) }
+      }
     }
 
-    if details.is_empty() { continue }
-    if slot.day < today {
-      details.push("If it was held, add the line 'closed: heard' to the case.")
+    cases = group.cases.filter(index => placements[index].slot() is none)
+    if cases.is_empty() { continue }
+    found.push(left_off(town, Group { ..group, cases }, placements[cases[0]], today))
+  }
+
+  for index in 0..town.cases.size {
+    invariant every other, case in town.cases {
+      if needs_attention(town, today, placements, other)
+          and (other < index or case.advertised is none) {
+        is_about(found, other)
+      }
     }
 
-    heading =
-      "{case.id} is advertised for {show(slot.day)}, and has to be heard by {show(case.deadline)}"
-    found.push(Concern { heading, details: details + [how_to_start_over] })
+    if in_trouble(town, today, placements, index) is some(concern) { found.push(concern) }
   }
 
   found
 }
 
+// What's wrong with the hearing of the case at `index`, if that's advertised.
+fn in_trouble(town: Town, today: Day, placements: [Placement], index: Size) -> Concern? {
+  claim (result is not none)
+    == (town.cases[index].advertised is not none
+      and needs_attention(town, today, placements, index))
+  claim if result is some(concern) {
+    concern.cases == [index] and concern.heading.contains(town.cases[index].id)
+  }
+
+  case = town.cases[index]
+  slot = try case.advertised
+  var details = notice_troubles(town, case, slot.day, today)
+  if not town.has_enough_voters(case, slot.day) { details.push(shortage(town, case, slot.day)) }
+
+  if slot.day >= today {
+    details.append(timing_troubles(town, placements, index, slot))
+  }
+
+  if details.is_empty() { return none }
+  if slot.day < today {
+    details.push("If it was held, add the line 'closed: heard' to the case.")
+  }
+
+  heading =
+    "{case.id} is advertised for {show(slot.day)}, and has to be heard by {show(case.deadline)}"
+  proof text_lemmas.contains_its_start(heading, case.id)
+  Concern { cases: [index], heading, details: details + [how_to_start_over] }
+}
+
 fn left_off(town: Town, group: Group, placement: Placement, today: Day) -> Concern {
+  claim result.cases == group.cases
+  claim every index in group.cases { result.heading.contains(town.cases[index].id) }
+
   deadline = group.deadline(town)
   var details = List<Text>()
   for meeting in town.meetings {
@@ -108,9 +196,26 @@ fn left_off(town: Town, group: Group, placement: Placement, today: Day) -> Conce
     details.push("There's no meeting by then.")
   }
 
-  ids = group.cases.map(index => town.cases[index].id).join(", ")
-  subject = if group.cases.size == 1 { "{ids} has" } else { "{ids} are related, and have" }
-  Concern { heading: "{subject} no hearing, and must be heard by {show(deadline)}", details }
+  Concern {
+    cases: group.cases,
+    heading: no_hearing(group.cases.map(index => town.cases[index].id), deadline),
+    details,
+  }
+}
+
+fn no_hearing(ids: [Text], deadline: Day) -> Text {
+  claim every at in 0..ids.size { result.contains(ids[at]) }
+
+  listed = ids.join(", ")
+  verb = if ids.size == 1 { "has" } else { "are related, and have" }
+  heading = "{listed} {verb} no hearing, and must be heard by {show(deadline)}"
+  proof text_lemmas.contains_its_start(heading, listed)
+  prove every at in 0..ids.size { heading.contains(ids[at]) } by {
+    text_lemmas.join_contains(ids, ", ", at)
+    text_lemmas.contains_through(heading, listed, ids[at])
+  }
+
+  heading
 }
 
 fn reason(town: Town, group: Group, placement: Placement, meeting: Meeting, today: Day) -> Text {
@@ -141,6 +246,9 @@ fn shortage(town: Town, case: Case, day: Day) -> Text {
 }
 
 fn notice_troubles(town: Town, case: Case, hearing: Day, today: Day) -> List<Text> {
+  claim (result.size > 0)
+    == any notice in case.notices { is_in_doubt(town, case, notice, hearing, today) }
+
   var troubles = List<Text>()
   for notice in case.notices {
     state = progress(town, case, notice, hearing, today)
@@ -163,6 +271,8 @@ fn notice_troubles(town: Town, case: Case, hearing: Day, today: Day) -> List<Tex
 }
 
 fn timing_troubles(town: Town, placements: [Placement], index: Size, slot: Slot) -> List<Text> {
+  claim (result.size > 0) == is_badly_timed(town, placements, index, town.cases[index], slot)
+
   case = town.cases[index]
   var troubles = List<Text>()
   if slot.day > case.deadline { troubles.push("the hearing is after the deadline") }

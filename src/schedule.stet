@@ -22,16 +22,34 @@ data Gap { day: Day, start: Int, end: Int, after: Size?, before: Size? }
 // has the days on which their other relatives are advertised.
 pub data Group { number: Size, cases: List<Size> = [], joins: List<Day> = [] }
 
+pub spec fn Group.is_waiting(self, town: Town) -> Bool {
+  every index in @cases {
+    town.cases.get(index) is some(case) and case.advertised is none and case.group == @number
+  }
+}
+
 // The groups are in the order of their first filings.
 pub fn waiting_groups(town: Town) -> List<Group> {
+  claim every index, case in town.cases {
+    if case.advertised is none {
+      any group in result { group.cases.has(index) }
+    }
+  }
+
+  claim every group in result { group.is_waiting(town) }
+
   var groups = Map<Size, Group>()
   for index, case in town.cases {
+    invariant every number, group in groups { group.number == number and group.is_waiting(town) }
+
     if case.advertised is none {
       groups.get_or_insert(case.group, Group { number: case.group }).cases.push(index)
     }
   }
 
   for case in town.cases {
+    invariant every _, group in groups { group.is_waiting(town) }
+
     slot = case.advertised else continue
     if edit groups.get(case.group) is some(group) { group.joins.push(slot.day) }
   }
