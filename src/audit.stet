@@ -48,7 +48,8 @@ spec fn follows_relative(town: Town, placements: [Placement], group: Size, slot:
 pub spec fn keeps_rules(town: Town, today: Day, placements: [Placement]) -> Bool {
   placements.size == town.cases.size and every index, case in town.cases {
     if placements[index] is :proposed(slot) {
-      town.may_hear(case, slot.day, today)
+      slot.day >= today
+        and town.may_hear(case, slot.day, today)
         and keeps_hours(town, case, slot)
         and has_the_floor(town, placements, index, slot)
         and is_back_to_back(town, placements, case.group, slot)
@@ -62,7 +63,7 @@ pub fn is_sound(town: Town, today: Day, placements: [Placement]) -> Bool {
   if placements.size != town.cases.size { return false }
   for index, case in town.cases {
     :proposed(slot) = placements[index] else continue
-    if town.obstacle(case, slot.day, today) is not none { return false }
+    if slot.day < today or town.obstacle(case, slot.day, today) is not none { return false }
     if not is_within_meeting(town, case, slot) { return false }
     if overlap(town, placements, index, slot) is not none { return false }
     if not is_with_group(town, placements, case.group, slot) { return false }

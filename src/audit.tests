@@ -45,3 +45,9 @@ test "the audit rejects a hearing on top of an advertised one" {
   expect is_sound(town, day("2027-01-07"), [:advertised(slot), at("2027-01-26", 20 * 60)])
   expect not is_sound(town, day("2027-01-07"), [:advertised(slot), at("2027-01-26", 20 * 60 - 1)])
 }
+
+test "the audit rejects a hearing that's proposed for a day gone by" {
+  town = sample_town([Case { ..sample_case("A", 0), notices: [] }])
+  expect is_sound(town, day("2027-01-26"), [at("2027-01-26", 19 * 60)])
+  expect not is_sound(town, day("2027-01-27"), [at("2027-01-26", 19 * 60)])
+}

@@ -75,6 +75,33 @@ fn record<E>(path: Path, today: Day, decide: readonly fn(Plan) -> Change fails E
 }
 
 fn run(options: Options) -> u8 {
+  // `plan` and `notices` name each case that needs attention, and exit with 1 just if there is one.
+  claim before print(text, exit_code) {
+    if options.command is :plan | :notices {
+      last Plan.new(_, _) returned plan
+        and plan.is_flagged_in(text)
+        and exit_code
+          == if any index in 0..plan.town.cases.size { plan.needs_attention(index) } {
+            1
+          } else {
+            0
+          }
+    }
+  }
+
+  // `plan` drops no case in silence.
+  claim before print(text, _) {
+    if options.command is :plan {
+      last Plan.new(_, _) returned plan and plan.drops_no_case_from(text)
+    }
+  }
+
+  // Whatever a command does, it does with the town that it read and the day that it was given.
+  claim before Plan.new(town, day) {
+    (last town_file.parse(_) returned parsed and identical(parsed, town))
+      and if options.today is some(date) { day == date.day_number() }
+  }
+
   today = read_today(options)
   path = options.file.path()
   match options.command {

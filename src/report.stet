@@ -1,15 +1,54 @@
 // Words the calendar for the clerk.
+import ./audit
 import ./concerns { Concern }
 import ./days { Day, show }
 import ./notices { Notice, Timing }
 import ./schedule { Placement }
+import ./text_lemmas
 import ./town { Case, Meeting, Slot, Town }
 import ./values { show_minute }
 
 // A town's cases as they stand on one day.
 pub data Plan { town: Town, today: Day, placements: List<Placement>, concerns: List<Concern> }
 
+pub spec fn Plan.needs_attention(self, index: Int) -> Bool {
+  concerns.needs_attention(@town, @today, @placements, index)
+}
+
+// Whether `text` has a warning that names each case that needs attention.
+pub spec fn Plan.is_flagged_in(self, text: [u8]) -> Bool {
+  every index, case in @town.cases {
+    if @needs_attention(index) {
+      any concern in @concerns {
+        text.contains(concern.heading) and concern.heading.contains(case.id)
+      }
+    }
+  }
+}
+
+// Whether each case that isn't advertised either has its line on an agenda in `text`, or needs
+// attention.
+pub spec fn Plan.drops_no_case_from(self, text: [u8]) -> Bool {
+  every index, case in @town.cases {
+    case.advertised is not none
+      or @needs_attention(index)
+      or (@placements.get(index) is some(:proposed(slot)) and text.contains(headline(case, slot)))
+  }
+}
+
 pub fn Plan.new(take town: Town, today: Day) -> Plan {
+  claim identical(result.town, old town) and result.today == today
+  claim audit.keeps_rules(result.town, today, result.placements)
+  claim schedule.keeps_advertised(result.town, result.placements)
+  claim every index, case in result.town.cases {
+    if result.needs_attention(index) {
+      any concern in result.concerns { concern.heading.contains(case.id) }
+    }
+  }
+
+  claim (result.concerns.size > 0)
+    == any index in 0..result.town.cases.size { result.needs_attention(index) }
+
   placements = schedule.place_cases(town, today)
   found = concerns.find(town, today, placements)
   Plan { town, today, placements, concerns: found }
@@ -17,6 +56,12 @@ pub fn Plan.new(take town: Town, today: Day) -> Plan {
 
 // The positions of the cases that are heard on `day`, in the order in which they're heard.
 pub fn Plan.hearings_on(self, day: Day) -> List<(Size, Slot)> {
+  claim every index, placement in @placements {
+    if placement.slot() is some(slot) and slot.day == day {
+      any hearing in result { hearing.0 == index and hearing.1 == slot }
+    }
+  }
+
   var hearings = List<(Size, Slot)>()
   for index, placement in @placements {
     if placement.slot() is some(slot) and slot.day == day { hearings.push((index, slot)) }
@@ -25,42 +70,95 @@ pub fn Plan.hearings_on(self, day: Day) -> List<(Size, Slot)> {
   hearings.sorted_by(((_, slot)) => slot.start)
 }
 
-pub fn Plan.calendar(self) -> Text {
-  var text = @opening("Hearing calendar")
-  meetings = @town.meetings.filter(meeting => meeting.day >= @today)
-  if meetings.is_empty() { text.add("\nThere are no more meetings.\n") }
-  for meeting in meetings { text.add("\n{@agenda(meeting)}") }
+// Joins the pieces of a page, and lets a proof know that nothing in them is lost.
+fn page(top: Str, parts: [Text]) -> Text {
+  claim every words: List<u8> {
+    if top.contains(words) { result.contains(words) }
+  }
 
+  claim every part in parts {
+    every words: List<u8> {
+      if part.contains(words) { result.contains(words) }
+    }
+  }
+
+  proof text_lemmas.keeps_contents(top, parts)
+  top + parts.join("")
+}
+
+// Puts `words` on a line of their own.
+fn line(indent: Str, words: Str) -> Text {
+  claim result.contains(words)
+
+  text = "{indent}{words}\n"
+  prove appears_at(text, words, indent.size)
   text
+}
+
+pub fn Plan.calendar(self) -> Text {
+  claim every concern in @concerns { result.contains(concern.heading) }
+  claim every meeting in @town.meetings {
+    if meeting.day >= @today { @is_listed_in(result, meeting.day) }
+  }
+
+  meetings = @town.meetings.filter(meeting => meeting.day >= @today)
+  if meetings.is_empty() {
+    return page(@opening("Hearing calendar"), ["\nThere are no more meetings.\n"])
+  }
+
+  page(@opening("Hearing calendar"), meetings.map(meeting => page("\n", [@agenda(meeting)])))
 }
 
 fn Plan.opening(self, title: Str) -> Text {
-  var text = "{@town.board}\n{title} as of {show(@today)}\n"
-  if not @concerns.is_empty() { text.add("\nNEEDS ATTENTION\n") }
-  for concern in @concerns {
-    text.add("  {concern.heading}\n")
-    for detail in concern.details { text.add("    {detail}\n") }
-  }
+  claim every concern in @concerns { result.contains(concern.heading) }
 
-  text
+  var top = "{@town.board}\n{title} as of {show(@today)}\n"
+  if not @concerns.is_empty() { top.add("\nNEEDS ATTENTION\n") }
+  page(top, @concerns.map(concern => warning(concern)))
+}
+
+fn warning(concern: Concern) -> Text {
+  claim result.contains(concern.heading)
+
+  page(line("  ", concern.heading), concern.details.map(detail => line("    ", detail)))
+}
+
+// Whether `text` has the time and the name of each case that's heard on `day`.
+pub spec fn Plan.is_listed_in(self, text: [u8], day: Day) -> Bool {
+  every index, case in @town.cases {
+    if @placements.get(index) is some(:advertised(slot) | :proposed(slot)) and slot.day == day {
+      text.contains(headline(case, slot))
+    }
+  }
 }
 
 pub fn Plan.agenda(self, meeting: Meeting) -> Text {
+  claim @is_listed_in(result, meeting.day)
+
   hearings = @hearings_on(meeting.day)
   end = hearings.map(((index, slot)) => slot.start + @town.cases[index].length).max()
     else return "{show(meeting.day)}: no hearings\n"
 
-  var text = "{show(meeting.day)}: {hearings.size.with_noun("hearing", "hearings")}"
-  text.add(", ending at {show_minute(end)}\n")
-  for (index, slot) in hearings {
-    case = @town.cases[index]
-    status = if case.advertised is none { "proposed" } else { "advertised" }
-    name = if case.title.is_empty() { case.id } else { "{case.id}  {case.title}" }
-    text.add("{show_minute(slot.start).pad_start(10)}  {name}  [{status}]\n")
-    for line in @details(case, slot.day) { text.add("            {line}\n") }
-  }
+  count = hearings.size.with_noun("hearing", "hearings")
+  page(
+    "{show(meeting.day)}: {count}, ending at {show_minute(end)}\n",
+    hearings.map(((index, slot)) => @entry(@town.cases[index], slot)),
+  )
+}
 
-  text
+fn headline(case: Case, slot: Slot) -> Text {
+  status = if case.advertised is none { "proposed" } else { "advertised" }
+  name = if case.title.is_empty() { case.id } else { "{case.id}  {case.title}" }
+  "{show_minute(slot.start).pad_start(10)}  {name}  [{status}]"
+}
+
+fn Plan.entry(self, case: Case, slot: Slot) -> Text {
+  claim result.contains(headline(case, slot))
+
+  page(
+    line("", headline(case, slot)),
+    @details(case, slot.day).map(detail => line("            ", detail)),
+  )
 }
 
 fn Plan.details(self, case: Case, day: Day) -> List<Text> {
@@ -125,6 +223,8 @@ Batch is Ordered
 
 // The notices that are still to go out, the most urgent first.
 pub fn Plan.notices_due(self) -> Text {
+  claim every concern in @concerns { result.contains(concern.heading) }
+
   var batches = Map<Batch, List<Text>>()
   for index, case in @town.cases {
     slot = @placements[index].slot() else continue
@@ -141,12 +241,12 @@ pub fn Plan.notices_due(self) -> Text {
     }
   }
 
-  var text = @opening("Notices to send") + "\n"
+  var text = "\n"
   if batches.is_empty() { text.add("No notice is waiting to go out.\n") }
   for batch in batches.keys().sorted() {
     text.add("{batch.task}\n  for {batches[batch].join(", ")}, to be heard {show(batch.hearing)}")
     text.add(if batch.is_proposed { " [proposed]\n" } else { "\n" })
   }
 
-  text
+  page(@opening("Notices to send"), [text])
 }

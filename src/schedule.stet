@@ -165,16 +165,20 @@ fn propose(town: Town, today: Day) -> List<Placement> {
   placements
 }
 
-// Returns a placement for each of the town's cases, in the same order.
-pub fn place_cases(town: Town, today: Day) -> List<Placement> {
-  claim result.size == town.cases.size
-  claim every index, case in town.cases {
+// Whether each advertised case is at its own date and time, and no other passes for advertised.
+pub spec fn keeps_advertised(town: Town, placements: [Placement]) -> Bool {
+  placements.size == town.cases.size and every index, case in town.cases {
     if case.advertised is some(slot) {
-      result[index] == :advertised(slot)
+      placements[index] == :advertised(slot)
     } else {
-      result[index] is not :advertised(_)
+      placements[index] is not :advertised(_)
     }
   }
+}
+
+// Returns a placement for each of the town's cases, in the same order.
+pub fn place_cases(town: Town, today: Day) -> List<Placement> {
+  claim keeps_advertised(town, result)
 
   // This holds because of the audit below, and not because the search is proved.
   claim audit.keeps_rules(town, today, result)

@@ -48,3 +48,32 @@ pub proof fn join_contains(parts: [[u8]], separator: [u8], at: Int) {
     contains_in_either(earlier.join(separator) + separator, parts[parts.size - 1], parts[at])
   }
 }
+
+// Whatever is in `start` or in one of the `parts` is in the text that they make up.
+pub proof fn keeps_contents(start: [u8], parts: [[u8]]) {
+  claim every words: List<u8> {
+    if start.contains(words) { (start + parts.join("")).contains(words) }
+  }
+
+  claim every at in 0..parts.size {
+    every words: List<u8> {
+      if parts[at].contains(words) { (start + parts.join("")).contains(words) }
+    }
+  }
+
+  joined = parts.join("")
+  prove every words: List<u8> {
+    if start.contains(words) or joined.contains(words) { (start + joined).contains(words) }
+  } by {
+    contains_in_either(start, joined, words)
+  }
+
+  prove every at in 0..parts.size {
+    every words: List<u8> {
+      if parts[at].contains(words) { joined.contains(words) }
+    }
+  } by {
+    join_contains(parts, "", at)
+    contains_through(joined, parts[at], words)
+  }
+}

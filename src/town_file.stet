@@ -9,7 +9,26 @@ import ./values
 
 const headings: [Str; 7] = ["board", "newspaper", "notice", "kind", "member", "meeting", "case"]
 
+// Whether a section is that of a case that isn't closed.
+spec fn is_open_case(section: Section) -> Bool {
+  section.word == "case" and every field in section.fields { field.key != "closed" }
+}
+
 pub fn parse(text: Str) -> Town {
+  // No open case is lost.
+  claim if succeeds {
+    every section in sections.split(text) {
+      if is_open_case(section) {
+        any case in result.cases { case.id == section.name }
+      }
+    }
+  }
+
+  // The scheduler takes the order of this list for the order of filing.
+  claim if succeeds {
+    every at in 1..result.cases.size { result.cases[at - 1].filed <= result.cases[at].filed }
+  }
+
   all = sections.split(text)
   check_headings(all)
   rules = rulebook.read_rules(all)
@@ -25,8 +44,20 @@ pub fn parse(text: Str) -> Town {
 
   groups = read_groups(case_sections, positions)
   for position, section in case_sections {
+    invariant every at in 0..position {
+      if is_open_case(case_sections[at]) {
+        any case in cases { case.id == case_sections[at].name }
+      }
+    }
+
     if is_open(section) {
       cases.push(read_case(section, groups[position], rules, meetings))
+    }
+  }
+
+  prove every section in all {
+    if is_open_case(section) {
+      any case in cases { case.id == section.name }
     }
   }
 
@@ -94,6 +125,10 @@ fn read_groups(case_sections: [Section], positions: Map<Text, Size>) -> List<Siz
 }
 
 fn is_open(section: Section) -> Bool {
+  claim if succeeds {
+    result == every field in section.fields { field.key != "closed" }
+  }
+
   section.allow_only([
     "title", "kind", "filed", "takes", "deadline", "related", "advertised", "sent", "closed",
   ])
@@ -105,7 +140,8 @@ fn is_open(section: Section) -> Bool {
 fn read_case(section: Section, group: Size, rules: Rulebook, meetings: [Meeting]) -> Case {
   // A case has its own kind's rules, and a deadline that's counted from its own filing.
   claim if succeeds {
-    result.kind == section.required("kind").value
+    result.id == section.name
+      and result.kind == section.required("kind").value
       and result.filed == values.day(section.required("filed"))
       and rules.kinds.get(result.kind) is some(kind)
       and result.voters_needed == kind.voters_needed
