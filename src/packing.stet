@@ -12,15 +12,40 @@ pub type Outcome = placed(Size) | no_room | gave_up
 const usual_effort = 4_000_000
 
 pub type Packer {
-  items: [Item],
+  pub readonly items: [Item],
   effort: Int,
   free: List<Int>,
   allowed: List<List<Size>>,  // for each item, the choices that `settle` has left it
   outcomes: List<Outcome> = [],
 }
 
+pub spec fn Packer.outcome(self, index: Int) -> Outcome { @outcomes.get(index) else :no_room }
+
+// Whether an item is in this bin, or may be moved there to make room for another.
+pub spec fn Packer.may_be_in(self, index: Int, bin: Size) -> Bool {
+  @outcome(index) == :placed(bin) or (@allowed.get(index) is some(bins) and bins.has(bin))
+}
+
+// Whether an item still has a bin if it had one, and otherwise still lacks one for the same reason.
+pub spec fn is_same_verdict(was: Outcome, now: Outcome) -> Bool {
+  if was is :placed(_) { now is :placed(_) } else { now == was }
+}
+
+// Whether every item but `newcomer` has kept its verdict, and has moved only where it's allowed.
+spec fn Packer.only_made_room(self, was: Packer, newcomer: Int) -> Bool {
+  identical(@items, was.items)
+    and @allowed == was.allowed
+    and @outcomes.size == was.outcomes.size
+    and every index, outcome in @outcomes {
+      (index == newcomer or is_same_verdict(was.outcomes[index], outcome))
+        and if outcome is :placed(bin) { was.may_be_in(index, bin) }
+    }
+}
+
 // Decides which items get a bin. Nothing that's done afterward changes that.
 pub fn Packer.new(capacities: [Int], items: [Item], effort: Int = usual_effort) -> Packer {
+  claim identical(result.items, items)
+
   allowed = items.map(item => item.choices)
   var packer = Packer { items, effort, free: copy capacities, allowed }
   for index in 0..items.size {
@@ -34,8 +59,39 @@ pub fn Packer.new(capacities: [Int], items: [Item], effort: Int = usual_effort) 
 // Moves an item to a bin of the lowest rank for which room can be made. From then on, others can
 // only move it to bins of that rank.
 pub fn Packer.settle<R: Ordered>(edit self, index: Size, rank: fn(Size) -> R) {
+  claim identical(@items, old @items)
+
+  // No item gains or loses a bin by this, even if the search gives up.
+  claim every item: Size { is_same_verdict((old self).outcome(item), @outcome(item)) }
+
+  // Nor does one go where an earlier call has ruled out.
+  claim every item: Size {
+    every bin: Size {
+      if @may_be_in(item, bin) { (old self).may_be_in(item, bin) }
+    }
+  }
+
+  // This one is no worse off, and is now held to its rank.
+  claim if (old self).outcome(index) is :placed(was) and @outcome(index) is :placed(now) {
+    rank(now) <= rank(was) and every bin: Size {
+      if @may_be_in(index, bin) { rank(bin) == rank(now) }
+    }
+  }
+
   choices = copy @allowed[index]
   while @outcomes[index] is :placed(current) {
+    invariant identical(@items, old @items)
+    invariant every item: Size { is_same_verdict((old self).outcome(item), @outcome(item)) }
+    invariant every item: Size {
+      every bin: Size {
+        if @may_be_in(item, bin) { (old self).may_be_in(item, bin) }
+      }
+    }
+
+    invariant if (old self).outcome(index) is :placed(was) and @outcome(index) is :placed(now) {
+      rank(now) <= rank(was)
+    }
+
     @allowed[index] = choices.filter(bin => rank(bin) < rank(current))
     @take_out(index)
     @place(index)
@@ -47,13 +103,31 @@ pub fn Packer.settle<R: Ordered>(edit self, index: Size, rank: fn(Size) -> R) {
   }
 }
 
+// Whether an item has kept its verdict, and if it has moved, it's to a bin that it likes better.
+pub spec fn Item.is_no_worse(self, was: Outcome, now: Outcome) -> Bool {
+  :placed(from) = was else return now == was
+  :placed(to) = now else return false
+  to == from or (@choices.find(to) is some(at) and not @choices[..at].has(from))
+}
+
 pub fn Packer.finish(take self) -> List<Outcome> {
-  while @improve() {}
+  claim every index, item in old @items {
+    item.is_no_worse((old self).outcome(index), result.get(index) else :no_room)
+  }
+
+  while @improve() {
+    invariant identical(@items, old @items)
+    invariant every index, item in @items {
+      item.is_no_worse((old self).outcome(index), @outcome(index))
+    }
+  }
 
   @outcomes
 }
 
 fn Packer.place(edit self, index: Size) {
+  claim @only_made_room(old self, index)
+
   if @allowed[index].first_where(bin => @free[bin] >= @items[index].size) is some(bin) {
     @move(index, bin)
   } else {
@@ -75,8 +149,17 @@ fn Packer.move(edit self, index: Size, bin: Size) {
 // Moves items into better bins, where a rearrangement has left room that `settle` didn't claim, as
 // when it gave up. Returns whether any moved.
 fn Packer.improve(edit self) -> Bool {
+  claim identical(@items, old @items)
+  claim every index, item in @items { item.is_no_worse((old self).outcome(index), @outcome(index)) }
+
   var moved = false
   for index, item in @items {
+    invariant identical(@items, old @items) and @outcomes.size == old @outcomes.size
+    invariant every at, each in @items {
+      each.is_no_worse((old self).outcome(at), @outcome(at))
+        and (at < index or @outcome(at) == (old self).outcome(at))
+    }
+
     :placed(current) = @outcomes[index] else continue
     best = item.choices.first_where(bin => bin == current or @free[bin] >= item.size)
     if best is some(bin) and bin != current {
@@ -90,14 +173,35 @@ fn Packer.improve(edit self) -> Bool {
 
 // The newcomer and the items whose moving could help it, and all the bins that they may go in.
 fn Packer.neighborhood(self, newcomer: Size) -> (List<Size>, List<Size>) {
+  claim every index in result.0 {
+    (index == newcomer or @outcome(index) is :placed(_))
+      and index < @allowed.size
+      and every bin in @allowed[index] { result.1.has(bin) }
+  }
+
+  claim result.1.is_sorted()
+
   var contents = List.filled(@free.size, List<Size>())
   for index, outcome in @outcomes {
+    invariant every held in contents {
+      every item in held { @outcome(item) is :placed(_) }
+    }
+
     if outcome is :placed(bin) { contents[bin].push(index) }
   }
 
   var movers: List<Size> = [newcomer], bins = Set<Size>(), done = 0
   while done < movers.size {
+    invariant done <= movers.size
+    invariant every index in movers { index == newcomer or @outcome(index) is :placed(_) }
+    invariant every at in 0..done {
+      movers[at] < @allowed.size and every bin in @allowed[movers[at]] { bins.has(bin) }
+    }
+
+    spec known = movers
     for bin in @allowed[movers[done]] {
+      invariant known.is_prefix_of(movers)
+
       if bins.add(bin) { movers.extend(contents[bin]) }
     }
 
@@ -117,12 +221,21 @@ fn Item.last_choice(self) -> Size {
 }
 
 fn Packer.make_room(edit self, newcomer: Size) {
+  claim @only_made_room(old self, newcomer)
+
   if @allowed[newcomer].is_empty() { return }
   (movers, bins) = @neighborhood(newcomer)
 
   // The search numbers these bins from 0. Each mover tries the one that it's in first.
   var free = bins.map(bin => @free[bin]), items = List<Item>()
-  for index in movers {
+  for done, index in movers {
+    invariant items.size == done
+    invariant every at in 0..done {
+      every choice in items[at].choices {
+        choice < bins.size and @may_be_in(movers[at], bins[choice])
+      }
+    }
+
     var choices = copy @allowed[index]
     if @outcomes[index] is :placed(current) {
       choices.sort_by(bin => bin != current)
@@ -134,13 +247,21 @@ fn Packer.make_room(edit self, newcomer: Size) {
 
   var search = Search.new(items, free, @effort)
   if search.place_from(0) {
-    for at, index in movers { @move(index, bins[search.chosen[at]]) }
+    for at, index in movers {
+      invariant @only_made_room(old self, newcomer)
+
+      @move(index, bins[search.chosen[at]])
+    }
   } else if search.effort < 0 {
     @outcomes[newcomer] = :gave_up
   }
 }
 
-fn position(sorted: [Size], bin: Size) -> Size { sorted.partition_point(each => each < bin) }
+fn position(sorted: [Size], bin: Size) -> Size {
+  claim if sorted.is_sorted() and sorted.has(bin) { sorted.get(result) == bin }
+
+  sorted.partition_point(each => each < bin)
+}
 
 // A depth-first search for a bin for each item.
 type Search {
@@ -179,7 +300,18 @@ fn Search.usable_room(self, at: Size) -> List<Int>? {
   usable
 }
 
+// Whether the first `count` items, and no others, have each been given one of their own choices.
+spec fn Search.has_chosen(self, count: Int) -> Bool {
+  @chosen.size == count
+    and count <= @items.size
+    and every at, bin in @chosen { @items[at].choices.has(bin) }
+}
+
 fn Search.place_from(edit self, at: Size) -> Bool {
+  proved require @has_chosen(at)
+  claim identical(@items, old @items)
+  claim @has_chosen(if result { @items.size } else { at })
+
   if at == @items.size { return true }
   @effort -= @free.size
   if @effort < 0 { return false }
@@ -191,6 +323,8 @@ fn Search.place_from(edit self, at: Size) -> Bool {
   item = copy @items[at]
   @due[item.last_choice()] -= item.size
   for bin in item.choices {
+    invariant identical(@items, old @items) and @has_chosen(at)
+
     if @free[bin] < item.size { continue }
     @free[bin] -= item.size
     @chosen.push(bin)
