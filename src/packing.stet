@@ -45,10 +45,22 @@ spec fn Packer.only_made_room(self, was: Packer, newcomer: Int) -> Bool {
 // Decides which items get a bin. Nothing that's done afterward changes that.
 pub fn Packer.new(capacities: [Int], items: [Item], effort: Int = usual_effort) -> Packer {
   claim identical(result.items, items)
+  claim every index, item in items {
+    every bin: Size {
+      if result.may_be_in(index, bin) { item.choices.has(bin) }
+    }
+  }
 
   allowed = items.map(item => item.choices)
   var packer = Packer { items, effort, free: copy capacities, allowed }
   for index in 0..items.size {
+    invariant identical(packer.items, items) and packer.outcomes.size == index
+    invariant every at, item in items {
+      every bin: Size {
+        if packer.may_be_in(at, bin) { item.choices.has(bin) }
+      }
+    }
+
     packer.outcomes.push(:no_room)
     packer.place(index)
   }

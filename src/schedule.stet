@@ -1,7 +1,7 @@
 // Builds the agendas, by fitting each group of related cases into the time that's still free.
 import ./audit
 import ./days { Day }
-import ./packing { Item, Outcome, Packer }
+import ./packing { Item, Outcome, Packer, is_same_verdict }
 import ./town { Case, Meeting, Minute, Slot, Town }
 
 // A case is `undecided` if the search for room was given up.
@@ -89,9 +89,24 @@ fn gaps_in(meeting: Meeting, cases: [Case]) -> List<Gap> {
   gaps.filter(gap => gap.start < gap.end)
 }
 
+spec fn Group.joins_in(self, gaps: [Gap], at: Int) -> Bool {
+  gaps.get(at) is some(gap) and @joins.has(gap.day)
+}
+
+// Whether the choices on a relative's evening all come before the others.
+spec fn Group.prefers_to_join(self, gaps: [Gap], choices: [Size]) -> Bool {
+  every later in 0..choices.size {
+    every at in 0..later {
+      if @joins_in(gaps, choices[later]) { @joins_in(gaps, choices[at]) }
+    }
+  }
+}
+
 // The gaps in which the whole group could be heard. Those on an evening when a related case is
 // advertised are best, and otherwise the soonest are.
 fn Group.choices(self, town: Town, gaps: [Gap], today: Day) -> List<Size> {
+  claim @prefers_to_join(gaps, result)
+
   deadline = @deadline(town)
   var choices = List<Size>()
   for at, gap in gaps {
@@ -113,23 +128,88 @@ fn Group.rank_in(self, gap: Gap) -> Int {
   if gap.after == @number { 0 } else if gap.before == @number { 2 } else { 1 }
 }
 
-// Decides who is heard at all, then who joins an advertised relative, then the evenings, and then
-// the gaps within them. Each step goes in order of filing, and can't undo the ones before it.
-fn choose_gaps(town: Town, groups: [Group], gaps: [Gap], today: Day) -> List<Outcome> {
-  items = groups.map(group => Item {
-    size: group.length(town),
-    choices: group.choices(town, gaps, today),
-  })
+// Whether a group is on a relative's evening, and can't be moved off it to make room for another.
+spec fn has_joined(packer: Packer, index: Int, group: Group, gaps: [Gap]) -> Bool {
+  packer.outcome(index) is :placed(_) and every at: Size {
+    if packer.may_be_in(index, at) { group.joins_in(gaps, at) }
+  }
+}
 
-  var packer = Packer(gaps.map(gap => gap.end - gap.start), items)
-  for index, group in groups { packer.settle(index, at => group.is_apart_in(gaps[at])) }
+// Whether nobody has gained or lost a hearing, or can be moved to a gap that had been ruled out.
+spec fn only_narrows(was: Packer, now: Packer) -> Bool {
+  identical(now.items, was.items) and every index: Size {
+    is_same_verdict(was.outcome(index), now.outcome(index)) and every at: Size {
+      if now.may_be_in(index, at) { was.may_be_in(index, at) }
+    }
+  }
+}
+
+// Gives one group its turn to join an advertised relative.
+fn join_relative(edit packer: Packer, index: Size, group: Group, gaps: [Gap]) {
+  // It costs nobody a hearing, and parts no earlier companion from its relative.
+  claim only_narrows(old packer, packer)
+  claim if packer.outcome(index) is :placed(at) and group.joins_in(gaps, at) {
+    has_joined(packer, index, group, gaps)
+  }
+
+  packer.settle(index, at => group.is_apart_in(gaps[at]))
+}
+
+// Whether each group is an item in the packer, which keeps to its choices and likes joining best.
+spec fn is_packing(packer: Packer, groups: [Group], gaps: [Gap]) -> Bool {
+  packer.items.size == groups.size and every index, item in packer.items {
+    groups[index].prefers_to_join(gaps, item.choices) and every at: Size {
+      if packer.may_be_in(index, at) { item.choices.has(at) }
+    }
+  }
+}
+
+// Gives each group its soonest evening, and then its soonest gap in that.
+fn choose_evenings(take packer: Packer, groups: [Group], gaps: [Gap]) -> List<Outcome> {
+  proved require is_packing(packer, groups, gaps)
+  claim keeps_verdicts(old packer, result)
+
+  // A companion that has joined a relative stays on a relative's evening.
+  claim every index, group in groups {
+    if has_joined(old packer, index, group, gaps) {
+      result.get(index) is some(:placed(at)) and group.joins_in(gaps, at)
+    }
+  }
+
   for index, group in groups {
+    invariant only_narrows(old packer, packer)
+
     packer.settle(index, at => (not group.has_neighbor_in(gaps[at]), gaps[at].day))
   }
 
-  for index in 0..groups.size { packer.settle(index, at => at) }
+  for index in 0..groups.size {
+    invariant only_narrows(old packer, packer)
+
+    packer.settle(index, at => at)
+  }
 
   packer.finish()
+}
+
+spec fn keeps_verdicts(packer: Packer, outcomes: [Outcome]) -> Bool {
+  every index in 0..packer.items.size {
+    is_same_verdict(packer.outcome(index), outcomes.get(index) else :no_room)
+  }
+}
+
+// The packer has decided who is heard at all. This decides who joins an advertised relative, and
+// then the evenings. Each step goes in order of filing, and can't undo the ones before it.
+fn choose_gaps(take packer: Packer, groups: [Group], gaps: [Gap]) -> List<Outcome> {
+  proved require is_packing(packer, groups, gaps)
+  claim keeps_verdicts(old packer, result)
+
+  for index, group in groups {
+    invariant only_narrows(old packer, packer)
+
+    join_relative(edit packer, index, group, gaps)
+  }
+
+  choose_evenings(packer, groups, gaps)
 }
 
 // Returns a placement for each of the town's cases. An advertised one is left for the caller.
@@ -140,7 +220,12 @@ fn propose(town: Town, today: Day) -> List<Placement> {
     .filter(meeting => meeting.day >= today)
     .flat_map(meeting => gaps_in(meeting, town.cases))
   groups = waiting_groups(town)
-  outcomes = choose_gaps(town, groups, gaps, today)
+  items = groups.map(group => Item {
+    size: group.length(town),
+    choices: group.choices(town, gaps, today),
+  })
+
+  outcomes = choose_gaps(Packer(gaps.map(gap => gap.end - gap.start), items), groups, gaps)
 
   var placements = List.filled(town.cases.size, Placement.left_off)
   var contents = List.filled(gaps.size, List<Group>())
