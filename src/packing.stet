@@ -9,7 +9,7 @@ pub data Item { size: Int, choices: List<Size> }
 pub type Outcome = placed(Size) | no_room | gave_up
 
 // How many bins one search may look at. It bounds both time and memory.
-const usual_effort = 4_000_000
+pub const usual_effort = 4_000_000
 
 pub type Packer {
   pub readonly items: [Item],

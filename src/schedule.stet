@@ -213,7 +213,7 @@ fn choose_gaps(take packer: Packer, groups: [Group], gaps: [Gap]) -> List<Outcom
 }
 
 // Returns a placement for each of the town's cases. An advertised one is left for the caller.
-fn propose(town: Town, today: Day) -> List<Placement> {
+fn propose(town: Town, today: Day, effort: Int) -> List<Placement> {
   claim every placement in result { placement is not :advertised(_) }
 
   gaps = town.meetings
@@ -225,7 +225,8 @@ fn propose(town: Town, today: Day) -> List<Placement> {
     choices: group.choices(town, gaps, today),
   })
 
-  outcomes = choose_gaps(Packer(gaps.map(gap => gap.end - gap.start), items), groups, gaps)
+  packer = Packer(gaps.map(gap => gap.end - gap.start), items, effort)
+  outcomes = choose_gaps(packer, groups, gaps)
 
   var placements = List.filled(town.cases.size, Placement.left_off)
   var contents = List.filled(gaps.size, List<Group>())
@@ -261,14 +262,15 @@ pub spec fn keeps_advertised(town: Town, placements: [Placement]) -> Bool {
   }
 }
 
-// Returns a placement for each of the town's cases, in the same order.
-pub fn place_cases(town: Town, today: Day) -> List<Placement> {
+// Returns a placement for each of the town's cases, in the same order. With a small `effort`, a
+// test can have the search give up in a small town.
+pub fn place_cases(town: Town, today: Day, effort: Int = packing.usual_effort) -> List<Placement> {
   claim keeps_advertised(town, result)
 
   // This holds because of the audit below, and not because the search is proved.
   claim audit.keeps_rules(town, today, result)
 
-  proposals = propose(town, today)
+  proposals = propose(town, today, effort)
   placements: List<Placement> = List.filled_by(town.cases.size, index => {
     if town.cases[index].advertised is some(slot) { :advertised(slot) } else { proposals[index] }
   })

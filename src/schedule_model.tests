@@ -3,7 +3,7 @@
 import random
 import ./days { Day }
 import ./helpers { day, sample_case, sample_town }
-import ./schedule
+import ./schedule { Placement }
 import ./town { Case, Length, Minute, Slot, Span, Town }
 
 // A run of a meeting's minutes that no advertised hearing takes.
@@ -117,8 +117,7 @@ fn faults_of(town: Town, parties: [Party], arrangement: Arrangement) -> Faults {
   faults
 }
 
-fn scheduled(town: Town, parties: [Party], today: Day) -> Arrangement {
-  placements = schedule.place_cases(town, today)
+fn scheduled(town: Town, parties: [Party], placements: [Placement]) -> Arrangement {
   stretches = stretches_in(town)
   parties.map(party => {
     slot = placements[party.first].slot() else return none
@@ -165,6 +164,68 @@ test "no calendar is better than the one that's proposed" (seed: u64) {
     town = crowded_town(edit rng)
     parties = parties_in(town)
     best = all_arrangements(town, parties, today).map(each => faults_of(town, parties, each)).min()
-    expect faults_of(town, parties, scheduled(town, parties, today)) == best
+    placements = schedule.place_cases(town, today)
+    expect faults_of(town, parties, scheduled(town, parties, placements)) == best
   }
+}
+
+// From giving up on every search, to giving up on few of a small town's.
+const small_efforts = [0, 6, 12, 18]
+
+// What giving up cost in one calendar.
+data Losses { has_undecided: Bool, has_needless_parting: Bool }
+
+// Checks what has to hold even when searches give up.
+fn check_hurried(town: Town, today: Day, effort: Int) -> Losses {
+  parties = parties_in(town)
+  arrangements = all_arrangements(town, parties, today)
+  placements = schedule.place_cases(town, today, effort)
+  found = scheduled(town, parties, placements)
+  faults = faults_of(town, parties, found)
+  expect arrangements.has(found)
+
+  // A party is told that there's no room only if no calendar holds it and those heard before it.
+  for at, party in parties {
+    if placements[party.first] is not :left_off { continue }
+    expect not arrangements.any(other => {
+      other[at] is not none
+        and every earlier in 0..at { found[earlier] is none or other[earlier] is not none }
+    })
+  }
+
+  // No party that's heard could join its relative, or be heard sooner, in time that's left free.
+  for at in 0..parties.size {
+    if found[at] is none { continue }
+    for other in arrangements {
+      if other[..at] == found[..at] and other[at + 1..] == found[at + 1..] {
+        expect faults <= faults_of(town, parties, other)
+      }
+    }
+  }
+
+  // If the plan doesn't say that it gave up, just the right cases are heard.
+  best =
+    arrangements.map(each => faults_of(town, parties, each)).min() else panic("there's always one")
+  has_undecided = placements.has(:undecided)
+  expect has_undecided or faults.is_left_off == best.is_left_off
+  Losses {
+    has_undecided,
+    has_needless_parting: not has_undecided and faults.is_apart != best.is_apart,
+  }
+}
+
+test "a search that gives up still leaves a fair calendar" (seed: u64) {
+  set_time_limit(120s)
+  var rng = random.new(seed)
+  town = crowded_town(edit rng)
+  for effort in small_efforts { _ = check_hurried(town, day("2027-01-07"), effort) }
+}
+
+test "those efforts are small enough to give up, both on a hearing and on joining" {
+  set_time_limit(120s)
+  var rng = random.new(1)
+  effort = each(small_efforts)
+  losses =
+    List.filled_by(100, _ => check_hurried(crowded_town(edit rng), day("2027-01-07"), effort))
+  expect losses.any(each => each.has_undecided) and losses.any(each => each.has_needless_parting)
 }

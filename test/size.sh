@@ -58,8 +58,15 @@ timed() {
   [ "$code" = "$expected" ] || { echo "$1: expected exit code $expected, but got $code"; exit 1; }
 }
 
+# Each of that many waiting cases is either proposed or reported, and only once.
+expect_all_accounted_for() {
+  grep -e '\[proposed\]' -e ' no hearing, and must be heard' out | grep -ow 'c[0-9][0-9]*' > named
+  [ "$(sort named | uniq -u | wc -l)" -eq "$1" ]
+}
+
 timed 1 plan
 [ "$(grep -c '\[proposed\]' out)" -gt 25 ]
+expect_all_accounted_for 2000
 timed 1 notices
 timed 0 advertise 2027-02-09
 timed 0 sent 2027-02-09 mail
@@ -74,3 +81,24 @@ echo "  related: $companion" >> town
 timed 1 plan
 proposed < out | sort | diff before -
 grep -q "related to $companion\$" out
+
+# Under the same rules, 40 long cases for 12 evenings make the search give up at its usual limit.
+sed '/^member /,$d' town > rules
+mv rules town
+python3 - >> town <<'PYTHON'
+import random
+from datetime import date, timedelta
+
+random.seed(1)
+start = date(2027, 1, 26)
+for member in range(4):
+    print(f"member Member {member}")
+for week in range(12):
+    print("meeting", start + timedelta(weeks=week))
+for n in range(40):
+    print(f"case c{n}\n  kind: variance\n  filed: 2027-01-04\n  takes: {random.randint(35, 95)} minutes")
+    print(f"  deadline: {start + timedelta(weeks=random.randrange(4, 12))}")
+PYTHON
+timed 1 plan
+grep -q 'too many arrangements' out
+expect_all_accounted_for 40
