@@ -5,7 +5,7 @@ import ./days { Day, show }
 import ./notices { Notice }
 import ./report { Plan, show_all }
 import ./sections
-import ./town { Case, Meeting }
+import ./town { Case, Meeting, Slot }
 import ./values { show_minute }
 
 // The command can't be carried out, and nothing was recorded.
@@ -45,8 +45,39 @@ fn find_meeting(plan: Plan, day: Day) -> Meeting {
     else fail Refusal { message: "there's no meeting on {show(day)}" }
 }
 
+fn advertised_line(slot: Slot) -> Text {
+  "advertised: {file_date(slot.day)} at {show_minute(slot.start)}"
+}
+
+// Whether `line` has the time that's planned on `day` for a case with this id that's still waiting.
+spec fn is_proposed_as(plan: Plan, day: Day, id: Text, line: Text) -> Bool {
+  any index, case in plan.town.cases {
+    case.id == id
+      and case.advertised is none
+      and plan.placements.get(index) is some(:proposed(slot) | :advertised(slot))
+      and slot.day == day
+      and line == advertised_line(slot)
+  }
+}
+
 // Fixes the hearings that are proposed for one meeting.
 pub fn advertise(plan: Plan, day: Day) -> Change {
+  // Each hearing that's proposed for that evening gets a line.
+  claim if succeeds {
+    every index, case in plan.town.cases {
+      if case.advertised is none
+          and plan.placements.get(index) is some(:proposed(slot))
+          and slot.day == day {
+        result.lines.has(case.id)
+      }
+    }
+  }
+
+  // Each line has the time that was proposed, and none is for a case that's advertised already.
+  claim if succeeds {
+    every id, line in result.lines { is_proposed_as(plan, day, id, line) }
+  }
+
   meeting = find_meeting(plan, day)
   hearings = plan.hearings_on(day)
   if hearings.is_empty() {
@@ -54,11 +85,19 @@ pub fn advertise(plan: Plan, day: Day) -> Change {
   }
 
   var lines = Map<Text, Text>(), fixed = copy plan
-  for (index, slot) in hearings {
-    edit case = fixed.town.cases[index]
+  for done, (index, slot) in hearings {
+    invariant every at in 0..done {
+      if plan.town.cases.get(hearings[at].0) is some(case) and case.advertised is none {
+        lines.has(case.id)
+      }
+    }
+
+    invariant every id, line in lines { is_proposed_as(plan, day, id, line) }
+
+    case = plan.town.cases[index]
     if case.advertised is not none { continue }
-    lines[case.id] = "advertised: {file_date(day)} at {show_minute(slot.start)}"
-    case.advertised = slot
+    lines[case.id] = advertised_line(slot)
+    fixed.town.cases[index].advertised = slot
   }
 
   news = if lines.is_empty() {

@@ -62,6 +62,12 @@ pub fn Plan.hearings_on(self, day: Day) -> List<(Size, Slot)> {
     }
   }
 
+  claim every hearing in result {
+    @placements.get(hearing.0) is some(:advertised(slot) | :proposed(slot))
+      and slot == hearing.1
+      and slot.day == day
+  }
+
   var hearings = List<(Size, Slot)>()
   for index, placement in @placements {
     if placement.slot() is some(slot) and slot.day == day { hearings.push((index, slot)) }

@@ -48,6 +48,7 @@ class Town:
         self.meetings = some_days(7)
         self.filed = {f"c{n}": plus(TODAY, random.randint(-15, 3)) for n in range(6)}
         self.members = {f"M{n}": (some_days(15), random.choice(list(self.filed))) for n in range(5)}
+        self.mail_at_most = random.choice([None, self.period(15, 25)])
 
     def period(self, low, high):
         ends = random.choice([None] + list(ENDS))
@@ -78,6 +79,7 @@ notice ad
   last run at least: {period(self.last_ad)}
 notice mail
   at least: {period(self.mail)}
+  {f"at most: {period(self.mail_at_most)}" if self.mail_at_most else ""}
 kind variance
   heard within: {period(self.within)}
   needs: 4 members
@@ -112,8 +114,18 @@ kind variance
     def days_to_act(self, case, hearing):
         return [d for d in through(max(TODAY, self.filed[case]), plus(hearing, -1)) if self.is_open(d)]
 
+    def mail_counts(self, case, day, hearing):
+        if self.mail_at_most and self.spare(self.mail_at_most, day, hearing) > 0:
+            return False
+        return self.filed[case] <= day < hearing and self.spare(self.mail, day, hearing) >= 0
+
     def mailings(self, case, hearing):
-        return [d for d in self.days_to_act(case, hearing) if self.spare(self.mail, d, hearing) >= 0]
+        return [d for d in self.days_to_act(case, hearing) if self.mail_counts(case, d, hearing)]
+
+    # The last safe day for the mail, and then its earliest if there's a limit and that's to come.
+    def mail_dates(self, case, hearing):
+        safe = [d for d in through(self.filed[case], hearing) if self.is_open(d) and self.mail_counts(case, d, hearing)]
+        return [safe[-1], safe[0]] if self.mail_at_most and safe[0] > TODAY else [safe[-1]]
 
     # Every way to run the ad, as (order, first run, second run).
     def ads(self, case, hearing):
@@ -136,17 +148,66 @@ kind variance
                     return day
 
 
-def check(town):
+def write(text):
     with open("town", "w") as file:
-        file.write(town.text())
-    command = [os.environ["PROGRAM"], "town", "plan", "--today", str(TODAY)]
-    run = subprocess.run(command, capture_output=True, text=True)
+        file.write(text)
+
+
+def read():
+    with open("town") as file:
+        return file.read()
+
+
+def zoning(today, *arguments):
+    command = [os.environ["PROGRAM"], "town", *map(str, arguments), "--today", str(today)]
+    return subprocess.run(command, capture_output=True, text=True)
+
+
+def is_flagged(case, today):
+    run = zoning(today, random.choice(["plan", "notices"]))
+    assert run.returncode == ("NEEDS ATTENTION" in run.stdout), run.stderr
+    return f"  {case} is advertised for " in run.stdout
+
+
+# Takes one case from its advertising to its hearing, as the clerk would.
+def check_clerk(town, case, hearing, proposed, ad_dates):
+    assert zoning(TODAY, "advertise", hearing).returncode == 0
+    advertised = read()
+
+    # Mail is recorded just if it counts and has gone out, on either side of each limit.
+    counting = [d for d in through(town.filed[case], hearing) if town.mail_counts(case, d, hearing)]
+    for day in [plus(counting[0], -1), counting[0], counting[-1], plus(counting[-1], 1)]:
+        today = plus(day, random.choice([-1, 0, 0, 3]))
+        is_good = day in counting and day <= today
+        run = zoning(today, "sent", hearing, "mail", "--case", case, "--on", day)
+        assert run.returncode == (0 if is_good else 1) and (read() != advertised) == is_good, (case, day)
+        write(advertised)
+
+    # Each notice is flagged the day after its last safe date, unless it went out on that date.
+    for day, notice in sorted([(ad_dates[0], "ad"), (max(town.mailings(case, hearing)), "mail")]):
+        assert not is_flagged(case, day) and is_flagged(case, plus(day, 1)), (case, notice)
+        assert zoning(day, "sent", hearing, notice, "--case", case).returncode == 0, (case, notice)
+    assert f"sent: ad on {join(ad_dates[1:])} for {hearing}" in read(), case
+    assert not is_flagged(case, hearing), case
+
+    # With just one voter too few it's flagged, and it still has the date and time that were proposed.
+    for member in town.voters(case, hearing)[3:]:
+        write(read().replace(f"member {member}\n", f"member {member}\n  away: {hearing}\n"))
+    assert is_flagged(case, hearing), case
+    agendas = zoning(hearing, "plan").stdout.split("\n\n")
+    agenda = next(each for each in agendas if each.startswith(f"{hearing:%a %Y-%m-%d}"))
+    assert proposed.replace("[proposed]", "[advertised]") in agenda.splitlines(), case
+
+
+def check(town):
+    write(town.text())
+    run = zoning(TODAY, "plan")
     lines, printed = run.stdout.splitlines(), {}
     for at, line in enumerate(lines):
         if re.match(r"\w{3} \d{4}-", line):
             meeting = dates_in(line)[0]
         elif line.endswith("[proposed]"):
-            printed[line.split()[2]] = (meeting, *lines[at + 1 : at + 5])
+            printed[line.split()[2]] = (meeting, *lines[at : at + 5])
 
     for case in town.filed:
         hearing = town.hearing(case)
@@ -154,14 +215,18 @@ def check(town):
             warning = f"{case} has no hearing, and must be heard by {town.deadline(case):%a %Y-%m-%d}"
             assert case not in printed and warning in run.stdout, case
             continue
-        meeting, facts, voters, ad, mail = printed[case]
+        meeting, _, facts, voters, ad, mail = printed[case]
         assert meeting == hearing and dates_in(facts) == [town.deadline(case)], case
         assert voters.split(": ")[1] == join(town.voters(case, hearing)), case
         ads = town.ads(case, hearing)
         assert tuple(dates_in(ad)) in ads and dates_in(ad)[0] == max(ads)[0], case
-        assert dates_in(mail) == [max(town.mailings(case, hearing))], case
+        assert dates_in(mail) == town.mail_dates(case, hearing), case
 
     assert run.returncode == (0 if len(printed) == len(town.filed) else 1), run.stderr
+    if printed:
+        case = random.choice(list(printed))
+        meeting, proposed, _, _, ad, _ = printed[case]
+        check_clerk(town, case, meeting, proposed, dates_in(ad))
     return len(printed)
 
 
