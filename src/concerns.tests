@@ -72,3 +72,14 @@ test "a search that was given up isn't reported as a full evening" {
   found = find(sample_town([sample_case("A", 0)]), day("2027-01-07"), [:undecided])
   expect found[0].details[0].ends_with("though there were too many arrangements to try them all")
 }
+
+test "a hearing that's advertised too soon after the filing has no day for its notice" {
+  hasty = Case { ..advertised("A"), filed: day("2027-02-01") }
+  expect lines(sample_town([hasty]), "2027-02-01")[1..]
+    == ["there's no day on which 'mail' could go out"]
+}
+
+test "a board that's too small is reported, though nobody is missing" {
+  town = sample_town([Case { ..advertised("A"), voters_needed: 4 }])
+  expect lines(town, "2027-01-07")[1..] == ["3 of the 4 members needed can vote on A"]
+}

@@ -383,3 +383,61 @@ test "a companion that's filed last waits when the evenings are full" with scena
     8:30 pm  B  [proposed]
     """)
 }
+
+test "the last filing waits when the evenings are full, even with the nearest deadline"
+    with scenarios {
+  entries = [filing("C", 6, 75, "deadline: 2027-02-09"), filing("B", 5, 75), filing("A", 4, 75)]
+  expect_outline("plan", entries, 1, """
+    NEEDS ATTENTION
+    C has no hearing, and must be heard by Tue 2027-02-09
+    Tue 2027-02-09: there's no room for 75 minutes before 9:30 pm
+    Tue 2027-02-09: 2 hearings, ending at 9:30 pm
+    7:00 pm  A  [proposed]
+    8:15 pm  B  [proposed]
+    """)
+}
+
+test "related cases that could only meet their deadlines apart are all left off" with scenarios {
+  entries = [
+    february_23,
+    filing("A", 4, 90, "deadline: 2027-02-09"),
+    filing("B", 5, 90, "related: A"),
+  ]
+  expect_outline("plan", entries, 1, """
+    NEEDS ATTENTION
+    A, B are related, and have no hearing, and must be heard by Tue 2027-02-09
+    Tue 2027-02-09: there's no room for 180 minutes before 9:30 pm
+    Tue 2027-02-09: no hearings
+    Tue 2027-02-23: no hearings
+    """)
+}
+
+test "a notice is recorded only for the cases whose kind has it" with scenarios {
+  with_example(() => {
+    expect zoning("advertise 2027-02-09").exit_code == 0
+    expect refusal("sent 2027-02-09 sign --case 27-02", today: "2027-01-20")
+      .contains("27-02 isn't advertised for Tue 2027-02-09 with a notice named 'sign'")
+    expect zoning("sent 2027-02-09 sign", today: "2027-01-20")
+      == CommandResult { stdout: "27-01: recorded sign for Wed 2027-01-20\n" }
+  })
+}
+
+test "an ad that was ordered is flagged once one of its issues is canceled" with scenarios {
+  with_example(() => {
+    edit_town("no issue: 2027-02-18", "no issue: 2027-01-14")
+    outcome = zoning(each("plan", "notices"))
+    expect outcome.exit_code == 1
+      and outcome.stdout.lines()[4..6] == [
+        "  26-41 is advertised for Tue 2027-01-26, and has to be heard by Wed 2027-02-17",
+        "    the 'legal ad' that was sent doesn't count, because the newspaper doesn't come out on that day",
+      ]
+  })
+}
+
+test "cases are still reported when there are no more meetings" with scenarios {
+  with_example(() => {
+    outcome = zoning("plan", today: "2027-03-10")
+    expect outcome.exit_code == 1 and outcome.stdout.ends_with("\n\nThere are no more meetings.\n")
+    expect outcome.stdout.contains("  27-03 has no hearing")
+  })
+}
