@@ -154,6 +154,14 @@ pub fn Roll.apply(self, office: Calendar, deadline: Day) -> Day? {
 
   var day = deadline
   while self is not :stay and not office.has(day) {
+    // The office is closed on each day that has been passed over.
+    invariant match self {
+      :stay => day == deadline
+      :forward => deadline <= day and every passed in deadline..day { not office.has(passed) }
+      :backward => day <= deadline
+        and every passed in day + 1..deadline + 1 { not office.has(passed) }
+    }
+
     day = try Day.of(if self is :forward { day + 1 } else { day - 1 })
   }
 
