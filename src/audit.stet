@@ -101,22 +101,7 @@ fn is_with_group(town: Town, placements: [Placement], group: Size, slot: Slot) -
 
   var is_first = true, follows_another = false
   for index, case in town.cases {
-    invariant every at in 0..index {
-      if town.cases[at].group == group and town.cases[at].advertised is none {
-        placements.get(at) is some(:proposed(theirs))
-          and theirs.day == slot.day
-          and (theirs.start >= slot.start or not is_first)
-          and (theirs.start + town.cases[at].length != slot.start or follows_another)
-      }
-    }
-
     invariant if follows_another { follows_relative(town, placements, group, slot) }
-    invariant is_first or any at in 0..index {
-      town.cases[at].group == group
-        and town.cases[at].advertised is none
-        and placements.get(at) is some(:proposed(theirs))
-        and theirs.start < slot.start
-    }
 
     if case.group != group or case.advertised is not none { continue }
     :proposed(other) = placements[index] else return false

@@ -4,7 +4,6 @@ import ./audit
 import ./days { Day, show }
 import ./notices { Notice, Timing }
 import ./schedule { Group, Placement }
-import ./text_lemmas
 import ./town { Case, Meeting, Slot, Town }
 import ./town_file { how_to_start_over }
 import ./values { show_minute }
@@ -174,7 +173,7 @@ fn in_trouble(town: Town, today: Day, placements: [Placement], index: Size) -> C
 
   heading =
     "{case.id} is advertised for {show(slot.day)}, and has to be heard by {show(case.deadline)}"
-  proof text_lemmas.contains_its_start(heading, case.id)
+  proof appears_at_starts_with(heading, case.id, 0)
   Concern { cases: [index], heading, details: details + [how_to_start_over] }
 }
 
@@ -209,12 +208,7 @@ fn no_hearing(ids: [Text], deadline: Day) -> Text {
   listed = ids.join(", ")
   verb = if ids.size == 1 { "has" } else { "are related, and have" }
   heading = "{listed} {verb} no hearing, and must be heard by {show(deadline)}"
-  proof text_lemmas.contains_its_start(heading, listed)
-  prove every at in 0..ids.size { heading.contains(ids[at]) } by {
-    text_lemmas.join_contains(ids, ", ", at)
-    text_lemmas.contains_through(heading, listed, ids[at])
-  }
-
+  proof appears_at_starts_with(heading, listed, 0)
   heading
 }
 

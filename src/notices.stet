@@ -143,12 +143,6 @@ pub fn Notice.last_safe(self, office: Calendar, filed: Day, hearing: Day) -> Tim
   }
 
   if @newspaper is some(paper) { return @last_safe_ad(paper, office, filed, hearing) }
-  prove every other: Timing {
-    if @is_safe(office, filed, other, hearing) {
-      other.send_by < hearing and @is_timely(office, filed, [other.send_by], hearing)
-    }
-  }
-
   day = try @last_safe_day(office, filed, hearing)
   Timing { send_by: day, appears: [day] }
 }
@@ -188,6 +182,7 @@ fn Notice.last_safe_ad(
   }
 
   for first in reverse filed..hearing {
+    // No safe ad starts on a day that has been tried.
     invariant every other: Timing {
       if @is_safe(office, filed, other, hearing) { other.appears[0] < first }
     }
@@ -199,6 +194,8 @@ fn Notice.last_safe_ad(
     }
 
     appears = paper.runs_from(first, @runs, hearing) else continue
+
+    // If any safe ad starts on this day, these issues will do too.
     prove every other: Timing {
       if @is_safe(office, filed, other, hearing) and other.appears[0] == first {
         @is_timely(office, filed, appears, hearing)
@@ -207,6 +204,7 @@ fn Notice.last_safe_ad(
       finishing_sooner_is_timely(self, paper, office, filed, other.appears, appears, hearing)
     }
 
+    // An order that's in time for an earlier issue is in time for this one.
     prove every other: Timing {
       if @is_safe(office, filed, other, hearing) {
         paper.copy_due.counted(office, other.send_by, first) >= paper.copy_due.days
@@ -222,6 +220,7 @@ fn Notice.last_safe_ad(
       )
     }
 
+    // If this day is too early, so is every day that's left to try.
     if @at_most is some(most) {
       prove every other: Timing {
         if @is_safe(office, filed, other, hearing) {

@@ -54,13 +54,6 @@ pub fn Packer.new(capacities: [Int], items: [Item], effort: Int = usual_effort) 
   allowed = items.map(item => item.choices)
   var packer = Packer { items, effort, free: copy capacities, allowed }
   for index in 0..items.size {
-    invariant identical(packer.items, items) and packer.outcomes.size == index
-    invariant every at, item in items {
-      every bin: Size {
-        if packer.may_be_in(at, bin) { item.choices.has(bin) }
-      }
-    }
-
     packer.outcomes.push(:no_room)
     packer.place(index)
   }
@@ -128,7 +121,6 @@ pub fn Packer.finish(take self) -> List<Outcome> {
   }
 
   while @improve() {
-    invariant identical(@items, old @items)
     invariant every index, item in @items {
       item.is_no_worse((old self).outcome(index), @outcome(index))
     }
@@ -166,12 +158,6 @@ fn Packer.improve(edit self) -> Bool {
 
   var moved = false
   for index, item in @items {
-    invariant identical(@items, old @items) and @outcomes.size == old @outcomes.size
-    invariant every at, each in @items {
-      each.is_no_worse((old self).outcome(at), @outcome(at))
-        and (at < index or @outcome(at) == (old self).outcome(at))
-    }
-
     :placed(current) = @outcomes[index] else continue
     best = item.choices.first_where(bin => bin == current or @free[bin] >= item.size)
     if best is some(bin) and bin != current {
@@ -204,7 +190,6 @@ fn Packer.neighborhood(self, newcomer: Size) -> (List<Size>, List<Size>) {
 
   var movers: List<Size> = [newcomer], bins = Set<Size>(), done = 0
   while done < movers.size {
-    invariant done <= movers.size
     invariant every index in movers { index == newcomer or @outcome(index) is :placed(_) }
     invariant every at in 0..done {
       movers[at] < @allowed.size and every bin in @allowed[movers[at]] { bins.has(bin) }

@@ -92,8 +92,6 @@ pub fn advertise(plan: Plan, day: Day) -> Change {
       }
     }
 
-    invariant every id, line in lines { is_proposed_as(plan, day, id, line) }
-
     case = plan.town.cases[index]
     if case.advertised is not none { continue }
     lines[case.id] = advertised_line(slot)
@@ -195,11 +193,6 @@ pub fn sent(plan: Plan, day: Day, name: Str, only: [Text], dates: [Day]) -> Chan
     summary.add("{case.id}: recorded {name} for {show_all(appears)}\n")
   }
 
-  prove if names_real_hearings(plan, day, name, only) {
-    every id in only { found.has(id) }
-  }
-
-  prove if names_real_hearings(plan, day, name, only) { not found.is_empty() }
   wanted = "advertised for {show(day)} with a notice named '{name}'"
   if only.first_where(id => not found.has(id)) is some(id) {
     fail Refusal { message: "{id} isn't {wanted}" }

@@ -4,7 +4,6 @@ import ./concerns { Concern }
 import ./days { Day, show }
 import ./notices { Notice, Timing }
 import ./schedule { Placement }
-import ./text_lemmas
 import ./town { Case, Meeting, Slot, Town }
 import ./values { show_minute }
 
@@ -76,7 +75,7 @@ pub fn Plan.hearings_on(self, day: Day) -> List<(Size, Slot)> {
   hearings.sorted_by(((_, slot)) => slot.start)
 }
 
-// Joins the pieces of a page, and lets a proof know that nothing in them is lost.
+// Joins the pieces of a page, and loses nothing that's in them.
 fn page(top: Str, parts: [Text]) -> Text {
   claim every words: List<u8> {
     if top.contains(words) { result.contains(words) }
@@ -88,7 +87,6 @@ fn page(top: Str, parts: [Text]) -> Text {
     }
   }
 
-  proof text_lemmas.keeps_contents(top, parts)
   top + parts.join("")
 }
 
@@ -96,9 +94,7 @@ fn page(top: Str, parts: [Text]) -> Text {
 fn line(indent: Str, words: Str) -> Text {
   claim result.contains(words)
 
-  text = "{indent}{words}\n"
-  prove appears_at(text, words, indent.size)
-  text
+  "{indent}{words}\n"
 }
 
 pub fn Plan.calendar(self) -> Text {

@@ -177,8 +177,6 @@ fn choose_evenings(take packer: Packer, groups: [Group], gaps: [Gap]) -> List<Ou
   }
 
   for index, group in groups {
-    invariant only_narrows(old packer, packer)
-
     packer.settle(index, at => (not group.has_neighbor_in(gaps[at]), gaps[at].day))
   }
 

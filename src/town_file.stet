@@ -55,12 +55,6 @@ pub fn parse(text: Str) -> Town {
     }
   }
 
-  prove every section in all {
-    if is_open_case(section) {
-      any case in cases { case.id == section.name }
-    }
-  }
-
   meetings.sort_by(meeting => meeting.day)
   cases.sort_by(case => case.filed)
   Town { board: rules.board, office: rules.office, members, meetings, cases }

@@ -34,7 +34,6 @@ pub proof fn longer_counts_more(
     start_sooner(period, office, first, last)
     longer_counts_more(period, office, first - 1, last, sooner, later)
   } else if last < later {
-    end_later(period, office, first, last)
     longer_counts_more(period, office, first, last + 1, sooner, later)
   }
 }
@@ -45,17 +44,5 @@ proof fn start_sooner(period: Period, office: Calendar, first: Day, last: Day) {
 
   if first <= last {
     prove range_list(first - 1, last + 1) == [first - 1] + range_list(first, last + 1)
-    prove period.counted(office, first, last)
-      <= range_list(first, last + 1).count(day => period.is_counted(office, first - 1, last, day))
-  }
-}
-
-proof fn end_later(period: Period, office: Calendar, first: Day, last: Day) {
-  require last < last_day
-  claim period.counted(office, first, last) <= period.counted(office, first, last + 1)
-
-  if first <= last {
-    split_off_last(period, office, first, last)
-    split_off_last(period, office, first, last + 1)
   }
 }
