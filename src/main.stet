@@ -41,6 +41,9 @@ fn read_today(options: Options) -> Day {
 }
 
 fn print(text: Str, exit_code: u8) -> u8 {
+  claim any io.write_stdout(bytes) returned _ { bytes == text.bytes and result == exit_code }
+    or result == 3
+
   io.write_stdout(text) catch e { return io.report(3, "zoning: the output is incomplete: {e}") }
   exit_code
 }
@@ -101,6 +104,8 @@ fn run(options: Options) -> u8 {
     (last town_file.parse(_) returned parsed and identical(parsed, town))
       and if options.today is some(date) { day == date.day_number() }
   }
+
+  claim if succeeds { last print(_, _) returned exit_code and result == exit_code }
 
   today = read_today(options)
   path = options.file.path()

@@ -62,6 +62,12 @@ spec fn is_proposed_as(plan: Plan, day: Day, id: Text, line: Text) -> Bool {
 
 // Fixes the hearings that are proposed for one meeting.
 pub fn advertise(plan: Plan, day: Day) -> Change {
+  // It's refused only if there's no meeting that day, or nothing on its agenda.
+  claim if fails {
+    (every meeting in plan.town.meetings { meeting.day != day })
+      or every placement in plan.placements { placement.slot()?.day != day }
+  }
+
   // Each hearing that's proposed for that evening gets a line.
   claim if succeeds {
     every index, case in plan.town.cases {

@@ -149,6 +149,8 @@ pub fn Plan.agenda(self, meeting: Meeting) -> Text {
 }
 
 fn headline(case: Case, slot: Slot) -> Text {
+  claim result.contains(case.id) and result.contains(show_minute(slot.start))
+
   status = if case.advertised is none { "proposed" } else { "advertised" }
   name = if case.title.is_empty() { case.id } else { "{case.id}  {case.title}" }
   "{show_minute(slot.start).pad_start(10)}  {name}  [{status}]"

@@ -28,6 +28,14 @@ pub spec fn Group.is_waiting(self, town: Town) -> Bool {
   }
 }
 
+pub spec fn Group.joins_relatives(self, town: Town) -> Bool {
+  every day in @joins {
+    any case in town.cases {
+      case.group == @number and case.advertised is some(slot) and slot.day == day
+    }
+  }
+}
+
 // The groups are in the order of their first filings.
 pub fn waiting_groups(town: Town) -> List<Group> {
   claim every index, case in town.cases {
@@ -37,10 +45,13 @@ pub fn waiting_groups(town: Town) -> List<Group> {
   }
 
   claim every group in result { group.is_waiting(town) }
+  claim every group in result { group.joins_relatives(town) }
 
   var groups = Map<Size, Group>()
   for index, case in town.cases {
-    invariant every number, group in groups { group.number == number and group.is_waiting(town) }
+    invariant every number, group in groups {
+      group.number == number and group.is_waiting(town) and group.joins.is_empty()
+    }
 
     if case.advertised is none {
       groups.get_or_insert(case.group, Group { number: case.group }).cases.push(index)
@@ -48,7 +59,9 @@ pub fn waiting_groups(town: Town) -> List<Group> {
   }
 
   for case in town.cases {
-    invariant every _, group in groups { group.is_waiting(town) }
+    invariant every number, group in groups {
+      group.number == number and group.is_waiting(town) and group.joins_relatives(town)
+    }
 
     slot = case.advertised else continue
     if edit groups.get(case.group) is some(group) { group.joins.push(slot.day) }
