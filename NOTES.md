@@ -1,7 +1,9 @@
 # Notes
 
 ## Open questions
-None.
+- **Should `advertise` and `sent` flag a hearing that's in trouble too?** Rule 9 says "on every
+  run", but only `plan` and `notices` do. `advertise` prints its agenda and exits with 0 even if a
+  hearing that was already advertised for that evening now lacks enough members.
 
 ## Rules that must always hold
 1. No case is put on an evening when too few members can vote on it. A member who is away, or who
