@@ -412,6 +412,24 @@ test "related cases that could only meet their deadlines apart are all left off"
     """)
 }
 
+test "a case that the search gave up on takes time that's left free" with scenarios {
+  set_time_limit(120s)
+  evenings = ["02-16", "02-23", "03-02", "03-09", "03-16", "03-23", "03-30"]
+  lengths = "25 25 40 90 40 60 25 60 25 90 75 20 25 30 90 30 20 30 90 25 25 60 20 20 30 90"
+  due_days = "30 30 23 30 30 30 16 16 30 30 30 30 30 16 30 23 30 23 23 23 30 16 16 30 30 30"
+  var text = elm_falls + evenings.map(date => "meeting 2027-{date}\n").join("")
+  for n, due in due_days.words().list() {
+    minutes = lengths.words().get(n)?.to_int() else panic("each case has a length")
+    text.add(filing("c{n}", 4, minutes, "deadline: 2027-03-{due}"))
+  }
+
+  with_example(() => {
+    write_file("town", text)
+    outcome = zoning("plan")
+    expect outcome.exit_code == 0 and outcome.stdout.count("[proposed]") == 26
+  })
+}
+
 test "a notice is recorded only for the cases whose kind has it" with scenarios {
   with_example(() => {
     expect zoning("advertise 2027-02-09").exit_code == 0
