@@ -37,15 +37,19 @@ fn all_fit(free: [Int], items: [Item]) -> Bool {
   })
 }
 
-test "an item is left out only if no arrangement holds it" (seed: u64) {
-  var rng = random.new(seed)
-  capacities = List.filled_by(4, _ => 3 + rng.below(8))
-  items = List.filled_by(10, _ => {
+// Ten items for four bins.
+fn random_items(edit rng: random.Rng) -> List<Item> {
+  List.filled_by(10, _ => {
     var choices: List<Size> = [0, 1, 2, 3]
     rng.shuffle(edit choices)
     item(1 + rng.below(6), choices[..rng.below(5)])
   })
+}
 
+test "an item is left out only if no arrangement holds it" (seed: u64) {
+  var rng = random.new(seed)
+  capacities = List.filled_by(4, _ => 3 + rng.below(8))
+  items = random_items(edit rng)
   outcomes = pack(capacities, items)
   var kept = List<Item>(), free = copy capacities
   for index, each in items {
@@ -62,6 +66,27 @@ test "an item is left out only if no arrangement holds it" (seed: u64) {
   for index, each in items {
     :placed(bin) = outcomes[index] else continue
     expect each.choices.first_where(other => other == bin or free[other] >= each.size) == bin
+  }
+}
+
+test "however soon the search gives up, no item is left out of room that's free" (seed: u64) {
+  var rng = random.new(seed)
+  for effort in 0..=100 by 10 {
+    capacities = List.filled_by(4, _ => 3 + rng.below(8))
+    items = random_items(edit rng)
+    var packer = Packer(capacities, items, effort)
+    for index in 0..items.size { packer.settle(index, bin => bin) }
+    outcomes = packer.finish()
+
+    var free = copy capacities
+    for index, each in items {
+      if outcomes[index] is :placed(bin) { free[bin] -= each.size }
+    }
+
+    expect free.all(room => room >= 0)
+    for index, each in items {
+      expect outcomes[index] is :placed(_) or each.choices.all(bin => free[bin] < each.size)
+    }
   }
 }
 

@@ -193,9 +193,8 @@ fn check_hurried(town: Town, today: Day, effort: Int) -> Losses {
     })
   }
 
-  // No party that's heard could join its relative, or be heard sooner, in time that's left free.
+  // No party could get a hearing, join its relative or be heard sooner in time that's left free.
   for at in 0..parties.size {
-    if found[at] is none { continue }
     for other in arrangements {
       if other[..at] == found[..at] and other[at + 1..] == found[at + 1..] {
         expect faults <= faults_of(town, parties, other)
