@@ -34,8 +34,9 @@
   filings can make it by taking another stretch of the same evening.
 - A proposed hearing may move to make room for a newer case, but is never put off the calendar for
   an unrelated one.
-- In a very large backlog, the search for room may give up. The plan says so only for a case that's
-  left with no hearing.
+- In a very large backlog, the search for room may give up. A case that it gave up on takes what time
+  is left once the others have their evenings, so a newer filing can cost it that hearing until it's
+  advertised. The plan says that the search gave up only for a case that's left with no hearing.
 - Being related goes both ways and along chains, even through a closed case.
 - Any number of proposed hearings move to let a companion join its relative's evening, but being a
   companion has no bearing on who gets a hearing at all. The one filed first has first claim, and

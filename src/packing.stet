@@ -5,7 +5,7 @@
 pub data Item { size: Int, choices: List<Size> }
 
 // With `no_room`, no arrangement holds the item along with those that were placed before it.
-// With `gave_up`, there were too many arrangements to tell.
+// With `gave_up`, there were too many arrangements to tell, and `finish` may yet find it room.
 pub type Outcome = placed(Size) | no_room | gave_up
 
 // How many bins one search may look at. It bounds both time and memory.
@@ -42,7 +42,7 @@ spec fn Packer.only_made_room(self, was: Packer, newcomer: Int) -> Bool {
     }
 }
 
-// Decides which items get a bin. Nothing that's done afterward changes that.
+// Decides which items get a bin. Nothing that's done afterward takes one away.
 pub fn Packer.new(capacities: [Int], items: [Item], effort: Int = usual_effort) -> Packer {
   claim identical(result.items, items)
   claim every index, item in items {
@@ -108,9 +108,14 @@ pub fn Packer.settle<R: Ordered>(edit self, index: Size, rank: fn(Size) -> R) {
   }
 }
 
-// Whether an item has kept its verdict, and if it has moved, it's to a bin that it likes better.
+// Whether an item has the same verdict, or has been given a bin after the search gave up on it.
+pub spec fn is_same_or_rescued(was: Outcome, now: Outcome) -> Bool {
+  is_same_verdict(was, now) or (was is :gave_up and now is :placed(_))
+}
+
+// Whether an item has lost nothing, and if it has moved, it's to a bin that it likes better.
 pub spec fn Item.is_no_worse(self, was: Outcome, now: Outcome) -> Bool {
-  :placed(from) = was else return now == was
+  :placed(from) = was else return is_same_or_rescued(was, now)
   :placed(to) = now else return false
   to == from or (@choices.find(to) is some(at) and not @choices[..at].has(from))
 }
@@ -150,17 +155,18 @@ fn Packer.move(edit self, index: Size, bin: Size) {
   @outcomes[index] = :placed(bin)
 }
 
-// Moves items into better bins, where a rearrangement has left room that `settle` didn't claim, as
-// when it gave up. Returns whether any moved.
+// Hands out the room that rearranging has left, to items whose search for a bin, or for a better
+// one, gave up. Returns whether any moved.
 fn Packer.improve(edit self) -> Bool {
   claim identical(@items, old @items)
   claim every index, item in @items { item.is_no_worse((old self).outcome(index), @outcome(index)) }
 
   var moved = false
   for index, item in @items {
-    :placed(current) = @outcomes[index] else continue
-    best = item.choices.first_where(bin => bin == current or @free[bin] >= item.size)
-    if best is some(bin) and bin != current {
+    current = @outcomes[index]
+    if current is :no_room { continue }
+    best = item.choices.first_where(bin => current == :placed(bin) or @free[bin] >= item.size)
+    if best is some(bin) and current != :placed(bin) {
       @move(index, bin)
       moved = true
     }

@@ -1,7 +1,7 @@
 // Builds the agendas, by fitting each group of related cases into the time that's still free.
 import ./audit
 import ./days { Day }
-import ./packing { Item, Outcome, Packer, is_same_verdict }
+import ./packing { Item, Outcome, Packer, is_same_or_rescued, is_same_verdict }
 import ./town { Case, Meeting, Minute, Slot, Town }
 
 // A case is `undecided` if the search for room was given up.
@@ -204,12 +204,12 @@ fn choose_evenings(take packer: Packer, groups: [Group], gaps: [Gap]) -> List<Ou
 
 spec fn keeps_verdicts(packer: Packer, outcomes: [Outcome]) -> Bool {
   every index in 0..packer.items.size {
-    is_same_verdict(packer.outcome(index), outcomes.get(index) else :no_room)
+    is_same_or_rescued(packer.outcome(index), outcomes.get(index) else :no_room)
   }
 }
 
-// The packer has decided who is heard at all. This decides who joins an advertised relative, and
-// then the evenings. Each step goes in order of filing, and can't undo the ones before it.
+// The packer has decided who is heard, unless it gave up. This decides who joins an advertised
+// relative, and then the evenings. Each step goes in order of filing, and can't undo those before.
 fn choose_gaps(take packer: Packer, groups: [Group], gaps: [Gap]) -> List<Outcome> {
   proved require is_packing(packer, groups, gaps)
   claim keeps_verdicts(old packer, result)
