@@ -118,6 +118,20 @@ test "advertise changes nothing when there's nothing to fix" with scenarios {
   })
 }
 
+test "advertise and sent warn of a hearing that has lost its members" with scenarios {
+  with_example(() => {
+    edit_town("member Ann Lee\n", "member Ann Lee\n  away: 2027-01-26\n")
+    edit_town("member Dev Patel\n", "member Dev Patel\n  away: 2027-01-26\n")
+    outcome = zoning(each("advertise 2027-01-26", "advertise 2027-02-09", "sent 2027-01-26 sign"))
+    expect outcome.exit_code == 0
+      and outcome.stderr.lines().first_items(3) == [
+        "NEEDS ATTENTION",
+        "  26-41 is advertised for Tue 2027-01-26, and has to be heard by Wed 2027-02-17",
+        "    3 of the 4 members needed can vote on 26-41 (Ann Lee is away, Dev Patel is away)",
+      ]
+  })
+}
+
 test "whatever fails, the file has all of a meeting's hearings or none" with scenarios {
   with_example(() => check_all_or_nothing("town advertise 2027-02-09 --today 2027-01-07"))
 }
