@@ -78,6 +78,13 @@ fn record<E>(path: Path, today: Day, decide: readonly fn(Plan) -> Change fails E
 }
 
 fn run(options: Options) -> u8 {
+  // No command that goes through is silent about a case that needs attention.
+  claim before print(text, _) {
+    last Plan.new(_, _) returned plan
+      and (plan.is_flagged_in(text)
+        or (last io.print_error(warning) returned _ and plan.is_flagged_in(warning)))
+  }
+
   // `plan` and `notices` name each case that needs attention, and exit with 1 just if there is one.
   claim before print(text, exit_code) {
     if options.command is :plan | :notices {
