@@ -1,9 +1,7 @@
 # Notes
 
 ## Open questions
-- **Should `advertise` and `sent` flag a hearing that's in trouble too?** Rule 9 says "on every
-  run", but only `plan` and `notices` do. `advertise` prints its agenda and exits with 0 even if a
-  hearing that was already advertised for that evening now lacks enough members.
+None.
 
 ## Rules that must always hold
 1. No case is put on an evening when too few members can vote on it. A member who is away, or who
@@ -53,6 +51,8 @@
 - A recorded notice stops counting if it no longer meets the rules, as when an issue is canceled.
 - A hearing whose day has passed is taken as held. If it lacked a notice or enough members, it's
   flagged until its case is closed. A hearing that's continued to another evening isn't tracked.
+- `advertise` and `sent` exit with 0 once they've saved, even if they warn. A command that's refused
+  gives only its reason, and no warnings.
 - Every member in the file may vote, so alternates are entered as members.
 - The whole file is refused for a line that isn't understood, a name that isn't in it, or a hearing
   that's advertised for a day with no meeting.

@@ -62,18 +62,21 @@ fn keeps_advertised(was: Town, now: Town) -> Bool {
 
 // Every command that changes the file goes through here, and takes its turn with other runs.
 fn record<E>(path: Path, today: Day, decide: readonly fn(Plan) -> Change fails E) -> u8 {
-  var summary = ""
+  var summary = "", saved = ""
   io.update(path, contents => {
     bytes = contents else fail io.error(path, :missing)
     text = bytes.utf8() else fail io.error(path, :not_utf8)
     plan = Plan(town_file.parse(text), today)
     change = decide(plan)
-    changed = change.apply(text)
-    if not keeps_advertised(plan.town, town_file.parse(changed)) { panic("a hearing would move") }
+    saved = change.apply(text)
+    if not keeps_advertised(plan.town, town_file.parse(saved)) { panic("a hearing would move") }
     summary = change.summary
-    changed.into_bytes()
+    copy saved.bytes
   })
 
+  // The warnings are about the file as it is now, since a record may have mended a hearing.
+  now = Plan(town_file.parse(saved), today)
+  if not now.concerns.is_empty() { io.print_error(now.warnings()) }
   print(summary, 0)
 }
 

@@ -132,6 +132,14 @@ test "advertise and sent warn of a hearing that has lost its members" with scena
   })
 }
 
+test "a record that mends a hearing brings no warning about it" with scenarios {
+  with_example(() => {
+    expect zoning("plan", today: "2027-01-11").exit_code == 1
+    expect zoning("sent 2027-01-26 letters --on 2027-01-08", today: "2027-01-11")
+      == CommandResult { stdout: "26-41: recorded letters for Fri 2027-01-08\n" }
+  })
+}
+
 test "whatever fails, the file has all of a meeting's hearings or none" with scenarios {
   with_example(() => check_all_or_nothing("town advertise 2027-02-09 --today 2027-01-07"))
 }
@@ -447,6 +455,10 @@ test "a case that the search gave up on takes time that's left free" with scenar
 test "a notice is recorded only for the cases whose kind has it" with scenarios {
   with_example(() => {
     expect zoning("advertise 2027-02-09").exit_code == 0
+    for due_sooner in ["2027-01-26 letters", "2027-01-26 sign", "2027-02-09 'legal ad'"] {
+      expect zoning("sent {due_sooner}").exit_code == 0
+    }
+
     expect refusal("sent 2027-02-09 sign --case 27-02", today: "2027-01-20")
       .contains("27-02 isn't advertised for Tue 2027-02-09 with a notice named 'sign'")
     expect zoning("sent 2027-02-09 sign", today: "2027-01-20")

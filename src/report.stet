@@ -114,9 +114,14 @@ pub fn Plan.calendar(self) -> Text {
 fn Plan.opening(self, title: Str) -> Text {
   claim every concern in @concerns { result.contains(concern.heading) }
 
-  var top = "{@town.board}\n{title} as of {show(@today)}\n"
-  if not @concerns.is_empty() { top.add("\nNEEDS ATTENTION\n") }
-  page(top, @concerns.map(concern => warning(concern)))
+  top = "{@town.board}\n{title} as of {show(@today)}\n"
+  if @concerns.is_empty() { top } else { page(top, ["\n", @warnings()]) }
+}
+
+pub fn Plan.warnings(self) -> Text {
+  claim every concern in @concerns { result.contains(concern.heading) }
+
+  page("NEEDS ATTENTION\n", @concerns.map(concern => warning(concern)))
 }
 
 fn warning(concern: Concern) -> Text {
