@@ -77,6 +77,11 @@ test "a slip that would lose a rule or add a vote is refused" {
   expect mistake_in(case_text("A", "2027-01-04", advertised)).contains("no meeting on that day")
 }
 
+test "a closed case whose heading is commented out doesn't close the case above it" {
+  withdrawn = "# " + case_text("B", "2027-01-05", "  closed: withdrawn")
+  expect mistake_in(case_text("A", "2027-01-04") + withdrawn) == "29: kind: this is given twice"
+}
+
 test "a notice counts only for the hearing that it named" {
   start = "meeting 2027-02-09\n" + case_text("A", "2027-01-04", advertised)
   expect mistake_in(start + "  sent: mail on 2027-01-11 for 2027-01-26")
