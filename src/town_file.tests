@@ -82,6 +82,19 @@ test "a closed case whose heading is commented out doesn't close the case above 
   expect mistake_in(case_text("A", "2027-01-04") + withdrawn) == "29: kind: this is given twice"
 }
 
+test "no open case vanishes when a heading is lost" (are_closed: [Bool; 4]) {
+  lost = each(0..4)
+  var text: Text = rules_text, open = List<Text>()
+  for n, is_closed in are_closed {
+    if n == lost { text.add("# ") }
+    text.add(case_text("c{n}", "2027-01-04", if is_closed { "  closed: heard" } else { "" }))
+    if not is_closed { open.push("c{n}") }
+  }
+
+  found = parse(text) catch _ { return }  // The clerk is told of a file that's refused.
+  expect found.cases.map(case => case.id) == open
+}
+
 test "a notice counts only for the hearing that it named" {
   start = "meeting 2027-02-09\n" + case_text("A", "2027-01-04", advertised)
   expect mistake_in(start + "  sent: mail on 2027-01-11 for 2027-01-26")
