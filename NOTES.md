@@ -55,4 +55,5 @@ None.
   gives only its reason, and no warnings.
 - Every member in the file may vote, so alternates are entered as members.
 - The whole file is refused for a line that isn't understood, a name that isn't in it, or a hearing
-  that's advertised for a day with no meeting.
+  that's advertised for a day with no meeting. A closed case's kind, dates and notices aren't
+  checked, but it's refused for a line that's given twice, as an open one is.

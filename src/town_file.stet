@@ -128,6 +128,12 @@ fn is_open(section: Section) -> Bool {
   ])
   field = section.optional("closed") else return true
   _ = values.choice(field, ["heard", "withdrawn"])
+
+  // Two cases run together if a heading is lost, and closing both would drop one in silence.
+  for key in ["title", "kind", "filed", "takes", "deadline", "advertised"] {
+    _ = section.optional(key)
+  }
+
   false
 }
 

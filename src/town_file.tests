@@ -83,7 +83,7 @@ test "a closed case whose heading is commented out doesn't close the case above 
 }
 
 test "no open case vanishes when a heading is lost" (are_closed: [Bool; 4]) {
-  lost = each(0..4)
+  lost = each(0..=4)  // With 4, none is.
   var text: Text = rules_text, open = List<Text>()
   for n, is_closed in are_closed {
     if n == lost { text.add("# ") }
@@ -91,7 +91,11 @@ test "no open case vanishes when a heading is lost" (are_closed: [Bool; 4]) {
     if not is_closed { open.push("c{n}") }
   }
 
-  found = parse(text) catch _ { return }  // The clerk is told of a file that's refused.
+  found = parse(text) catch _ {
+    expect lost < 4
+    return
+  }
+
   expect found.cases.map(case => case.id) == open
 }
 
