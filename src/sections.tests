@@ -20,6 +20,10 @@ test "a line that can't be understood is refused" {
   expect split("member Ann\u{1b}[2J") fails Mistake { line: 1, .. }
 }
 
+test "a comment can't hide the line that an editor shows below it" {
+  expect split("member Ann\n  # surgery\r  away: 2027-02-09\n") fails Mistake { line: 2, .. }
+}
+
 test "a line that's missing, repeated or misspelled is refused" {
   section = split(member)[0]
   expect section.required("filed") fails Mistake { line: 1, .. }
