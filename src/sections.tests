@@ -24,6 +24,19 @@ test "a comment can't hide the line that an editor shows below it" {
   expect split("member Ann\n  # surgery\r  away: 2027-02-09\n") fails Mistake { line: 2, .. }
 }
 
+test "however a line ends, the next is read or the file is refused" {
+  lines = member.lines()
+  at = each(1..lines.size)
+  ending = each("\r\n", "\r", "\u{b}", "\u{c}", "\u{85}", "\u{2028}", "\u{2029}")
+  found = split(lines[..at].join("\n") + ending + lines[at..].join("\n")) catch _ {
+    expect ending != "\r\n"
+    return
+  }
+
+  expect found.flat_map(section => section.fields.map(field => field.value))
+    == ["1, 2", "3", "unit #4: rear"]
+}
+
 test "a line that's missing, repeated or misspelled is refused" {
   section = split(member)[0]
   expect section.required("filed") fails Mistake { line: 1, .. }
