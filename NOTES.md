@@ -57,3 +57,4 @@ None.
 - The whole file is refused for a line that isn't understood, a name that isn't in it, or a hearing
   that's advertised for a day with no meeting. A closed case's kind, dates and notices aren't
   checked, but it's refused for a line that's given twice, as an open one is.
+- Lines end with LF or CR LF. Any other line break within a line is refused, even in a comment.

@@ -15,6 +15,12 @@ pub fn split(text: Str) -> List<Section> {
   for index, raw in text.trim_prefix("\u{feff}").lines() {
     line = index + 1
     content = raw.replace("\t", " ").replace("\u{a0}", " ")
+
+    // This comes first, or a comment could hide what an editor shows as the next line.
+    if content.trim().char_list().any(is_line_break) {
+      fail Mistake { line, message: "this line has an unusual line break, so type it again" }
+    }
+
     if content.is_blank() or content.trim().starts_with("#") { continue }
     if content.char_list().any(char => char.is_unsafe_to_print()) {
       fail Mistake { line, message: "this line has a control character" }
@@ -32,6 +38,10 @@ pub fn split(text: Str) -> List<Section> {
   }
 
   sections
+}
+
+fn is_line_break(char: Char) -> Bool {
+  char is '\r' | '\u{b}' | '\u{c}' | '\u{85}' | '\u{2028}' | '\u{2029}'
 }
 
 fn single_spaced(text: Str) -> Text { text.words().list().join(" ") }
