@@ -1,7 +1,27 @@
 # Notes
 
 ## Open questions
-None.
+- **Should a hearing whose day has passed stay in view until its case is closed?** It's taken as
+  held, and leaves the plan unless it lacked a notice or members. So if snow cancels a meeting and
+  the clerk doesn't take its hearings off, their deadlines run out with no warning. The same goes
+  for a continued hearing, and one that was held after its deadline is no longer flagged.
+- **Is the search allowed to give up on 25 to 40 cases?** With full weekly meetings and 36
+  cases, about 1 made-up town in 30 had a case with no hearing that a longer search placed, against
+  rule 11. The plan says that it gave up. About 1 in 75 had a companion apart that could have
+  joined, against rule 8, and the plan doesn't say so. It could search longer, or say so there too.
+- **May a late filing that's related to an early one go ahead of the cases between them?** It does,
+  since related cases queue as of the first. If A, B and C are filed in that order, C is related to
+  A, and there's room for two, then B loses its proposed hearing. By rule 11 alone, C would wait.
+- **Does a deadline in business days reach the Monday, when the last day isn't counted?** If the
+  last counted day is a Friday, the period runs out on Saturday and moves as the town says. So only
+  `next business day` allows Monday, though no more business days have been counted by then.
+- **Should the program keep its own record of what was advertised?** It has only the town's file. If
+  an editor that was left open saves over an `advertise`, those hearings can move with no warning.
+- **Should a heading that's commented out take its lines with it?** They join the section above, and
+  are refused only if they don't belong there or repeat one. So a `starts` under `# meeting …`
+  changes the time of the meeting before it.
+- **Should a record be doubted if it can't be true yet?** `sent --on` takes an ad's issues on trust,
+  even after the copy was due. A `sent` line that's typed by hand counts, even for a day to come.
 
 ## Rules that must always hold
 1. No case is put on an evening when too few members can vote on it. A member who is away, or who
@@ -30,11 +50,12 @@ None.
   a nearer deadline, the later filing does. Related cases queue as of the first of them.
 - Where advertised hearings split an evening's free time, the evening has room for a case if earlier
   filings can make it by taking another stretch of the same evening.
-- A proposed hearing may move to make room for a newer case, but is never put off the calendar for
-  an unrelated one.
-- In a very large backlog, the search for room may give up. A case that it gave up on takes what time
-  is left once the others have their evenings, so a newer filing can cost it that hearing until it's
-  advertised. The plan says that the search gave up only for a case that's left with no hearing.
+- A proposed hearing may move to make room for a newer case. It's never put off the calendar for one
+  that has no waiting relative, unless the search gives up.
+- In a very large backlog, the search for room may give up. A case that it gave up on takes what
+  time is left once the others have their evenings, so a newer filing can cost it that hearing until
+  it's advertised. The plan says that the search gave up only for a case that's left with no
+  hearing.
 - Being related goes both ways and along chains, even through a closed case.
 - Any number of proposed hearings move to let a companion join its relative's evening, but being a
   companion has no bearing on who gets a hearing at all. The one filed first has first claim, and
