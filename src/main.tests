@@ -485,3 +485,91 @@ test "cases are still reported when there are no more meetings" with scenarios {
     expect outcome.stdout.contains("  27-03 has no hearing")
   })
 }
+
+// Runs one command on Elm Falls, with these entries added to its file.
+fn expect_output(command: Str, today: Str, entries: [Text], expected: CommandResult) {
+  text = elm_falls + entries.join("")
+  files: [(Str, [u8])] = [("town", text.bytes)]
+  scenarios.run(main, autostart: false, files: files, () => {
+    expect zoning(command, today) == expected
+  })
+}
+
+const march_9 = "meeting 2027-03-09\n"
+const letters_sent = "  sent: letters on 2027-01-26 for 2027-02-09\n"
+
+test "a hearing whose day has passed needs attention until its case is closed" with scenarios {
+  entries = [
+    march_9,
+    filing("A", 4, 45, opens_february_9) + letters_sent,
+    filing("B", 4, 45, "advertised: 2027-02-09 at 7:45 pm") + letters_sent + "  closed: heard\n",
+  ]
+  stdout = """
+    Elm Falls Zoning Board
+    Hearing calendar as of Wed 2027-02-10
+
+    NEEDS ATTENTION
+      A is advertised for Tue 2027-02-09, and has to be heard by Wed 2027-03-10
+        If it was held, add the line 'closed: heard' to the case.
+        To set a new date, delete the case's 'advertised' and 'sent' lines.
+
+    Tue 2027-03-09: no hearings
+
+    """
+  expect_output("plan", "2027-02-10", entries, CommandResult { exit_code: 1, stdout })
+}
+
+test "a hearing needs no attention on its own day" with scenarios {
+  entries = [march_9, filing("A", 4, 45, opens_february_9) + letters_sent]
+  stdout = """
+    Elm Falls Zoning Board
+    Hearing calendar as of Tue 2027-02-09
+
+    Tue 2027-02-09: 1 hearing, ending at 7:45 pm
+       7:00 pm  A  [advertised]
+                variance, 45 minutes, to be heard by Wed 2027-03-10
+                can vote (3 needed): Ann, Bo, Cy
+                letters: sent Tue 2027-01-26
+
+    Tue 2027-03-09: no hearings
+
+    """
+  expect_output("plan", "2027-02-09", entries, CommandResult { stdout })
+}
+
+test "a hearing whose day has passed is still said to be after its deadline" with scenarios {
+  entries = [march_9, filing("A", 4, 45, opens_february_9) + "  deadline: 2027-02-05\n"]
+  stdout = """
+    Elm Falls Zoning Board
+    Notices to send as of Thu 2027-04-01
+
+    NEEDS ATTENTION
+      A is advertised for Tue 2027-02-09, and has to be heard by Fri 2027-02-05
+        'letters' was due by Tue 2027-01-26, and isn't recorded as sent
+        the hearing is after the deadline
+        If it was held, add the line 'closed: heard' to the case.
+        To set a new date, delete the case's 'advertised' and 'sent' lines.
+
+    No notice is waiting to go out.
+
+    """
+  expect_output("notices", "2027-04-01", entries, CommandResult { exit_code: 1, stdout })
+}
+
+test "advertise and sent warn of a hearing whose day has passed" with scenarios {
+  entries = [
+    march_9,
+    filing("A", 4, 45, opens_february_9) + letters_sent,
+    filing("B", 4, 45, "advertised: 2027-03-09 at 7:00 pm"),
+  ]
+  with_example(() => {
+    write_file("town", elm_falls + entries.join(""))
+    outcome = zoning(each("advertise 2027-03-09", "sent 2027-03-09 letters"), today: "2027-02-10")
+    expect outcome.exit_code == 0
+      and outcome.stderr.lines().first_items(3) == [
+        "NEEDS ATTENTION",
+        "  A is advertised for Tue 2027-02-09, and has to be heard by Wed 2027-03-10",
+        "    If it was held, add the line 'closed: heard' to the case.",
+      ]
+  })
+}
