@@ -25,13 +25,15 @@ pub spec fn Plan.is_flagged_in(self, text: [u8]) -> Bool {
   }
 }
 
-// Whether each case that isn't advertised either has its line on an agenda in `text`, or needs
-// attention.
+// Whether each case either has its line on a coming agenda in `text`, or is named in a warning.
 pub spec fn Plan.drops_no_case_from(self, text: [u8]) -> Bool {
   every index, case in @town.cases {
-    case.advertised is not none
-      or @needs_attention(index)
-      or (@placements.get(index) is some(:proposed(slot)) and text.contains(headline(case, slot)))
+    (@placements.get(index) is some(:advertised(slot) | :proposed(slot))
+        and slot.day >= @today
+        and text.contains(headline(case, slot)))
+      or any concern in @concerns {
+        text.contains(concern.heading) and concern.heading.contains(case.id)
+      }
   }
 }
 
