@@ -21,6 +21,7 @@
 11. When the evenings are full, the application that was filed last waits, even if its deadline is
     the nearest. Related cases queue as of the first of them, even if that costs a case between them
     its proposed hearing. The search may give up on finding a case room, if the plan says so.
+12. A case that isn't closed is always on a coming agenda or in a warning.
 
 ## Other rules
 - Once companions have joined, cases take the soonest evening that has room, in order of filing, and
@@ -53,8 +54,9 @@
 - The clerk's dates of sending are trusted. That goes for an ad's issues that are given with `--on`
   after the copy was due, and for a `sent` line that's typed by hand, even for a day to come.
 - A recorded notice stops counting if it no longer meets the rules, as when an issue is canceled.
-- A hearing whose day has passed is taken as held. If it lacked a notice or enough members, it's
-  flagged until its case is closed. A hearing that's continued to another evening isn't tracked.
+- From the day after its hearing, an advertised case needs attention until it's closed or taken off.
+  The warning gives any trouble with its notices or members, and says if it was after the deadline,
+  but no longer speaks of the meeting's hours or an overlap.
 - `advertise` and `sent` exit with 0 once they've saved, even if they warn. A command that's refused
   gives only its reason, and no warnings.
 - Every member in the file may vote, so alternates are entered as members.

@@ -1,5 +1,5 @@
-// Finds what needs the clerk's attention: cases with no hearing, and advertised hearings in
-// trouble.
+// Finds what needs the clerk's attention: cases with no hearing, and advertised hearings that are
+// past or in trouble.
 import ./audit
 import ./days { Day, show }
 import ./notices { Notice, Timing }
@@ -80,18 +80,18 @@ spec fn is_badly_timed(
   case: Case,
   slot: Slot,
 ) -> Bool {
-  slot.day > case.deadline
-    or not audit.keeps_hours(town, case, slot)
-    or not audit.has_the_floor(town, placements, index, slot)
+  not audit.keeps_hours(town, case, slot) or not audit.has_the_floor(town, placements, index, slot)
 }
 
-// Whether the case at `index` has no hearing, or has an advertised one that's in trouble.
+// Whether the case at `index` has no hearing, or has an advertised one that's past or in trouble.
 pub spec fn needs_attention(town: Town, today: Day, placements: [Placement], index: Int) -> Bool {
   case = town.cases.get(index) else return false
   slot = case.advertised else return placements.get(index) is some(:left_off | :undecided)
-  town.voters(case, slot.day) < case.voters_needed
+  slot.day < today
+    or slot.day > case.deadline
+    or town.voters(case, slot.day) < case.voters_needed
     or (any notice in case.notices { is_in_doubt(town, case, notice, slot.day, today) })
-    or (slot.day >= today and is_badly_timed(town, placements, index, case, slot))
+    or is_badly_timed(town, placements, index, case, slot)
 }
 
 // Whether a concern is about some cases, all of which need attention and are named in its heading.
@@ -162,15 +162,14 @@ fn in_trouble(town: Town, today: Day, placements: [Placement], index: Size) -> C
   var details = notice_troubles(town, case, slot.day, today)
   if not town.has_enough_voters(case, slot.day) { details.push(shortage(town, case, slot.day)) }
 
-  if slot.day >= today {
+  if slot.day > case.deadline { details.push("the hearing is after the deadline") }
+  if slot.day < today {
+    details.push("If it was held, add the line 'closed: heard' to the case.")
+  } else {
     details.append(timing_troubles(town, placements, index, slot))
   }
 
   if details.is_empty() { return none }
-  if slot.day < today {
-    details.push("If it was held, add the line 'closed: heard' to the case.")
-  }
-
   heading =
     "{case.id} is advertised for {show(slot.day)}, and has to be heard by {show(case.deadline)}"
   proof appears_at_starts_with(heading, case.id, 0)
@@ -269,7 +268,6 @@ fn timing_troubles(town: Town, placements: [Placement], index: Size, slot: Slot)
 
   case = town.cases[index]
   var troubles = List<Text>()
-  if slot.day > case.deadline { troubles.push("the hearing is after the deadline") }
   if not audit.is_within_meeting(town, case, slot) {
     troubles.push("the hearing doesn't fit in the meeting's hours")
   }

@@ -40,7 +40,7 @@ test "a case with no hearing has a reason for each meeting before its deadline" 
 
 test "a notice is a concern once its last safe day has gone by with no record" {
   expect lines(sample_town([advertised("A")]), "2027-01-26") == []
-  expect lines(sample_town([advertised("A", ["2027-01-26"])]), each("2027-01-27", "2027-06-01"))
+  expect lines(sample_town([advertised("A", ["2027-01-26"])]), each("2027-01-27", "2027-02-09"))
     == []
   expect lines(sample_town([advertised("A")]), "2027-01-27") == [
     "A is advertised for Tue 2027-02-09, and has to be heard by Tue 2027-03-09",
@@ -65,6 +65,22 @@ test "an advertised hearing is flagged when the facts change under it" {
     "the hearing is after the deadline",
     "the hearing doesn't fit in the meeting's hours",
     "the hearing overlaps that of B",
+  ]
+}
+
+test "a hearing whose day has passed is flagged, but not for its place in the evening" {
+  on_time = advertised("A", ["2027-01-26"])
+  expect lines(sample_town([on_time]), each("2027-02-10", "2027-06-01"))[1..]
+    == ["If it was held, add the line 'closed: heard' to the case."]
+
+  late = Case { ..advertised("A"), deadline: day("2027-02-08"), length: 121 }
+  var town = sample_town([late, advertised("B")])
+  thin_out(edit town)
+  expect lines(town, "2027-02-10")[1..5] == [
+    "'mail' was due by Tue 2027-01-26, and isn't recorded as sent",
+    shortage_line,
+    "the hearing is after the deadline",
+    "If it was held, add the line 'closed: heard' to the case.",
   ]
 }
 

@@ -188,7 +188,7 @@ def check_clerk(town, case, hearing, proposed, ad_dates):
         assert not is_flagged(case, day) and is_flagged(case, plus(day, 1)), (case, notice)
         assert zoning(day, "sent", hearing, notice, "--case", case).returncode == 0, (case, notice)
     assert f"sent: ad on {join(ad_dates[1:])} for {hearing}" in read(), case
-    assert not is_flagged(case, hearing), case
+    assert not is_flagged(case, hearing) and is_flagged(case, plus(hearing, 1)), case
 
     # With just one voter too few it's flagged, and it still has the date and time that were proposed.
     for member in town.voters(case, hearing)[3:]:
