@@ -573,3 +573,51 @@ test "advertise and sent warn of a hearing whose day has passed" with scenarios 
       ]
   })
 }
+
+const under_a_comment = "this line is under a heading that's commented out"
+
+test "commenting out a meeting doesn't change the time of the one above it" with scenarios {
+  with_example(() => {
+    edit_town("meeting 2027-02-23", "# meeting 2027-02-23")
+    before = town_text()
+    expect zoning(each("plan", "notices", "advertise 2027-02-09", "sent 2027-01-26 sign"))
+      == CommandResult { exit_code: 2, stderr: "zoning: town, line 59: {under_a_comment}\n" }
+    expect town_text() == before
+  })
+}
+
+test "a heading stays commented out past blank lines and other comments" with scenarios {
+  entries: List<Text> = [
+    "# Meeting 2027-02-23\n\n  # in the library\n  starts: 7:30 pm\n",
+    filing("A", 4, 45),
+  ]
+  stderr = "zoning: town, line 21: {under_a_comment}\n"
+  expect_output("plan", "2027-01-07", entries, CommandResult { exit_code: 2, stderr })
+}
+
+test "a whole section may be commented out, and other comments aren't headings" with scenarios {
+  entries = """
+    # meeting 2027-02-23
+    #   starts: 7:30 pm
+    case A
+    #  kind: appeal
+      kind: variance
+      # case came in by mail
+    # Cases like this run long.
+      filed: 2027-01-04
+    # member Di
+
+    """
+  stdout = """
+    Elm Falls Zoning Board
+    Hearing calendar as of Thu 2027-01-07
+
+    Tue 2027-02-09: 1 hearing, ending at 7:45 pm
+       7:00 pm  A  [proposed]
+                variance, 45 minutes, to be heard by Wed 2027-03-10
+                can vote (3 needed): Ann, Bo, Cy
+                letters: send by Tue 2027-01-26
+
+    """
+  expect_output("plan", "2027-01-07", [entries], CommandResult { stdout })
+}
