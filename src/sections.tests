@@ -37,6 +37,62 @@ test "however a line ends, the next is read or the file is refused" {
     == ["1, 2", "3", "unit #4: rear"]
 }
 
+type Word = board | newspaper | notice | kind | member | meeting | case
+
+table Marker | text: Str {
+  spaced     | "# "
+  bare       | "#"
+  wide       | "#\t \u{a0}"
+  doubled    | "## "
+  repeated   | "# # "
+}
+
+// What a clerk may type on one line.
+type Typed =
+  | heading(Word)
+  | hidden_heading(Word, Marker, in_capitals: Bool)
+  | field
+  | hidden_field(Word, Marker)
+  | remark(Word, Marker)
+  | indented_remark(Word)
+  | blank
+
+fn Typed.text(self) -> Text {
+  match self {
+    :heading(word) => "{word.name} A"
+    :hidden_heading(word, marker, true) => "{marker.text}{word.name.upper_ascii()} A"
+    :hidden_heading(word, marker, false) => "{marker.text}{word.name} A"
+    :field => "  key: value"
+    :hidden_field(word, marker) => "{marker.text}  {word.name}: value"
+    :remark(word, marker) => "{marker.text}{word.name}s and a {word.name}"
+    :indented_remark(word) => "  # {word.name} A"
+    :blank => " "
+  }
+}
+
+test "a line belongs to the heading that it's under, or the file is refused" (typed: List<Typed>) {
+  lines = [Typed.heading(:board)] + typed
+  text = lines.map(line => line.text()).join("\n")
+
+  // The number of each field's line, and of its heading's.
+  var expected = List<(Int, Int)>()
+  for at, line in lines {
+    if line is not :field { continue }
+    above = lines[..at].find_last_where(other => other is :heading(_) | :hidden_heading(_, _, _))
+      else panic("the first line is a heading")
+    if lines[above] is not :heading(_) {
+      message = "this line is under a heading that's commented out"
+      expect split(text) fails Mistake { line: at + 1, message }
+      return
+    }
+
+    expected.push((at + 1, above + 1))
+  }
+
+  expect split(text).flat_map(section => section.fields.map(field => (field.line, section.line)))
+    == expected
+}
+
 test "a line that's missing, repeated or misspelled is refused" {
   section = split(member)[0]
   expect section.required("filed") fails Mistake { line: 1, .. }
