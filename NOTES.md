@@ -22,6 +22,7 @@
     the nearest. Related cases queue as of the first of them, even if that costs a case between them
     its proposed hearing. The search may give up on finding a case room, if the plan says so.
 12. A case that isn't closed is always on a coming agenda or in a warning.
+13. A line under a commented-out heading never changes another section.
 
 ## Other rules
 - Once companions have joined, cases take the soonest evening that has room, in order of filing, and
@@ -63,4 +64,5 @@
 - The whole file is refused for a line that isn't understood, a name that isn't in it, or a hearing
   that's advertised for a day with no meeting. A closed case's kind, dates and notices aren't
   checked, but it's refused for a line that's given twice, as an open one is.
+- A comment's first word comes after all of its `#`s, so `## meeting` counts as a heading too.
 - Lines end with LF or CR LF. Any other line break within a line is refused, even in a comment.

@@ -10,8 +10,10 @@ pub data Field { line: Int, key: Text, value: Text }
 
 pub data Section { line: Int, word: Text, name: Text, fields: List<Field> = [] }
 
+pub const headings: [Str; 7] = ["board", "newspaper", "notice", "kind", "member", "meeting", "case"]
+
 pub fn split(text: Str) -> List<Section> {
-  var sections = List<Section>()
+  var sections = List<Section>(), is_commented_out = false
   for index, raw in text.trim_prefix("\u{feff}").lines() {
     line = index + 1
     content = raw.replace("\t", " ").replace("\u{a0}", " ")
@@ -21,12 +23,17 @@ pub fn split(text: Str) -> List<Section> {
       fail Mistake { line, message: "this line has an unusual line break, so type it again" }
     }
 
+    if is_commented_heading(content) { is_commented_out = true }
     if content.is_blank() or content.trim().starts_with("#") { continue }
     if content.char_list().any(char => char.is_unsafe_to_print()) {
       fail Mistake { line, message: "this line has a control character" }
     }
 
     if content.starts_with(" ") {
+      if is_commented_out {
+        fail Mistake { line, message: "this line is under a heading that's commented out" }
+      }
+
       if sections.is_empty() {
         fail Mistake { line, message: "this line is under no heading" }
       }
@@ -34,6 +41,7 @@ pub fn split(text: Str) -> List<Section> {
       sections[sections.size - 1].fields.push(read_field(line, content))
     } else {
       sections.push(read_heading(line, content))
+      is_commented_out = false
     }
   }
 
@@ -42,6 +50,15 @@ pub fn split(text: Str) -> List<Section> {
 
 fn is_line_break(char: Char) -> Bool {
   char is '\r' | '\u{b}' | '\u{c}' | '\u{85}' | '\u{2028}' | '\u{2029}'
+}
+
+// An editor may add a second `#` to a line that has one.
+const comment_marks = ascii_set("# ")
+
+fn is_commented_heading(content: Str) -> Bool {
+  content.starts_with("#")
+    and content.trim_chars(comment_marks).words().first() is some(word)
+    and headings.has(word.lower_ascii())
 }
 
 fn single_spaced(text: Str) -> Text { text.words().list().join(" ") }

@@ -14,6 +14,11 @@ test "a file that was saved on Windows reads the same" {
 
 test "a line that can't be understood is refused" {
   expect split("  away: 1") fails Mistake { line: 1, .. }
+  expect split("# member Ann\n  away: 1") fails Mistake {
+    line: 2,
+    message: "this line is under a heading that's commented out",
+  }
+
   expect split("member") fails Mistake { line: 1, .. }
   expect split("member Ann\n  away 1") fails Mistake { line: 2, .. }
   expect split("member Ann\n  away:") fails Mistake { line: 2, .. }

@@ -3,11 +3,9 @@ import graph
 import unicode
 import ./days { Day }
 import ./rulebook { Kind, Rulebook, unknown }
-import ./sections { Field, Mistake, Section }
+import ./sections { Field, Mistake, Section, headings }
 import ./town { Case, Meeting, Member, Sent, Town }
 import ./values
-
-const headings: [Str; 7] = ["board", "newspaper", "notice", "kind", "member", "meeting", "case"]
 
 // Whether a section is that of a case that isn't closed.
 spec fn is_open_case(section: Section) -> Bool {

@@ -77,16 +77,20 @@ test "a slip that would lose a rule or add a vote is refused" {
   expect mistake_in(case_text("A", "2027-01-04", advertised)).contains("no meeting on that day")
 }
 
-test "a closed case whose heading is commented out doesn't close the case above it" {
-  withdrawn = "# " + case_text("B", "2027-01-05", "  closed: withdrawn")
-  expect mistake_in(case_text("A", "2027-01-04") + withdrawn) == "29: kind: this is given twice"
+test "a closed case whose heading is lost doesn't close the case above it" {
+  withdrawn = case_text("B", "2027-01-05", "  closed: withdrawn")
+  expect mistake_in(case_text("A", "2027-01-04") + "# " + withdrawn)
+    == "29: this line is under a heading that's commented out"
+  expect mistake_in(case_text("A", "2027-01-04") + withdrawn.replace("case B", ""))
+    == "29: kind: this is given twice"
 }
 
 test "no open case vanishes when a heading is lost" (are_closed: [Bool; 4]) {
-  lost = each(0..=4)  // With 4, none is.
+  lost = each(0..=4)         // With 4, none is.
+  mark = each("# ", "  # ")  // An indented comment doesn't count as a heading.
   var text: Text = rules_text, open = List<Text>()
   for n, is_closed in are_closed {
-    if n == lost { text.add("# ") }
+    if n == lost { text.add(mark) }
     text.add(case_text("c{n}", "2027-01-04", if is_closed { "  closed: heard" } else { "" }))
     if not is_closed { open.push("c{n}") }
   }
