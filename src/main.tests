@@ -434,21 +434,50 @@ test "related cases that could only meet their deadlines apart are all left off"
     """)
 }
 
-test "a case that the search gave up on takes time that's left free" with scenarios {
-  set_time_limit(120s)
+// Eight weekly meetings, and cases c0, c1 and so on, with these minutes and deadlines in March.
+fn crowded_weeks(lengths: Str, due_days: Str) -> Text {
   evenings = ["02-16", "02-23", "03-02", "03-09", "03-16", "03-23", "03-30"]
-  lengths = "25 25 40 90 40 60 25 60 25 90 75 20 25 30 90 30 20 30 90 25 25 60 20 20 30 90"
-  due_days = "30 30 23 30 30 30 16 16 30 30 30 30 30 16 30 23 30 23 23 23 30 16 16 30 30 30"
   var text = elm_falls + evenings.map(date => "meeting 2027-{date}\n").join("")
   for n, due in due_days.words().list() {
     minutes = lengths.words().get(n)?.to_int() else panic("each case has a length")
     text.add(filing("c{n}", 4, minutes, "deadline: 2027-03-{due}"))
   }
 
+  text
+}
+
+test "a case that the search gave up on takes time that's left free" with scenarios {
+  set_time_limit(120s)
+  text = crowded_weeks(
+    "25 25 40 90 40 60 25 60 25 90 75 20 25 30 90 30 20 30 90 25 25 60 20 20 30 90",
+    "30 30 23 30 30 30 16 16 30 30 30 30 30 16 30 23 30 23 23 23 30 16 16 30 30 30",
+  )
+
   with_example(() => {
     write_file("town", text)
     outcome = zoning("plan")
     expect outcome.exit_code == 0 and outcome.stdout.count("[proposed]") == 26
+  })
+}
+
+// A case that opens the meeting on `date`, and has one relative.
+fn anchor(id: Str, date: Str, relative: Str) -> Text {
+  filing(id, 4, 45, "advertised: {date} at 7:00 pm\n  deadline: 2027-03-30\n  related: {relative}")
+}
+
+test "a companion trades evenings to join its relative, though the search gave up" with scenarios {
+  set_time_limit(120s)
+  text = crowded_weeks(
+    "20 90 20 40 20 30 90 40 25 30 40 75 40 25 20 20 25 30 30 90 20 25 90 20 90 30 30 25",
+    "30 23 30 16 23 30 30 23 30 30 16 30 16 23 23 16 30 30 23 16 30 23 23 16 30 23 30 30",
+  )
+
+  with_example(() => {
+    write_file("town", text + anchor("a0", "2027-02-16", "c17") + anchor("a1", "2027-03-02", "c26"))
+    outcome = zoning("plan")
+    expect outcome.stdout.contains("related to a0\n") and outcome.stdout.contains("related to a1\n")
+    expect outcome.stdout.count("[proposed]") == 27
+      and outcome.stdout.contains("c27 has no hearing")
   })
 }
 
