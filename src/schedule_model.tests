@@ -62,6 +62,10 @@ fn parties_in(town: Town) -> List<Party> {
 
 fn Party.minutes(self) -> Int { @waiting.sum(case => Int(case.length)) }
 
+fn Party.joins_in(self, stretch: Stretch?) -> Bool {
+  stretch is some(heard) and @advertised.any(case => case.advertised?.day == heard.day)
+}
+
 // Where each party is heard, if it is.
 type Arrangement = List<Stretch?>
 
@@ -108,7 +112,7 @@ fn faults_of(town: Town, parties: [Party], arrangement: Arrangement) -> Faults {
   for at, party in parties {
     faults.is_left_off.push(arrangement[at] is none)
     stretch = arrangement[at] else continue
-    faults.is_apart.push(not party.advertised.any(case => case.advertised?.day == stretch.day))
+    faults.is_apart.push(not party.joins_in(stretch))
     has_neighbor = party.advertised.any(case => stretch.is_next_to(case, town))
     faults.evenings.push((not has_neighbor, stretch.day))
     faults.starts.push(stretch.start)
@@ -172,6 +176,15 @@ test "no calendar is better than the one that's proposed" (seed: u64) {
 // From giving up on every search, to giving up on few of a small town's.
 const small_efforts = [0, 6, 12, 18]
 
+fn Party.has_relatives(self) -> Bool { @waiting.size + @advertised.size > 1 }
+
+// Whether two parties have traded evenings, and every other has kept its own.
+fn is_trade(was: Arrangement, now: Arrangement, first: Size, second: Size) -> Bool {
+  var evenings = was.map(stretch => stretch?.day)
+  evenings.swap(first, second)
+  now.map(stretch => stretch?.day) == evenings
+}
+
 // What giving up cost in one calendar.
 data Losses { has_undecided: Bool, has_needless_parting: Bool }
 
@@ -199,6 +212,15 @@ fn check_hurried(town: Town, today: Day, effort: Int) -> Losses {
       if other[..at] == found[..at] and other[at + 1..] == found[at + 1..] {
         expect faults <= faults_of(town, parties, other)
       }
+    }
+  }
+
+  // No companion that's apart could join by trading evenings with a case that has no relatives.
+  for at, party in parties {
+    if found[at] is none or party.joins_in(found[at]) { continue }
+    for other, partner in parties {
+      if partner.has_relatives() or not party.joins_in(found[other]) { continue }
+      expect not arrangements.any(traded => is_trade(found, traded, at, other))
     }
   }
 
