@@ -13,7 +13,8 @@
 7. A new hearing never overlaps another, or runs past the hour at which the meeting has to end.
 8. A companion, which is a waiting case with an advertised relative, is heard apart from it only if
    it can't join without breaking a rule, costing a case its hearing, or displacing an earlier
-   companion, or if the search for room gave up.
+   companion, or if the search for room gave up. However full the calendar, it joins if it can by
+   trading evenings with one proposed case that has no relatives.
 9. An advertised hearing that can no longer go ahead, because a member is now away or a notice was
    missed, stays put. It's flagged on every run until the clerk mends the cause or takes it off.
 10. Related applications that can only meet their deadlines apart aren't split. All of them are left
@@ -40,6 +41,9 @@
 - Any number of proposed hearings move to let a companion join its relative's evening, but being a
   companion has no bearing on who gets a hearing at all. The one filed first has first claim, and
   the file's order breaks a tie. The agenda says when one is heard apart.
+- Trades are made last, for companions in order of filing, and cost nobody a hearing. Of two cases
+  that could trade, the later filing does. Related cases with no advertised relative may trade as
+  one, and other cases may take another stretch of their own evening to make a trade fit.
 - A companion with relatives on several evenings has joined if it's on any of them. It takes free
   time that's next to a relative before any other, and otherwise the soonest.
 - A hearing may be held on its deadline, and a notice may go out on its last safe date, even if

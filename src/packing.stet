@@ -5,7 +5,7 @@
 pub data Item { size: Int, choices: List<Size> }
 
 // With `no_room`, no arrangement holds the item along with those that were placed before it.
-// With `gave_up`, there were too many arrangements to tell, and `finish` may yet find it room.
+// With `gave_up`, there were too many arrangements to tell, and `tidy` may yet find it room.
 pub type Outcome = placed(Size) | no_room | gave_up
 
 // How many bins one search may look at. It bounds both time and memory.
@@ -16,7 +16,7 @@ pub type Packer {
   effort: Int,
   free: List<Int>,
   allowed: List<List<Size>>,  // for each item, the choices that `settle` has left it
-  outcomes: List<Outcome> = [],
+  pub readonly outcomes: List<Outcome> = [],
 }
 
 pub spec fn Packer.outcome(self, index: Int) -> Outcome { @outcomes.get(index) else :no_room }
@@ -120,18 +120,86 @@ pub spec fn Item.is_no_worse(self, was: Outcome, now: Outcome) -> Bool {
   to == from or (@choices.find(to) is some(at) and not @choices[..at].has(from))
 }
 
-pub fn Packer.finish(take self) -> List<Outcome> {
-  claim every index, item in old @items {
-    item.is_no_worse((old self).outcome(index), result.get(index) else :no_room)
-  }
+// Hands out the room that's left. This and `trade` come last, and aren't bound by `settle`.
+pub fn Packer.tidy(edit self) {
+  claim identical(@items, old @items)
+  claim every index, item in @items { item.is_no_worse((old self).outcome(index), @outcome(index)) }
 
   while @improve() {
     invariant every index, item in @items {
       item.is_no_worse((old self).outcome(index), @outcome(index))
     }
   }
+}
 
-  @outcomes
+// An item that's in bin `from` before a trade, and has to be on `day` after it.
+data Mover { index: Size, from: Size, day: Int }
+
+pub spec fn Packer.is_choice(self, index: Int, bin: Size) -> Bool {
+  @items.get(index) is some(item) and item.choices.has(bin)
+}
+
+// Whether each item has kept its verdict and its choices, and all but these two their days.
+pub spec fn Packer.only_traded(self, was: Packer, first: Size, second: Size, days: [Int]) -> Bool {
+  identical(@items, was.items) and every index: Size {
+    is_same_verdict(was.outcome(index), @outcome(index))
+      and if was.outcome(index) is :placed(from) and @outcome(index) is :placed(to) {
+        (to == from or @is_choice(index, to))
+          and (index == first or index == second or days.get(to) == days.get(from))
+      }
+  }
+}
+
+// Moves each of two items to the other's day, if there's room. Any other item keeps its day, though
+// it may take another of that day's bins. `days` has each bin's. Returns whether they traded.
+pub fn Packer.trade(edit self, first: Size, second: Size, days: [Int]) -> Bool {
+  claim @only_traded(old self, first, second, days)
+  claim result or identical(self, old self)
+
+  :placed(one) = @outcomes[first] else return false
+  :placed(other) = @outcomes[second] else return false
+
+  // The others go first, each to the bin that it's in, so a plain swap needs no search at all.
+  var movers = List<Mover>()
+  for index, outcome in @outcomes {
+    invariant every mover in movers {
+      @outcome(mover.index) == :placed(mover.from) and days.get(mover.from) == mover.day
+    }
+
+    :placed(from) = outcome else continue
+    if index != first
+        and index != second
+        and (days[from] == days[one] or days[from] == days[other]) {
+      movers.push(Mover { index, from, day: days[from] })
+    }
+  }
+
+  movers.push(Mover { index: first, from: one, day: days[other] })
+  movers.push(Mover { index: second, from: other, day: days[one] })
+
+  var room = copy @free
+  for mover in movers { room[mover.from] += @items[mover.index].size }
+  items = movers.map(mover => {
+    item = @items[mover.index]
+    choices = item.choices.filter(bin => days.get(bin) == mover.day)
+    Item { size: item.size, choices: choices.sorted_by(bin => bin != mover.from) }
+  })
+
+  trial = Packer(room, items)
+  if trial.outcomes.any(outcome => outcome is not :placed(_)) { return false }
+  prove every at, mover in movers {
+    if trial.outcome(at) is :placed(bin) {
+      trial.may_be_in(at, bin) and @is_choice(mover.index, bin) and days.get(bin) == mover.day
+    }
+  }
+
+  for at, mover in movers {
+    invariant @only_traded(old self, first, second, days)
+
+    if trial.outcomes[at] is :placed(bin) { @move(mover.index, bin) }
+  }
+
+  true
 }
 
 fn Packer.place(edit self, index: Size) {

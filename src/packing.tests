@@ -3,7 +3,9 @@ import random
 fn item(size: Int, take choices: List<Size>) -> Item { Item { size, choices } }
 
 fn pack(capacities: [Int], items: [Item], effort: Int = usual_effort) -> List<Outcome> {
-  Packer(capacities, items, effort).finish()
+  var packer = Packer(capacities, items, effort)
+  packer.tidy()
+  packer.outcomes
 }
 
 test "each item gets its best bin that has room" {
@@ -24,7 +26,8 @@ test "an item keeps its bin if the search for a better one is cut short" {
   items = [item(60, [0, 1]), item(60, [0, 1])]
   var packer = Packer([60, 60], items, effort: 1)
   packer.settle(1, bin => bin)
-  expect packer.finish() == [:placed(0), :placed(1)]
+  packer.tidy()
+  expect packer.outcomes == [:placed(0), :placed(1)]
 }
 
 // Tries every arrangement.
@@ -76,7 +79,8 @@ test "however soon the search gives up, no item is left out of room that's free"
     items = random_items(edit rng)
     var packer = Packer(capacities, items, effort)
     for index in 0..items.size { packer.settle(index, bin => bin) }
-    outcomes = packer.finish()
+    packer.tidy()
+    outcomes = packer.outcomes
 
     var free = copy capacities
     for index, each in items {

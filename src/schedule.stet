@@ -177,6 +177,79 @@ spec fn is_packing(packer: Packer, groups: [Group], gaps: [Gap]) -> Bool {
   }
 }
 
+// The groups on a companion's relatives' evenings that have no advertised relative of their own.
+// The soonest evening comes first, and there the last filing, since it's the one to give way.
+fn Group.partners(self, outcomes: [Outcome], groups: [Group], gaps: [Gap]) -> List<Size> {
+  claim every index in result { groups.get(index) is some(group) and group.joins.is_empty() }
+
+  var partners = List<(Day, Size)>()
+  for index, outcome in outcomes {
+    if outcome is :placed(at) and not @is_apart_in(gaps[at]) and groups[index].joins.is_empty() {
+      partners.push((gaps[at].day, index))
+    }
+  }
+
+  partners.sorted_by(((day, index)) => (day, -index)).map(((_, index)) => index)
+}
+
+// Whether nobody has lost a hearing or left their choices, and no companion has left a relative.
+spec fn loses_nothing(was: Packer, now: Packer, groups: [Group], gaps: [Gap]) -> Bool {
+  identical(now.items, was.items) and every index, group in groups {
+    is_same_or_rescued(was.outcome(index), now.outcome(index))
+      and if was.outcome(index) is :placed(from) and now.outcome(index) is :placed(to) {
+        (to == from or now.is_choice(index, to))
+          and if group.joins_in(gaps, from) { group.joins_in(gaps, to) }
+      }
+  }
+}
+
+// Has the first companion that's apart, and can join by trading evenings with one group, do so.
+// Returns whether there was any.
+fn trade_to_join(edit packer: Packer, groups: [Group], gaps: [Gap]) -> Bool {
+  claim loses_nothing(old packer, packer, groups, gaps)
+
+  bin_days = gaps.map(gap => Int(gap.day))
+  for index, group in groups {
+    invariant identical(packer, old packer)
+
+    :placed(from) = packer.outcomes[index] else continue
+    if group.joins.is_empty() or not group.is_apart_in(gaps[from]) { continue }
+    for partner in group.partners(packer.outcomes, groups, gaps) {
+      invariant identical(packer, old packer)
+
+      if packer.trade(index, partner, bin_days) { return true }
+    }
+  }
+
+  false
+}
+
+// Makes up for searches that gave up, with the time that's left free and with trades. Any move can
+// open a trade, so this comes last. It ends, since each trade adds a companion that has joined.
+fn make_amends(edit packer: Packer, groups: [Group], gaps: [Gap]) {
+  proved require is_packing(packer, groups, gaps)
+  claim loses_nothing(old packer, packer, groups, gaps)
+
+  loop {
+    invariant loses_nothing(old packer, packer, groups, gaps)
+
+    spec before = packer
+    prove every index in 0..groups.size {
+      if packer.outcome(index) is :placed(at) { packer.is_choice(index, at) }
+    }
+
+    packer.tidy()
+    prove every index, group in groups {
+      group.prefers_to_join(gaps, packer.items[index].choices)
+        and packer.items[index].is_no_worse(before.outcome(index), packer.outcome(index))
+    }
+
+    prove loses_nothing(before, packer, groups, gaps)
+    prove loses_nothing(old packer, packer, groups, gaps)
+    if not trade_to_join(edit packer, groups, gaps) { return }
+  }
+}
+
 // Gives each group its soonest evening, and then its soonest gap in that.
 fn choose_evenings(take packer: Packer, groups: [Group], gaps: [Gap]) -> List<Outcome> {
   proved require is_packing(packer, groups, gaps)
@@ -199,7 +272,8 @@ fn choose_evenings(take packer: Packer, groups: [Group], gaps: [Gap]) -> List<Ou
     packer.settle(index, at => at)
   }
 
-  packer.finish()
+  make_amends(edit packer, groups, gaps)
+  packer.outcomes
 }
 
 spec fn keeps_verdicts(packer: Packer, outcomes: [Outcome]) -> Bool {

@@ -3,8 +3,8 @@ import ./helpers { day, sample_case, sample_town }
 import ./town { Length, Span }
 import ./values
 
-fn agenda(town: Town) -> List<Text> {
-  place_cases(town, day("2027-01-07")).map(placement => {
+fn agenda(town: Town, effort: Int = packing.usual_effort) -> List<Text> {
+  place_cases(town, day("2027-01-07"), effort).map(placement => {
     slot = placement.slot() else return "off"
     "{days.show(slot.day)[9..]} {values.show_minute(slot.start)}"
   })
@@ -102,6 +102,42 @@ test "a companion comes just before a relative that's advertised for after hours
     taking(30, sample_case("C", 0)),
   ]
   expect agenda(sample_town(cases))[2] == "01-26 8:30 pm"
+}
+
+// With an effort of 0 every search gives up, so a companion can only join by a trade.
+test "of two that could trade with a companion, the later filing gives way" {
+  cases = [
+    advertised("A", 0, "2027-01-26", 19 * 60),
+    taking(30, sample_case("B", 1)),
+    taking(30, sample_case("D", 2)),
+    taking(30, sample_case("C", 0)),
+  ]
+  expect agenda(sample_town(cases), effort: 0)
+    == ["01-26 7:00 pm", "01-26 8:30 pm", "02-09 7:00 pm", "01-26 8:00 pm"]
+}
+
+test "the first companion filed has first claim on a trade" {
+  cases = [
+    taking(30, advertised("A", 0, "2027-01-26", 19 * 60)),
+    taking(30, advertised("E", 1, "2027-01-26", 19 * 60 + 30)),
+    sample_case("B", 2),
+    sample_case("C", 0),
+    sample_case("F", 1),
+  ]
+  expect agenda(sample_town(cases), effort: 0)[2..]
+    == ["02-09 7:00 pm", "01-26 8:00 pm", "02-09 8:00 pm"]
+}
+
+test "a case takes another stretch of its evening, so that a companion can trade" {
+  cases = [
+    taking(30, advertised("A", 0, "2027-01-26", 20 * 60)),
+    taking(30, urgent("B", 1)),
+    taking(15, urgent("D", 2)),
+    taking(30, sample_case("E", 3)),
+    taking(45, sample_case("C", 0)),
+  ]
+  expect agenda(sample_town(cases), effort: 0)
+    == ["01-26 8:00 pm", "01-26 8:30 pm", "01-26 7:00 pm", "02-09 7:00 pm", "01-26 7:15 pm"]
 }
 
 fn random_town(edit rng: random.Rng) -> Town {

@@ -247,6 +247,6 @@ test "those efforts are small enough to give up, both on a hearing and on joinin
   var rng = random.new(1)
   effort = each(small_efforts)
   losses =
-    List.filled_by(100, _ => check_hurried(crowded_town(edit rng), day("2027-01-07"), effort))
+    List.filled_by(400, _ => check_hurried(crowded_town(edit rng), day("2027-01-07"), effort))
   expect losses.any(each => each.has_undecided) and losses.any(each => each.has_needless_parting)
 }
