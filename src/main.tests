@@ -481,6 +481,25 @@ test "a companion trades evenings to join its relative, though the search gave u
   })
 }
 
+// Here c9 is due too soon to trade with c26, which could join only if c5 moved as well.
+test "a companion that the search gave up on says so, and needs no attention" with scenarios {
+  set_time_limit(120s)
+  text = crowded_weeks(
+    "20 90 20 40 20 30 90 40 25 30 40 75 40 25 20 20 25 30 30 90 20 25 90 20 90 30 30",
+    "30 23 30 16 23 30 30 23 30 23 16 30 16 23 23 16 30 30 23 16 30 23 23 16 30 23 30",
+  )
+
+  with_example(() => {
+    write_file("town", text + anchor("a0", "2027-02-16", "c17") + anchor("a1", "2027-03-02", "c26"))
+    outcome = zoning(each("plan", "advertise 2027-03-30"))
+    expect outcome.exit_code == 0 and outcome.stderr == ""
+    expect outcome.stdout.lines()
+        .map(line => line.trim())
+        .filter(line => line.contains("not every"))
+      == ["related to a1 (apart, on Tue 2027-03-02, though not every arrangement was tried)"]
+  })
+}
+
 test "a notice is recorded only for the cases whose kind has it" with scenarios {
   with_example(() => {
     expect zoning("advertise 2027-02-09").exit_code == 0
