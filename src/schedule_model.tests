@@ -3,6 +3,7 @@
 import random
 import ./days { Day }
 import ./helpers { day, sample_case, sample_town }
+import ./report { Plan }
 import ./schedule { Placement }
 import ./town { Case, Length, Minute, Slot, Span, Town }
 
@@ -185,6 +186,34 @@ fn is_trade(was: Arrangement, now: Arrangement, first: Size, second: Size) -> Bo
   now.map(stretch => stretch?.day) == evenings
 }
 
+// Whether a case's own entry on the agendas says that the search gave up on joining.
+fn has_caveat(agendas: Str, case: Case) -> Bool {
+  entry = agendas.cut_text("  {case.id}  [").1 else return false
+  entry.cut_text("mail: ").0.contains(", though not every arrangement was tried)")
+}
+
+// Checks that a companion says so if it's apart when it needn't be, and that no other case does.
+fn check_caveats(plan: Plan, parties: [Party], arrangements: [Arrangement]) {
+  agendas = plan.calendar()
+  found = scheduled(plan.town, parties, plan.placements)
+  expect not plan.town.cases.any(case => case.advertised is not none and has_caveat(agendas, case))
+  for at, party in parties {
+    is_apart = found[at] is not none and not party.joins_in(found[at])
+    joining = arrangements.filter(other => party.joins_in(other[at]))
+    could_join = joining.any(other => {
+      (every each in 0..parties.size { found[each] is none or other[each] is not none })
+        and every earlier in 0..at {
+          not parties[earlier].joins_in(found[earlier]) or parties[earlier].joins_in(other[earlier])
+        }
+    })
+
+    for case in party.waiting {
+      if is_apart and could_join { expect has_caveat(agendas, case) }
+      if not is_apart or joining.is_empty() { expect not has_caveat(agendas, case) }
+    }
+  }
+}
+
 // What giving up cost in one calendar.
 data Losses { has_undecided: Bool, has_needless_parting: Bool }
 
@@ -196,6 +225,7 @@ fn check_hurried(town: Town, today: Day, effort: Int) -> Losses {
   found = scheduled(town, parties, placements)
   faults = faults_of(town, parties, found)
   expect arrangements.has(found)
+  check_caveats(Plan { town, today, placements, concerns: [] }, parties, arrangements)
 
   // A party is told that there's no room only if no calendar holds it and those heard before it.
   for at, party in parties {
@@ -249,4 +279,18 @@ test "those efforts are small enough to give up, both on a hearing and on joinin
   losses =
     List.filled_by(400, _ => check_hurried(crowded_town(edit rng), day("2027-01-07"), effort))
   expect losses.any(each => each.has_undecided) and losses.any(each => each.has_needless_parting)
+}
+
+// C can join A only if B and D both move, and until it does, it's in the way of F's joining E.
+test "a companion says that the search gave up, if that left an earlier one in its way" {
+  late = Case { ..sample_case("B", 2), filed: day("2027-01-20"), length: 30 }
+  town = sample_town([
+    Case { ..sample_case("A", 0), advertised: Slot { day: day("2027-02-09"), start: 19 * 60 } },
+    Case { ..sample_case("E", 1), advertised: Slot { day: day("2027-01-26"), start: 19 * 60 } },
+    late,
+    Case { ..late, id: "D", group: 3 },
+    Case { ..sample_case("C", 0), deadline: day("2027-02-09") },
+    sample_case("F", 1),
+  ])
+  expect check_hurried(town, day("2027-01-07"), effort: each(0..6)).has_needless_parting
 }
