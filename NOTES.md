@@ -13,8 +13,8 @@
 7. A new hearing never overlaps another, or runs past the hour at which the meeting has to end.
 8. A companion, which is a waiting case with an advertised relative, is heard apart from it only if
    it can't join without breaking a rule, costing a case its hearing, or displacing an earlier
-   companion, or if the search for room gave up. However full the calendar, it joins if it can by
-   trading evenings with one proposed case that has no relatives.
+   companion, or if the search gave up and its own line says so. However full the calendar, it joins
+   if it can by trading evenings with one proposed case that has no relatives.
 9. An advertised hearing that can no longer go ahead, because a member is now away or a notice was
    missed, stays put. It's flagged on every run until the clerk mends the cause or takes it off.
 10. Related applications that can only meet their deadlines apart aren't split. All of them are left
@@ -44,6 +44,10 @@
 - Trades are made last, for companions in order of filing, and cost nobody a hearing. Of two cases
   that could trade, the later filing does. Related cases with no advertised relative may trade as
   one, and other cases may take another stretch of their own evening to make a trade fit.
+- A companion's line also says that not every arrangement was tried if an earlier one that the
+  search gave up on may be in its way. It never says so if no relative's evening could take it even
+  with nothing else proposed. The words follow each relative that it's apart from, and are printed
+  for the last time by the `advertise` that fixes it.
 - A companion with relatives on several evenings has joined if it's on any of them. It takes free
   time that's next to a relative before any other, and otherwise the soonest.
 - A hearing may be held on its deadline, and a notice may go out on its last safe date, even if

@@ -2,7 +2,7 @@ import ./helpers { day, sample_case, sample_town }
 import ./town { Sent, Span }
 
 fn lines(town: Town, today: Str) -> List<Text> {
-  find(town, day(today), schedule.place_cases(town, day(today))).flat_map(concern => {
+  find(town, day(today), schedule.place_cases(town, day(today)).placements).flat_map(concern => {
     [concern.heading] + concern.details.filter(detail => detail != how_to_start_over)
   })
 }

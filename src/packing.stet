@@ -62,8 +62,8 @@ pub fn Packer.new(capacities: [Int], items: [Item], effort: Int = usual_effort) 
 }
 
 // Moves an item to a bin of the lowest rank for which room can be made. From then on, others can
-// only move it to bins of that rank.
-pub fn Packer.settle<R: Ordered>(edit self, index: Size, rank: fn(Size) -> R) {
+// only move it to bins of that rank. Returns false if the search gave up, now or on placing it.
+pub fn Packer.settle<R: Ordered>(edit self, index: Size, rank: fn(Size) -> R) -> Bool {
   claim identical(@items, old @items)
 
   // No item gains or loses a bin by this, even if the search gives up.
@@ -100,12 +100,28 @@ pub fn Packer.settle<R: Ordered>(edit self, index: Size, rank: fn(Size) -> R) {
     @allowed[index] = choices.filter(bin => rank(bin) < rank(current))
     @take_out(index)
     @place(index)
-    if @outcomes[index] is not :placed(_) {
+    verdict = @outcomes[index]
+    if verdict is not :placed(_) {
       @allowed[index] = choices.filter(bin => rank(bin) == rank(current))
       @move(index, current)
-      return
+      return verdict is :no_room
     }
   }
+
+  @outcomes[index] is :no_room
+}
+
+// Whether a settled item could certainly do no better, even if `others` were free to move again.
+pub fn Packer.is_best_despite<R: Ordered>(
+  self,
+  index: Size,
+  others: [Size],
+  rank: fn(Size) -> R,
+) -> Bool {
+  if others.is_empty() { return true }
+  var trial = copy self
+  for each in others + [index] { trial.allowed[each] = @items[each].choices }
+  trial.settle(index, rank) and trial.outcomes[index] == @outcomes[index]
 }
 
 // Whether an item has the same verdict, or has been given a bin after the search gave up on it.

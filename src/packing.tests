@@ -25,7 +25,7 @@ test "a search that's cut short says so" {
 test "an item keeps its bin if the search for a better one is cut short" {
   items = [item(60, [0, 1]), item(60, [0, 1])]
   var packer = Packer([60, 60], items, effort: 1)
-  packer.settle(1, bin => bin)
+  expect not packer.settle(1, bin => bin)
   packer.tidy()
   expect packer.outcomes == [:placed(0), :placed(1)]
 }
@@ -78,7 +78,7 @@ test "however soon the search gives up, no item is left out of room that's free"
     capacities = List.filled_by(4, _ => 3 + rng.below(8))
     items = random_items(edit rng)
     var packer = Packer(capacities, items, effort)
-    for index in 0..items.size { packer.settle(index, bin => bin) }
+    for index in 0..items.size { _ = packer.settle(index, bin => bin) }
     packer.tidy()
     outcomes = packer.outcomes
 

@@ -3,12 +3,18 @@ import ./audit
 import ./concerns { Concern }
 import ./days { Day, show }
 import ./notices { Notice, Timing }
-import ./schedule { Placement }
+import ./schedule { Placement, Schedule }
 import ./town { Case, Meeting, Slot, Town }
 import ./values { show_minute }
 
 // A town's cases as they stand on one day.
-pub data Plan { town: Town, today: Day, placements: List<Placement>, concerns: List<Concern> }
+pub data Plan {
+  town: Town,
+  today: Day,
+  placements: List<Placement>,
+  apart_in_doubt: Set<Size>,
+  concerns: List<Concern>,
+}
 
 pub spec fn Plan.needs_attention(self, index: Int) -> Bool {
   concerns.needs_attention(@town, @today, @placements, index)
@@ -50,9 +56,9 @@ pub fn Plan.new(take town: Town, today: Day) -> Plan {
   claim (result.concerns.size > 0)
     == any index in 0..result.town.cases.size { result.needs_attention(index) }
 
-  placements = schedule.place_cases(town, today)
+  Schedule { placements, apart_in_doubt } = schedule.place_cases(town, today)
   found = concerns.find(town, today, placements)
-  Plan { town, today, placements, concerns: found }
+  Plan { town, today, placements, apart_in_doubt, concerns: found }
 }
 
 // The positions of the cases that are heard on `day`, in the order in which they're heard.
@@ -151,7 +157,7 @@ pub fn Plan.agenda(self, meeting: Meeting) -> Text {
   count = hearings.size.with_noun("hearing", "hearings")
   page(
     "{show(meeting.day)}: {count}, ending at {show_minute(end)}\n",
-    hearings.map(((index, slot)) => @entry(@town.cases[index], slot)),
+    hearings.map(((index, slot)) => @entry(index, slot)),
   )
 }
 
@@ -163,23 +169,24 @@ fn headline(case: Case, slot: Slot) -> Text {
   "{show_minute(slot.start).pad_start(10)}  {name}  [{status}]"
 }
 
-fn Plan.entry(self, case: Case, slot: Slot) -> Text {
-  claim result.contains(headline(case, slot))
+fn Plan.entry(self, index: Size, slot: Slot) -> Text {
+  claim result.contains(headline(@town.cases[index], slot))
 
   page(
-    line("", headline(case, slot)),
-    @details(case, slot.day).map(detail => line("            ", detail)),
+    line("", headline(@town.cases[index], slot)),
+    @details(index, slot.day).map(detail => line("            ", detail)),
   )
 }
 
-fn Plan.details(self, case: Case, day: Day) -> List<Text> {
+fn Plan.details(self, index: Size, day: Day) -> List<Text> {
+  case = @town.cases[index]
   voters = @town.members.filter(member => member.can_vote(case, day)).map(member => member.name)
   var lines: List<Text> = [
     "{case.kind}, {case.length.with_noun("minute", "minutes")}, to be heard by {show(case.deadline)}",
     "can vote ({case.voters_needed} needed): {if voters.is_empty() { "nobody" } else { voters.join(", ") }}",
   ]
 
-  related = @relatives(case, day)
+  related = @relatives(index, day)
   if not related.is_empty() { lines.push("related to {related.join(", ")}") }
   for notice in case.notices {
     state = match concerns.progress(@town, case, notice, day, @today) {
@@ -198,13 +205,16 @@ fn Plan.details(self, case: Case, day: Day) -> List<Text> {
   lines
 }
 
-fn Plan.relatives(self, case: Case, day: Day) -> List<Text> {
+fn Plan.relatives(self, own: Size, day: Day) -> List<Text> {
+  case = @town.cases[own]
+  is_in_doubt = @placements[own] is :proposed(_) and @apart_in_doubt.has(case.group)
+  caveat = if is_in_doubt { ", though not every arrangement was tried" } else { "" }
   var related = List<Text>()
   for index, other in @town.cases {
     if other.group != case.group or other.id == case.id { continue }
     related.push(match @placements[index].slot() {
       none => "{other.id} (no hearing)"
-      some(slot) if slot.day != day => "{other.id} (apart, on {show(slot.day)})"
+      some(slot) if slot.day != day => "{other.id} (apart, on {show(slot.day)}{caveat})"
       some(_) => other.id
     })
   }

@@ -14,6 +14,10 @@ pub fn Placement.slot(self) -> Slot? {
   }
 }
 
+// There's a placement for each of the town's cases, in the same order. `apart_in_doubt` has the
+// groups whose companions are apart, though not every arrangement was tried.
+pub data Schedule { placements: List<Placement>, apart_in_doubt: Set<Size> }
+
 // A stretch of a meeting with no advertised hearing in it. `after` and `before` are the groups of
 // the hearings on either side.
 data Gap { day: Day, start: Int, end: Int, after: Size?, before: Size? }
@@ -148,6 +152,11 @@ spec fn has_joined(packer: Packer, index: Int, group: Group, gaps: [Gap]) -> Boo
   }
 }
 
+// Whether one of its relatives' evenings would do for the group, if nothing else were proposed.
+fn Group.might_join(self, item: Item, gaps: [Gap]) -> Bool {
+  item.choices.any(at => not @is_apart_in(gaps[at]) and item.size <= gaps[at].end - gaps[at].start)
+}
+
 // Whether nobody has gained or lost a hearing, or can be moved to a gap that had been ruled out.
 spec fn only_narrows(was: Packer, now: Packer) -> Bool {
   identical(now.items, was.items) and every index: Size {
@@ -157,8 +166,8 @@ spec fn only_narrows(was: Packer, now: Packer) -> Bool {
   }
 }
 
-// Gives one group its turn to join an advertised relative.
-fn join_relative(edit packer: Packer, index: Size, group: Group, gaps: [Gap]) {
+// Gives one group its turn to join an advertised relative. Returns false if the search gave up.
+fn join_relative(edit packer: Packer, index: Size, group: Group, gaps: [Gap]) -> Bool {
   // It costs nobody a hearing, and parts no earlier companion from its relative.
   claim only_narrows(old packer, packer)
   claim if packer.outcome(index) is :placed(at) and group.joins_in(gaps, at) {
@@ -263,13 +272,13 @@ fn choose_evenings(take packer: Packer, groups: [Group], gaps: [Gap]) -> List<Ou
   }
 
   for index, group in groups {
-    packer.settle(index, at => (not group.has_neighbor_in(gaps[at]), gaps[at].day))
+    _ = packer.settle(index, at => (not group.has_neighbor_in(gaps[at]), gaps[at].day))
   }
 
   for index in 0..groups.size {
     invariant only_narrows(old packer, packer)
 
-    packer.settle(index, at => at)
+    _ = packer.settle(index, at => at)
   }
 
   make_amends(edit packer, groups, gaps)
@@ -284,22 +293,32 @@ spec fn keeps_verdicts(packer: Packer, outcomes: [Outcome]) -> Bool {
 
 // The packer has decided who is heard, unless it gave up. This decides who joins an advertised
 // relative, and then the evenings. Each step goes in order of filing, and can't undo those before.
-fn choose_gaps(take packer: Packer, groups: [Group], gaps: [Gap]) -> List<Outcome> {
+// It also returns the numbers of the groups that it left apart without trying every arrangement.
+fn choose_gaps(take packer: Packer, groups: [Group], gaps: [Gap]) -> (List<Outcome>, Set<Size>) {
   proved require is_packing(packer, groups, gaps)
-  claim keeps_verdicts(old packer, result)
+  claim keeps_verdicts(old packer, result.0)
 
+  var in_doubt = List<Size>()
   for index, group in groups {
     invariant only_narrows(old packer, packer)
 
-    join_relative(edit packer, index, group, gaps)
+    is_decided = join_relative(edit packer, index, group, gaps)
+    if not group.might_join(packer.items[index], gaps) { continue }
+
+    // An earlier companion that's in doubt is held apart, where it may be in this one's way.
+    is_certain =
+      is_decided and packer.is_best_despite(index, in_doubt, at => group.is_apart_in(gaps[at]))
+    if not is_certain { in_doubt.push(index) }
   }
 
-  choose_evenings(packer, groups, gaps)
+  outcomes = choose_evenings(packer, groups, gaps)
+  in_doubt.retain(index => outcomes[index] is :placed(at) and groups[index].is_apart_in(gaps[at]))
+  (outcomes, Set.of(in_doubt.map(index => groups[index].number)))
 }
 
-// Returns a placement for each of the town's cases. An advertised one is left for the caller.
-fn propose(town: Town, today: Day, effort: Int) -> List<Placement> {
-  claim every placement in result { placement is not :advertised(_) }
+// An advertised case's placement is left for the caller.
+fn propose(town: Town, today: Day, effort: Int) -> Schedule {
+  claim every placement in result.placements { placement is not :advertised(_) }
 
   gaps = town.meetings
     .filter(meeting => meeting.day >= today)
@@ -311,7 +330,7 @@ fn propose(town: Town, today: Day, effort: Int) -> List<Placement> {
   })
 
   packer = Packer(gaps.map(gap => gap.end - gap.start), items, effort)
-  outcomes = choose_gaps(packer, groups, gaps)
+  (outcomes, apart_in_doubt) = choose_gaps(packer, groups, gaps)
 
   var placements = List.filled(town.cases.size, Placement.left_off)
   var contents = List.filled(gaps.size, List<Group>())
@@ -333,7 +352,7 @@ fn propose(town: Town, today: Day, effort: Int) -> List<Placement> {
     }
   }
 
-  placements
+  Schedule { placements, apart_in_doubt }
 }
 
 // Whether each advertised case is at its own date and time, and no other passes for advertised.
@@ -347,19 +366,18 @@ pub spec fn keeps_advertised(town: Town, placements: [Placement]) -> Bool {
   }
 }
 
-// Returns a placement for each of the town's cases, in the same order. With a small `effort`, a
-// test can have the search give up in a small town.
-pub fn place_cases(town: Town, today: Day, effort: Int = packing.usual_effort) -> List<Placement> {
-  claim keeps_advertised(town, result)
+// With a small `effort`, a test can have the search give up in a small town.
+pub fn place_cases(town: Town, today: Day, effort: Int = packing.usual_effort) -> Schedule {
+  claim keeps_advertised(town, result.placements)
 
   // This holds because of the audit below, and not because the search is proved.
-  claim audit.keeps_rules(town, today, result)
+  claim audit.keeps_rules(town, today, result.placements)
 
-  proposals = propose(town, today, effort)
+  Schedule { placements: proposals, apart_in_doubt } = propose(town, today, effort)
   placements: List<Placement> = List.filled_by(town.cases.size, index => {
     if town.cases[index].advertised is some(slot) { :advertised(slot) } else { proposals[index] }
   })
 
   if not audit.is_sound(town, today, placements) { panic("the calendar breaks a rule") }
-  placements
+  Schedule { placements, apart_in_doubt }
 }

@@ -4,7 +4,7 @@ import ./town { Length, Span }
 import ./values
 
 fn agenda(town: Town, effort: Int = packing.usual_effort) -> List<Text> {
-  place_cases(town, day("2027-01-07"), effort).map(placement => {
+  place_cases(town, day("2027-01-07"), effort).placements.map(placement => {
     slot = placement.slot() else return "off"
     "{days.show(slot.day)[9..]} {values.show_minute(slot.start)}"
   })
@@ -169,9 +169,9 @@ test "an unrelated new filing never costs an older case its place on the calenda
   var rng = random.new(seed)
   var town = random_town(edit rng)
   today = day("2027-01-07") + rng.below(10)
-  before = place_cases(town, today)
+  before = place_cases(town, today).placements
   town.cases.push(urgent("new", 99))
-  after = place_cases(town, today)
+  after = place_cases(town, today).placements
   for index, placement in before {
     if placement is :proposed(_) {
       expect after[index] is :proposed(_)

@@ -4,7 +4,7 @@ import random
 import ./days { Day }
 import ./helpers { day, sample_case, sample_town }
 import ./report { Plan }
-import ./schedule { Placement }
+import ./schedule { Placement, Schedule }
 import ./town { Case, Length, Minute, Slot, Span, Town }
 
 // A run of a meeting's minutes that no advertised hearing takes.
@@ -169,8 +169,9 @@ test "no calendar is better than the one that's proposed" (seed: u64) {
     town = crowded_town(edit rng)
     parties = parties_in(town)
     best = all_arrangements(town, parties, today).map(each => faults_of(town, parties, each)).min()
-    placements = schedule.place_cases(town, today)
+    Schedule { placements, apart_in_doubt } = schedule.place_cases(town, today)
     expect faults_of(town, parties, scheduled(town, parties, placements)) == best
+    expect apart_in_doubt.is_empty()
   }
 }
 
@@ -221,11 +222,15 @@ data Losses { has_undecided: Bool, has_needless_parting: Bool }
 fn check_hurried(town: Town, today: Day, effort: Int) -> Losses {
   parties = parties_in(town)
   arrangements = all_arrangements(town, parties, today)
-  placements = schedule.place_cases(town, today, effort)
+  Schedule { placements, apart_in_doubt } = schedule.place_cases(town, today, effort)
   found = scheduled(town, parties, placements)
   faults = faults_of(town, parties, found)
   expect arrangements.has(found)
-  check_caveats(Plan { town, today, placements, concerns: [] }, parties, arrangements)
+  check_caveats(
+    Plan { town, today, placements, apart_in_doubt, concerns: [] },
+    parties,
+    arrangements,
+  )
 
   // A party is told that there's no room only if no calendar holds it and those heard before it.
   for at, party in parties {
