@@ -24,6 +24,8 @@
     its proposed hearing. The search may give up on finding a case room, if the plan says so.
 12. A case that isn't closed is always on a coming agenda or in a warning.
 13. A line under a commented-out heading never changes another section.
+14. `notices` lists exactly the notices that the agendas show as due, with the same dates, the most
+    urgent first. One for a hearing that can still move is marked `[proposed]`.
 
 ## Other rules
 - Once companions have joined, cases take the soonest evening that has room, in order of filing, and

@@ -672,3 +672,51 @@ test "a whole section may be commented out, and other comments aren't headings" 
     """
   expect_output("plan", "2027-01-07", [entries], CommandResult { stdout })
 }
+
+fn expect_notices(today: Str, weekday: Str, entries: [Text], listed: Str) {
+  stdout = "Elm Falls Zoning Board\nNotices to send as of {weekday} {today}\n\n{listed}\n"
+  expect_output("notices", today, entries, CommandResult { stdout })
+}
+
+test "a notice is still listed on its last safe date" with scenarios {
+  expect_notices("2027-01-26", "Tue", [march_9, filing("A", 4, 45, opens_february_9)], """
+    letters: send by Tue 2027-01-26
+      for A, to be heard Tue 2027-02-09
+    """)
+}
+
+test "the most urgent notice comes first, whichever hearing it's for" with scenarios {
+  text = elm_falls.replace("notices: letters", "notices: letters, sign")
+    + "notice sign\n  at least: 5 calendar days\nmeeting 2027-02-16\n"
+    + filing("A", 4, 45, opens_february_9)
+    + filing("B", 4, 45, "advertised: 2027-02-16 at 7:00 pm")
+  stdout = """
+    Elm Falls Zoning Board
+    Notices to send as of Thu 2027-01-07
+
+    letters: send by Tue 2027-01-26
+      for A, to be heard Tue 2027-02-09
+    letters: send by Tue 2027-02-02
+      for B, to be heard Tue 2027-02-16
+    sign: send by Thu 2027-02-04
+      for A, to be heard Tue 2027-02-09
+    sign: send by Thu 2027-02-11
+      for B, to be heard Tue 2027-02-16
+
+    """
+  with_example(() => {
+    write_file("town", text)
+    expect zoning("notices") == CommandResult { stdout }
+  })
+}
+
+test "a proposed hearing's notice is marked so, though another that evening is advertised"
+    with scenarios {
+  entries = [march_9, filing("A", 4, 45, opens_february_9), filing("B", 4, 45)]
+  expect_notices("2027-01-07", "Thu", entries, """
+    letters: send by Tue 2027-01-26
+      for A, to be heard Tue 2027-02-09
+    letters: send by Tue 2027-01-26
+      for B, to be heard Tue 2027-02-09 [proposed]
+    """)
+}
