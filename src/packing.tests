@@ -30,6 +30,12 @@ test "an item keeps its bin if the search for a better one is cut short" {
   expect packer.outcomes == [:placed(0), :placed(1)]
 }
 
+test "a plain swap moves no other item, even to a bin that it likes better" {
+  var packer = Packer([30, 30, 30], [item(30, [0, 2]), item(30, [0, 1]), item(30, [0, 1, 2])])
+  expect packer.trade(2, 0, days: [7, 7, 14])
+  expect packer.outcomes == [:placed(2), :placed(1), :placed(0)]
+}
+
 // Tries every arrangement.
 fn all_fit(free: [Int], items: [Item]) -> Bool {
   first = items.first() else return true

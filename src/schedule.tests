@@ -140,6 +140,20 @@ test "a case takes another stretch of its evening, so that a companion can trade
     == ["01-26 8:00 pm", "01-26 8:30 pm", "01-26 7:00 pm", "02-09 7:00 pm", "01-26 7:15 pm"]
 }
 
+test "a companion that plainly can't join isn't in doubt, though an earlier one is" {
+  town = sample_town([
+    advertised("A", 0, "2027-02-09", 19 * 60),
+    advertised("E", 1, "2027-01-26", 19 * 60),
+    urgent("U", 2),
+    taking(30, sample_case("B", 3)),
+    taking(30, sample_case("D", 4)),
+    sample_case("C", 0),
+    sample_case("F", 1),
+  ])
+  expect agenda(town, effort: 1)[5..] == ["03-09 7:00 pm", "03-09 8:00 pm"]
+  expect place_cases(town, day("2027-01-07"), effort: 1).apart_in_doubt.keys() == [0]
+}
+
 fn random_town(edit rng: random.Rng) -> Town {
   var town = sample_town([])
   for n in 0..rng.below(12) {

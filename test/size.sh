@@ -67,6 +67,7 @@ expect_all_accounted_for() {
 timed 1 plan
 [ "$(grep -c '\[proposed\]' out)" -gt 25 ]
 expect_all_accounted_for 2000
+[ "$(grep -c '^    If it was held' out)" -eq 5000 ]
 timed 1 notices
 timed 0 advertise 2027-02-09
 timed 0 sent 2027-02-09 mail
