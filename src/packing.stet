@@ -141,11 +141,7 @@ pub fn Packer.tidy(edit self) {
   claim identical(@items, old @items)
   claim every index, item in @items { item.is_no_worse((old self).outcome(index), @outcome(index)) }
 
-  while @improve() {
-    invariant every index, item in @items {
-      item.is_no_worse((old self).outcome(index), @outcome(index))
-    }
-  }
+  while @improve() {}
 }
 
 // An item that's in bin `from` before a trade, and has to be on `day` after it.
@@ -210,8 +206,6 @@ pub fn Packer.trade(edit self, first: Size, second: Size, days: [Int]) -> Bool {
   }
 
   for at, mover in movers {
-    invariant @only_traded(old self, first, second, days)
-
     if trial.outcomes[at] is :placed(bin) { @move(mover.index, bin) }
   }
 

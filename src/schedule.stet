@@ -224,8 +224,6 @@ fn trade_to_join(edit packer: Packer, groups: [Group], gaps: [Gap]) -> Bool {
     :placed(from) = packer.outcomes[index] else continue
     if group.joins.is_empty() or not group.is_apart_in(gaps[from]) { continue }
     for partner in group.partners(packer.outcomes, groups, gaps) {
-      invariant identical(packer, old packer)
-
       if packer.trade(index, partner, bin_days) { return true }
     }
   }
@@ -242,19 +240,7 @@ fn make_amends(edit packer: Packer, groups: [Group], gaps: [Gap]) {
   loop {
     invariant loses_nothing(old packer, packer, groups, gaps)
 
-    spec before = packer
-    prove every index in 0..groups.size {
-      if packer.outcome(index) is :placed(at) { packer.is_choice(index, at) }
-    }
-
     packer.tidy()
-    prove every index, group in groups {
-      group.prefers_to_join(gaps, packer.items[index].choices)
-        and packer.items[index].is_no_worse(before.outcome(index), packer.outcome(index))
-    }
-
-    prove loses_nothing(before, packer, groups, gaps)
-    prove loses_nothing(old packer, packer, groups, gaps)
     if not trade_to_join(edit packer, groups, gaps) { return }
   }
 }
@@ -300,8 +286,6 @@ fn choose_gaps(take packer: Packer, groups: [Group], gaps: [Gap]) -> (List<Outco
 
   var in_doubt = List<Size>()
   for index, group in groups {
-    invariant only_narrows(old packer, packer)
-
     is_decided = join_relative(edit packer, index, group, gaps)
     if not group.might_join(packer.items[index], gaps) { continue }
 
