@@ -39,13 +39,16 @@
   time is left once the others have their evenings, so a newer filing can cost it that hearing until
   it's advertised. The plan says that the search gave up only for a case that's left with no
   hearing.
+- Each plan is worked out afresh, so after `advertise` the search may give up on a case that had a
+  proposed hearing on another evening. That command's warnings then say so.
 - Being related goes both ways and along chains, even through a closed case.
 - Any number of proposed hearings move to let a companion join its relative's evening, but being a
   companion has no bearing on who gets a hearing at all. The one filed first has first claim, and
   the file's order breaks a tie. The agenda says when one is heard apart.
 - Trades are made last, for companions in order of filing, and cost nobody a hearing. Of two cases
   that could trade, the later filing does. Related cases with no advertised relative may trade as
-  one, and other cases may take another stretch of their own evening to make a trade fit.
+  one, and other cases may take another stretch of their own evening to make a trade fit. The search
+  for those stretches may give up, but a plain swap needs none.
 - A companion's line also says that not every arrangement was tried if an earlier one that the
   search gave up on may be in its way. It never says so if no relative's evening could take it even
   with nothing else proposed. The words follow each relative that it's apart from, and are printed
