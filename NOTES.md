@@ -38,7 +38,7 @@
 - In a very large backlog, the search for room may give up. A case that it gave up on takes what
   time is left once the others have their evenings, so a newer filing can cost it that hearing until
   it's advertised. The plan says that the search gave up only for a case that's left with no
-  hearing.
+  hearing, or a companion that's left apart.
 - Each plan is worked out afresh, so after `advertise` the search may give up on a case that had a
   proposed hearing on another evening. That command's warnings then say so.
 - Being related goes both ways and along chains, even through a closed case.
