@@ -2,21 +2,25 @@
 
 ## Rules that must always hold
 1. No case is put on an evening when too few members can vote on it. A member who is away, or who
-   sits it out, is never counted.
+   sits it out, is never counted. Nor is one who missed evidence in it.
 2. No case is put on an evening unless every notice can still go out in time, and a notice that
-   goes out on its printed last safe date is never late.
-3. No case is put on an evening after its deadline. One that can't be heard in time is reported,
-   and never dropped in silence.
+   goes out on its printed last safe date is never late. A continued hearing needs no new notice,
+   but isn't continued until those of its first session count as sent.
+3. No case is put on an evening after its deadline, which for a continued hearing is its day to
+   finish. One that can't be heard in time is reported, and never dropped in silence.
 4. Days are counted just as the town's rules say. The program assumes no way of counting.
-5. An advertised hearing keeps its date and its time, whatever is filed later.
+5. An advertised or continued hearing keeps its date and its time, whatever is filed later and
+   whichever other hearing is continued.
 6. Related applications that aren't advertised yet are heard back to back on one evening.
-7. A new hearing never overlaps another, or runs past the hour at which the meeting has to end.
+7. A new hearing or session never overlaps another, or runs past the hour at which the meeting has
+   to end.
 8. A companion, which is a waiting case with an advertised relative, is heard apart from it only if
    it can't join without breaking a rule, costing a case its hearing, or displacing an earlier
    companion, or if the search gave up and its own line says so. However full the calendar, it joins
    if it can by trading evenings with one proposed case that has no relatives.
-9. An advertised hearing that can no longer go ahead, because a member is now away or a notice was
-   missed, stays put. It's flagged on every run until the clerk mends the cause or takes it off.
+9. An advertised or continued hearing that can no longer go ahead, because a member is now away or a
+   notice was missed, stays put. It's flagged on every run until the clerk mends the cause or takes
+   it off.
 10. Related applications that can only meet their deadlines apart aren't split. All of them are left
     off and flagged, and the clerk may remove the link or enter an agreed deadline.
 11. When the evenings are full, the application that was filed last waits, even if its deadline is
@@ -26,6 +30,9 @@
 13. A line under a commented-out heading never changes another section.
 14. `notices` lists exactly the notices that the agendas show as due, with the same dates, the most
     urgent first. One for a hearing that can still move is marked `[proposed]`.
+15. The time that `continue` lists for a meeting is the time that `--to` records.
+16. Open relatives whose latest sessions are on one evening are continued together, back to back and
+    in that evening's order, or not at all.
 
 ## Other rules
 - Once companions have joined, cases take the soonest evening that has room, in order of filing, and
@@ -34,7 +41,7 @@
 - Where advertised hearings split an evening's free time, the evening has room for a case if earlier
   filings can make it by taking another stretch of the same evening.
 - A proposed hearing may move to make room for a newer case. It's never put off the calendar for one
-  that has no waiting relative, unless the search gives up.
+  that has no waiting relative, unless the search gives up. A continued hearing can put it off.
 - In a very large backlog, the search for room may give up. A case that it gave up on takes what
   time is left once the others have their evenings, so a newer filing can cost it that hearing until
   it's advertised. The plan says that the search gave up only for a case that's left with no
@@ -68,14 +75,28 @@
 - The clerk's dates of sending are trusted. That goes for an ad's issues that are given with `--on`
   after the copy was due, and for a `sent` line that's typed by hand, even for a day to come.
 - A recorded notice stops counting if it no longer meets the rules, as when an issue is canceled.
-- From the day after its hearing, an advertised case needs attention until it's closed or taken off.
-  The warning gives any trouble with its notices or members, and says if it was after the deadline,
-  but no longer speaks of the meeting's hours or an overlap.
-- `advertise` and `sent` exit with 0 once they've saved, even if they warn. A command that's refused
-  gives only its reason, and no warnings.
+- From the day after its latest session, an advertised case needs attention until it's closed,
+  continued or taken off. The warning gives any trouble with its notices or members, and says if it
+  was after the deadline, but no longer speaks of the meeting's hours or an overlap.
+- `advertise`, `sent` and `continue` exit with 0 once they've done their job, even if they warn. A
+  command that's refused gives only its reason, and no warnings.
+- A hearing may be continued to its day to finish, and to a meeting that's today. That day has no
+  bearing on the first session.
+- A session keeps its time after its hearing is continued, so nothing else is put there, though the
+  agenda no longer shows it.
+- For relatives, the list tries each rule on all of them before the next rule, and names the first in
+  the evening's order that fails it. Each gets its own list of members.
+- The list names only the cases that have a proposed hearing now and would lose it.
+- `--absent` with `--no-evidence` changes nothing, but the name still has to be a member's.
+- The names in a `continued` line are trusted, even that of a member who's entered as away that day.
+  One with a comma in it is read as the longest name that fits, and `--to` refuses to write a list
+  that would read back as other members.
+- A `continued` line that's typed by hand counts at once, even before the first session. `notices`
+  then leaves the case out, and a notice that it lacks is flagged only once it's missed.
 - Every member in the file may vote, so alternates are entered as members.
 - The whole file is refused for a line that isn't understood, a name that isn't in it, or a hearing
-  that's advertised for a day with no meeting. A closed case's kind, dates and notices aren't
+  that's advertised for a day with no meeting. So a member who's deleted has to be taken out of the
+  open cases' `continued` lines too. A closed case's kind, dates, notices and sessions aren't
   checked, but it's refused for a line that's given twice, as an open one is.
 - A comment's first word comes after all of its `#`s, so `## meeting` counts as a heading too.
 - Lines end with LF or CR LF. Any other line break within a line is refused, even in a comment.
