@@ -8,6 +8,7 @@ import ./values
 // The rules for one kind of application, such as a variance.
 pub data Kind {
   heard_within: Period,
+  finished_within: Period?,
   voters_needed: Positive,
   length: Length,
   notices: List<Notice>,
@@ -130,7 +131,7 @@ fn Rulebook.read_runs(self, section: Section) -> Runs {
 }
 
 fn Rulebook.read_kind(self, section: Section) -> Kind {
-  section.allow_only(["heard within", "needs", "takes", "notices"])
+  section.allow_only(["heard within", "finished within", "needs", "takes", "notices"])
   var notices = List<Notice>()
   for item in section.required("notices").items() {
     notices.push_unique(@notices.get(item.value) else fail unknown(item, "notice"))
@@ -138,6 +139,7 @@ fn Rulebook.read_kind(self, section: Section) -> Kind {
 
   Kind {
     heard_within: values.period(section.required("heard within"), @ends),
+    finished_within: @optional_period(section, "finished within"),
     voters_needed: values.amount(section.required("needs"), "member"),
     length: values.length(section.required("takes")),
     notices,

@@ -22,7 +22,8 @@ pub data Case {
   title: Text = "",
   kind: Text,
   filed: Day,
-  deadline: Day,  // the last day on which it may be heard
+  deadline: Day,           // the last day on which its hearing may open
+  finish_by: Day? = none,  // the last day to which that may be continued
   length: Length,
   voters_needed: Positive,
   notices: List<Notice>,

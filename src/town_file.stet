@@ -1,7 +1,7 @@
 // Reads the town's file: its rules, and then its members, meetings and cases.
 import graph
 import unicode
-import ./days { Day }
+import ./days { Day, Period }
 import ./rulebook { Kind, Rulebook, unknown }
 import ./sections { Field, Mistake, Section, headings }
 import ./town { Case, Meeting, Member, Sent, Town }
@@ -122,13 +122,14 @@ fn is_open(section: Section) -> Bool {
   }
 
   section.allow_only([
-    "title", "kind", "filed", "takes", "deadline", "related", "advertised", "sent", "closed",
+    "title", "kind", "filed", "takes", "deadline", "finish by", "related", "advertised", "sent",
+    "closed",
   ])
   field = section.optional("closed") else return true
   _ = values.choice(field, ["heard", "withdrawn"])
 
   // Two cases run together if a heading is lost, and closing both would drop one in silence.
-  for key in ["title", "kind", "filed", "takes", "deadline", "advertised"] {
+  for key in ["title", "kind", "filed", "takes", "deadline", "finish by", "advertised"] {
     _ = section.optional(key)
   }
 
@@ -145,6 +146,7 @@ fn read_case(section: Section, group: Size, rules: Rulebook, meetings: [Meeting]
       and result.voters_needed == kind.voters_needed
       and identical(result.notices, kind.notices)
       and result.deadline == read_deadline(section, result.filed, kind, rules)
+      and result.finish_by == read_finish_by(section, result.advertised?.day, kind, rules)
   }
 
   kind_field = section.required("kind")
@@ -175,6 +177,7 @@ fn read_case(section: Section, group: Size, rules: Rulebook, meetings: [Meeting]
     case.advertised = slot
   }
 
+  case.finish_by = read_finish_by(section, case.advertised?.day, kind, rules)
   for field in section.repeated("sent") { case.sent.push(read_sent(field, case)) }
 
   case
@@ -182,9 +185,8 @@ fn read_case(section: Section, group: Size, rules: Rulebook, meetings: [Meeting]
 
 pub const how_to_start_over = "To set a new date, delete the case's 'advertised' and 'sent' lines."
 
-spec fn is_deadline(kind: Kind, rules: Rulebook, filed: Day, end: Day, deadline: Day) -> Bool {
-  kind.heard_within.runs_out_on(rules.office, filed, end)
-    and rules.roll.moves(rules.office, end, deadline)
+spec fn is_deadline(period: Period, rules: Rulebook, first: Day, end: Day, deadline: Day) -> Bool {
+  period.runs_out_on(rules.office, first, end) and rules.roll.moves(rules.office, end, deadline)
 }
 
 fn read_deadline(section: Section, filed: Day, kind: Kind, rules: Rulebook) -> Day {
@@ -196,10 +198,10 @@ fn read_deadline(section: Section, filed: Day, kind: Kind, rules: Rulebook) -> D
   // Any other is the day that the kind's period runs out, moved as the town says.
   claim if section.optional("deadline") returns none {
     if succeeds {
-      any end: Day { is_deadline(kind, rules, filed, end, result) }
+      any end: Day { is_deadline(kind.heard_within, rules, filed, end, result) }
     } else {
       every end: Day {
-        every day: Day { not is_deadline(kind, rules, filed, end, day) }
+        every day: Day { not is_deadline(kind.heard_within, rules, filed, end, day) }
       }
     }
   }
@@ -210,12 +212,41 @@ fn read_deadline(section: Section, filed: Day, kind: Kind, rules: Rulebook) -> D
     return agreed
   }
 
-  if kind.heard_within.end(rules.office, filed) is some(end)
-      and rules.roll.apply(rules.office, end) is some(deadline) {
-    return deadline
+  last_day_of(kind.heard_within, filed, rules)
+    else fail section.mistake("its deadline falls outside the years 0 to 9999")
+}
+
+fn last_day_of(period: Period, first: Day, rules: Rulebook) -> Day? {
+  rules.roll.apply(rules.office, try period.end(rules.office, first))
+}
+
+// `opened` is the day of the first session, if the case is advertised.
+fn read_finish_by(section: Section, opened: Day?, kind: Kind, rules: Rulebook) -> Day? {
+  // An agreed day is taken as it's written.
+  claim if section.optional("finish by") returns some(field) and values.day(field) returns agreed {
+    succeeds and result == agreed
   }
 
-  fail section.mistake("its deadline falls outside the years 0 to 9999")
+  // Any other is the day that the kind's period runs out, moved as the town says.
+  claim if section.optional("finish by") returns none {
+    if kind.finished_within is some(period) and opened is some(first) {
+      if succeeds {
+        result is some(last) and any end: Day { is_deadline(period, rules, first, end, last) }
+      } else {
+        every end: Day {
+          every day: Day { not is_deadline(period, rules, first, end, day) }
+        }
+      }
+    } else {
+      succeeds and result is none
+    }
+  }
+
+  if section.optional("finish by") is some(field) { return values.day(field) }
+  last = last_day_of(try kind.finished_within, try opened, rules)
+    else fail section.mistake("its day to finish falls outside the years 0 to 9999")
+
+  last
 }
 
 // Reads "ad on 2027-01-21, 2027-01-28 for 2027-02-09". The line names its hearing, so that a notice

@@ -111,3 +111,29 @@ test "a notice counts only for the hearing that it named" {
   expect mistake_in(start + "  sent: mail 2027-01-11").contains("expected a line such as")
   expect mistake_in(start + "  sent: mail on for 2027-02-09").contains("expected a date")
 }
+
+// The day to finish for a case with these lines, if its kind has this one.
+fn finish_by(kind_line: Str, case_lines: Str) -> Text {
+  rules = rules_text.replace("  needs:", "  {kind_line}\n  needs:")
+  case = parse(rules + "meeting 2027-02-09\n" + case_text("A", "2027-01-04", case_lines)).cases[0]
+  case.finish_by.map(last => days.show(last)) else "no limit"
+}
+
+test "the day to finish is counted from the first session, and moved off a closed day" {
+  expect finish_by("finished within: 35 calendar days", advertised) == "Tue 2027-03-16"
+  expect finish_by("finished within: 32 calendar days", advertised) == "Mon 2027-03-15"
+  expect finish_by("finished within: 5 business days, counting both days", advertised)
+    == "Mon 2027-02-15"
+  expect finish_by("finished within: 35 calendar days", "") == "no limit"
+  expect finish_by("", advertised) == "no limit"
+  expect finish_by("finished within: 3000000 calendar days", advertised) fails Mistake { .. }
+}
+
+test "an agreed day to finish replaces the kind's, and isn't moved" {
+  agreed = "  finish by: 2027-03-27\n"
+  expect finish_by(each("", "finished within: 35 calendar days"), agreed + advertised)
+    == "Sat 2027-03-27"
+  expect mistake_in(case_text("A", "2027-01-04", "  finish by: soon")).contains("expected a date")
+  expect mistake_in(case_text("A", "2027-01-04", agreed + agreed + each("", "  closed: heard")))
+    == "28: finish by: this is given twice"
+}
