@@ -230,8 +230,8 @@ fn reason(town: Town, group: Group, placement: Placement, meeting: Meeting, toda
 }
 
 fn shortage(town: Town, case: Case, day: Day) -> Text {
-  absent = town.members.filter(member => not member.can_vote(case, day)).map(member => {
-    if member.sits_out.has(case.id) { "{member.name} sits out" } else { "{member.name} is away" }
+  absent = town.members.filter_map(member => {
+    member.absence(case, day).map(absence => "{member.name} {absence.words}")
   })
 
   count = "{town.members.size - absent.size} of the {case.voters_needed} members needed can vote on {case.id}"

@@ -14,6 +14,10 @@ pub data Meeting { day: Day, starts: Minute, ends: Minute }
 // When a hearing begins.
 pub data Slot { day: Day, start: Minute }
 
+// A hearing goes on at `slot`. `present` has the members who heard the session before, and is none
+// if that took no evidence.
+pub data Continuance { slot: Slot, present: List<Text>? }
+
 // The clerk's record that a notice has gone out, or that its ad has been ordered.
 pub data Sent { notice: Text, appears: List<Day> }
 
@@ -27,8 +31,9 @@ pub data Case {
   length: Length,
   voters_needed: Positive,
   notices: List<Notice>,
-  group: Size,  // Related cases have the same one.
-  advertised: Slot? = none,
+  group: Size,                        // Related cases have the same one.
+  advertised: Slot? = none,           // its first session
+  continued: List<Continuance> = [],  // its later ones, in order of date
   sent: List<Sent> = [],
 }
 
@@ -40,8 +45,36 @@ pub data Town {
   cases: List<Case>,        // the open ones, in order of filing
 }
 
+pub fn Case.latest_session(self) -> Slot? { @continued.last()?.slot else @advertised }
+
+// Why a member can't vote on a case.
+pub table Absence | words: Str {
+  sits_out        | "sits out"
+  missed_session  | "missed a session"
+  away            | "is away"
+}
+
+pub fn Member.absence(self, case: Case, day: Day) -> Absence? {
+  if @sits_out.has(case.id) { return :sits_out }
+  if case.continued.any(each => each.present is some(names) and not names.has(@name)) {
+    return :missed_session
+  }
+
+  if @away.any(span => span.first <= day <= span.last) { :away } else { none }
+}
+
 pub fn Member.can_vote(self, case: Case, day: Day) -> Bool {
-  not @sits_out.has(case.id) and not @away.any(span => span.first <= day <= span.last)
+  claim result == @is_eligible(case, day)
+
+  @absence(case, day) is none
+}
+
+pub spec fn Member.is_eligible(self, case: Case, day: Day) -> Bool {
+  not @sits_out.has(case.id)
+    and (every span in @away { day < span.first or day > span.last })
+    and every continuance in case.continued {
+      if continuance.present is some(names) { names.has(@name) }
+    }
 }
 
 pub fn Town.has_enough_voters(self, case: Case, day: Day) -> Bool {
@@ -51,10 +84,7 @@ pub fn Town.has_enough_voters(self, case: Case, day: Day) -> Bool {
 }
 
 pub spec fn Town.voters(self, case: Case, day: Day) -> Int {
-  @members.count(member => {
-    not member.sits_out.has(case.id)
-      and every span in member.away { day < span.first or day > span.last }
-  })
+  @members.count(member => member.is_eligible(case, day))
 }
 
 // Whether there's still some way to give this notice that meets all of its rules.

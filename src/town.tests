@@ -28,3 +28,21 @@ test "absences and recusals add up" {
   expect obstacle_on(town, each("2027-02-09", "2027-02-11")) == :too_few_voters
   expect obstacle_on(town, each("2027-02-08", "2027-02-12")) is none
 }
+
+test "a member who's missing from any session's list can't vote, even if newly appointed" {
+  slot = Slot { day: day("2027-03-09"), start: 19 * 60 }
+  var case = sample_case("A", 0)
+  lists: List<List<Text>?> = [["Ann", "Bo"], none, ["Ann", "Cy"]]
+  case.continued = lists.map(present => Continuance { slot, present })
+  expect Member { name: "Ann" }.can_vote(case, slot.day)
+  expect Member { name: each("Bo", "Cy", "Di") }.absence(case, slot.day) == :missed_session
+}
+
+test "sitting out is the first reason, and being away is the last" {
+  slot = Slot { day: day("2027-03-09"), start: 19 * 60 }
+  case = Case { ..sample_case("A", 0), continued: [Continuance { slot, present: ["Ann"] }] }
+  ann = Member { name: "Ann", away: [Span { first: slot.day, last: slot.day }] }
+  expect ann.absence(case, slot.day) == :away
+  expect Member { ..ann, name: "Bo" }.absence(case, slot.day) == :missed_session
+  expect Member { ..ann, name: "Bo", sits_out: Set.of(["A"]) }.absence(case, slot.day) == :sits_out
+}

@@ -4,7 +4,7 @@ import unicode
 import ./days { Day, Period }
 import ./rulebook { Kind, Rulebook, unknown }
 import ./sections { Field, Mistake, Section, headings }
-import ./town { Case, Meeting, Member, Sent, Town }
+import ./town { Case, Continuance, Meeting, Member, Sent, Slot, Town }
 import ./values
 
 // Whether a section is that of a case that isn't closed.
@@ -49,7 +49,7 @@ pub fn parse(text: Str) -> Town {
     }
 
     if is_open(section) {
-      cases.push(read_case(section, groups[position], rules, meetings))
+      cases.push(read_case(section, groups[position], rules, members, meetings))
     }
   }
 
@@ -123,7 +123,7 @@ fn is_open(section: Section) -> Bool {
 
   section.allow_only([
     "title", "kind", "filed", "takes", "deadline", "finish by", "related", "advertised", "sent",
-    "closed",
+    "continued", "closed",
   ])
   field = section.optional("closed") else return true
   _ = values.choice(field, ["heard", "withdrawn"])
@@ -136,7 +136,13 @@ fn is_open(section: Section) -> Bool {
   false
 }
 
-fn read_case(section: Section, group: Size, rules: Rulebook, meetings: [Meeting]) -> Case {
+fn read_case(
+  section: Section,
+  group: Size,
+  rules: Rulebook,
+  members: [Member],
+  meetings: [Meeting],
+) -> Case {
   // A case has its own kind's rules, and a deadline that's counted from its own filing.
   claim if succeeds {
     result.id == section.name
@@ -175,6 +181,11 @@ fn read_case(section: Section, group: Size, rules: Rulebook, meetings: [Meeting]
     }
 
     case.advertised = slot
+  }
+
+  for field in section.repeated("continued") {
+    previous = case.latest_session() else fail field.mistake("the case isn't advertised")
+    case.continued.push(read_continuance(field, previous, members, meetings))
   }
 
   case.finish_by = read_finish_by(section, case.advertised?.day, kind, rules)
@@ -247,6 +258,27 @@ fn read_finish_by(section: Section, opened: Day?, kind: Kind, rules: Rulebook) -
     else fail section.mistake("its day to finish falls outside the years 0 to 9999")
 
   last
+}
+
+// Reads "2027-03-09 at 7:45 pm, after a session with Ann, Bo, Cy", which may end after the time.
+fn read_continuance(
+  field: Field,
+  previous: Slot,
+  members: [Member],
+  meetings: [Meeting],
+) -> Continuance {
+  (when, names) = field.value.cut_text(", after a session with ")
+  slot = values.slot(Field { ..field, value: when })
+  if not meetings.any(meeting => meeting.day == slot.day) {
+    fail field.mistake("there's no meeting on that day")
+  }
+
+  if slot.day <= previous.day {
+    fail field.mistake("this has to be later than the session on {days.show(previous.day)}")
+  }
+
+  known = members.map(member => member.name)
+  Continuance { slot, present: names.map(value => values.names(Field { ..field, value }, known)) }
 }
 
 // Reads "ad on 2027-01-21, 2027-01-28 for 2027-02-09". The line names its hearing, so that a notice

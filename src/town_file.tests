@@ -137,3 +137,40 @@ test "an agreed day to finish replaces the kind's, and isn't moved" {
   expect mistake_in(case_text("A", "2027-01-04", agreed + agreed + each("", "  closed: heard")))
     == "28: finish by: this is given twice"
 }
+
+// The case's own lines begin at line 32.
+fn with_sessions(lines: Str) -> Text {
+  "member Ann\nmember Bo\nmeeting 2027-02-09\nmeeting 2027-02-23\nmeeting 2027-03-09\n"
+    + case_text("A", "2027-01-04", lines)
+}
+
+const to_february_23 = "  continued: 2027-02-23 at 7:00 pm\n"
+const to_march_9 = "  continued: 2027-03-09 at 7:45 pm, after a session with Ann, Bo\n"
+
+test "the sessions of a hearing that was continued" {
+  case = parse(rules_text + with_sessions(to_february_23 + advertised + to_march_9)).cases[0]
+  last = Slot { day: day("2027-03-09"), start: 19 * 60 + 45 }
+  expect case.advertised?.day == day("2027-02-09") and case.latest_session() == last
+  expect case.continued == [
+    Continuance { slot: Slot { day: day("2027-02-23"), start: 19 * 60 }, present: none },
+    Continuance { slot: last, present: ["Ann", "Bo"] },
+  ]
+}
+
+test "a session needs a meeting, and an earlier session to follow" {
+  expect mistake_in(with_sessions(to_march_9)) == "32: continued: the case isn't advertised"
+  expect mistake_in(with_sessions(advertised + to_march_9.replace("03-09", "03-10")))
+    == "33: continued: there's no meeting on that day"
+  expect mistake_in(with_sessions(advertised + to_march_9.replace("03-09", "02-09")))
+    == "33: continued: this has to be later than the session on Tue 2027-02-09"
+  expect mistake_in(with_sessions(advertised + to_march_9 + each(to_march_9, to_february_23)))
+    == "34: continued: this has to be later than the session on Tue 2027-03-09"
+  expect mistake_in(with_sessions(to_march_9 + to_march_9 + "  closed: heard")) == "no mistake"
+}
+
+test "a garbled list of members isn't taken for a session that nobody missed" {
+  expect mistake_in(with_sessions(advertised + to_march_9.replace("Bo", "Bob")))
+    == "33: continued: the file has no member named 'Bob'"
+  garbled = to_march_9.replace(each(" Ann, Bo", "a session ", "after a session with "), "")
+  expect mistake_in(with_sessions(advertised + garbled)).starts_with("33: continued: expected")
+}

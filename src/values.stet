@@ -67,6 +67,21 @@ pub fn slot(field: Field) -> Slot {
   fail unexpected(field, "a date and a time such as 2027-02-09 at 7:00 pm")
 }
 
+// Reads "Ann, Bo, Cy", where each is one of `known`. A name may have a comma of its own, as in
+// "Bo, Jr.", so the longest that fits is taken.
+pub fn names(field: Field, known: [Text]) -> List<Text> {
+  var found = List<Text>(), rest = "{field.value},"
+  while not rest.is_empty() {
+    name = known.filter(each => rest.starts_with("{each},")).max_by(each => each.size)
+      else fail field.mistake("the file has no member named '{rest.cut(',').0}'")
+
+    rest = rest[name.size + 1..].trim_start()
+    found.push(name)
+  }
+
+  found
+}
+
 // Reads "4 members" or "1 member".
 fn parse_amount(text: Str, noun: Str) -> Positive? {
   parse_positive(try text.lower_ascii().trim_suffix("s").strip_suffix(" {noun}"))

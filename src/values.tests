@@ -50,3 +50,13 @@ test "amounts, gaps and weekdays" {
   expect length(field(each("0 minutes", "45", "1440 minutes"))) fails Mistake { .. }
   expect gaps(field(each("0 days", "3 to 2 days"))) fails Mistake { .. }
 }
+
+test "a list of names, some of which have commas" {
+  known: List<Text> = ["Ann", "Ann Lee", "Bo", "Bo, Jr."]
+  expect names(field("Ann Lee,Ann, Bo"), known) == ["Ann Lee", "Ann", "Bo"]
+  expect names(field("Bo, Jr., Bo"), known) == ["Bo, Jr.", "Bo"]
+  expect names(
+    field(each("Anne", "Ann Bo", "Ann,", "Ann,, Bo", "Ann, Jr.", "")),
+    known,
+  ) fails Mistake { .. }
+}
