@@ -720,3 +720,28 @@ test "a proposed hearing's notice is marked so, though another that evening is a
       for B, to be heard Tue 2027-02-09 [proposed]
     """)
 }
+
+test "a continued hearing is shown only at its latest session, with no notices" with scenarios {
+  continued = "  continued: 2027-03-09 at 7:30 pm, after a session with Ann, Bo, Cy\n"
+  (agreed, limit) =
+    each(("", ""), ("  finish by: 2027-03-27\n", ", to be finished by Sat 2027-03-27"))
+  entries = [
+    march_9,
+    "member Di\n",
+    filing("A", 4, 45, opens_february_9) + letters_sent + continued + agreed,
+  ]
+  stdout = """
+    Elm Falls Zoning Board
+    Hearing calendar as of Tue 2027-02-09
+
+    Tue 2027-02-09: no hearings
+
+    Tue 2027-03-09: 1 hearing, ending at 8:15 pm
+       7:30 pm  A  [continued]
+                variance, 45 minutes, opened Tue 2027-02-09{limit}
+                can vote (3 needed): Ann, Bo, Cy
+
+    """
+  expect_output("plan", "2027-02-09", entries, CommandResult { stdout })
+  expect_notices("2027-02-09", "Tue", entries, "No notice is waiting to go out.")
+}

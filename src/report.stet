@@ -164,7 +164,14 @@ pub fn Plan.agenda(self, meeting: Meeting) -> Text {
 fn headline(case: Case, slot: Slot) -> Text {
   claim result.contains(case.id) and result.contains(show_minute(slot.start))
 
-  status = if case.advertised is none { "proposed" } else { "advertised" }
+  status = if case.advertised is none {
+    "proposed"
+  } else if case.is_continued() {
+    "continued"
+  } else {
+    "advertised"
+  }
+
   name = if case.title.is_empty() { case.id } else { "{case.id}  {case.title}" }
   "{show_minute(slot.start).pad_start(10)}  {name}  [{status}]"
 }
@@ -178,16 +185,26 @@ fn Plan.entry(self, index: Size, slot: Slot) -> Text {
   )
 }
 
+fn dates(case: Case) -> Text {
+  if case.is_continued() and case.advertised is some(first) {
+    limit = case.finish_by.map(last => ", to be finished by {show(last)}")
+    "opened {show(first.day)}{limit else ""}"
+  } else {
+    "to be heard by {show(case.deadline)}"
+  }
+}
+
 fn Plan.details(self, index: Size, day: Day) -> List<Text> {
   case = @town.cases[index]
   voters = @town.members.filter(member => member.can_vote(case, day)).map(member => member.name)
   var lines: List<Text> = [
-    "{case.kind}, {case.length.with_noun("minute", "minutes")}, to be heard by {show(case.deadline)}",
+    "{case.kind}, {case.length.with_noun("minute", "minutes")}, {dates(case)}",
     "can vote ({case.voters_needed} needed): {if voters.is_empty() { "nobody" } else { voters.join(", ") }}",
   ]
 
   related = @relatives(index, day)
   if not related.is_empty() { lines.push("related to {related.join(", ")}") }
+  if case.is_continued() { return lines }
   for notice in case.notices {
     state = match concerns.progress(@town, case, notice, day, @today) {
       :sent(appears) => if notice.newspaper is none {
@@ -249,6 +266,7 @@ pub fn Plan.notices_due(self) -> Text {
   var batches = Map<Batch, List<Text>>()
   for index, case in @town.cases {
     slot = @placements[index].slot() else continue
+    if case.is_continued() { continue }
     for notice in case.notices {
       :due(timing) = concerns.progress(@town, case, notice, slot.day, @today) else continue
       batch = Batch {

@@ -1,7 +1,7 @@
 // Reads the agendas and the list of notices as the clerk would, and compares them.
 import random
 import ./helpers { day, rules_text }
-import ./town { Minute, Sent }
+import ./town { Continuance, Minute, Sent }
 import ./town_file
 
 // One notice that's due for one case, in the words that are printed.
@@ -50,7 +50,7 @@ fn Due.last_safe_date(self) -> Day {
 }
 
 // Its cases need an ad and a letter. Some are advertised, and some of those have a letter on
-// record, which may not count.
+// record, which may not count, or are continued.
 fn busy_town(edit rng: random.Rng) -> Town {
   var text: Text = rules_text + "member Ann\nmember Bo\n"
   for date in ["02-02", "02-09", "02-16", "03-09"] { text.add("meeting 2027-{date}\n") }
@@ -66,6 +66,11 @@ fn busy_town(edit rng: random.Rng) -> Town {
     case.advertised = Slot { day: hearing, start: Minute(19 * 60 + 40 * rng.below(3)) }
     if rng.below(3) == 0 {
       case.sent.push(Sent { notice: "mail", appears: [hearing - 5 - rng.below(20)] })
+    }
+
+    last = Slot { day: town.meetings[3].day, start: 19 * 60 }
+    if hearing < last.day and rng.below(4) == 0 {
+      case.continued.push(Continuance { slot: last, present: none })
     }
   }
 

@@ -2,9 +2,10 @@
 import ./audit
 import ./days { Day }
 import ./packing { Item, Outcome, Packer, is_same_or_rescued, is_same_verdict }
-import ./town { Case, Meeting, Minute, Slot, Town }
+import ./town { Booking, Meeting, Minute, Slot, Town }
 
-// A case is `undecided` if the search for room was given up.
+// An `advertised` case is at its latest session. A case is `undecided` if the search for room was
+// given up.
 pub type Placement = advertised(Slot) | proposed(Slot) | left_off | undecided
 
 pub fn Placement.slot(self) -> Slot? {
@@ -18,12 +19,12 @@ pub fn Placement.slot(self) -> Slot? {
 // groups whose companions are apart, though not every arrangement was tried.
 pub data Schedule { placements: List<Placement>, apart_in_doubt: Set<Size> }
 
-// A stretch of a meeting with no advertised hearing in it. `after` and `before` are the groups of
-// the hearings on either side.
+// A stretch of a meeting with no advertised or continued hearing in it. `after` and `before` are
+// the groups of the hearings on either side, unless those have gone on to a later meeting.
 data Gap { day: Day, start: Int, end: Int, after: Size?, before: Size? }
 
 // Related cases that aren't advertised yet. `cases` are positions in the town's list, and `joins`
-// has the days on which their other relatives are advertised.
+// has the days of their other relatives' latest sessions.
 pub data Group { number: Size, cases: List<Size> = [], joins: List<Day> = [] }
 
 pub spec fn Group.is_waiting(self, town: Town) -> Bool {
@@ -35,7 +36,7 @@ pub spec fn Group.is_waiting(self, town: Town) -> Bool {
 pub spec fn Group.joins_relatives(self, town: Town) -> Bool {
   every day in @joins {
     any case in town.cases {
-      case.group == @number and case.advertised is some(slot) and slot.day == day
+      case.group == @number and case.latest_session() is some(slot) and slot.day == day
     }
   }
 }
@@ -67,7 +68,7 @@ pub fn waiting_groups(town: Town) -> List<Group> {
       group.number == number and group.is_waiting(town) and group.joins_relatives(town)
     }
 
-    slot = case.advertised else continue
+    slot = case.latest_session() else continue
     if edit groups.get(case.group) is some(group) { group.joins.push(slot.day) }
   }
 
@@ -80,14 +81,7 @@ pub fn Group.deadline(self, town: Town) -> Day {
   @cases.map(index => town.cases[index].deadline).min() else panic("a group has a case")
 }
 
-fn gaps_in(meeting: Meeting, cases: [Case]) -> List<Gap> {
-  var fixed = List<(Int, Int, Size)>()
-  for case in cases {
-    if case.advertised is some(slot) and slot.day == meeting.day {
-      fixed.push((slot.start, slot.start + case.length, case.group))
-    }
-  }
-
+fn gaps_in(meeting: Meeting, town: Town) -> List<Gap> {
   var gaps = List<Gap>()
   var rest = Gap {
     day: meeting.day,
@@ -97,9 +91,10 @@ fn gaps_in(meeting: Meeting, cases: [Case]) -> List<Gap> {
     before: none,
   }
 
-  for (start, end, group) in fixed.sorted() {
-    gaps.push(Gap { ..rest, end: min(start, rest.end), before: group })
-    if end >= rest.start { rest = Gap { ..rest, start: end, after: group } }
+  for Booking { start, end, group, is_latest } in town.bookings_on(meeting.day).sorted() {
+    neighbor: Size? = if is_latest { group } else { none }
+    gaps.push(Gap { ..rest, end: min(start, rest.end), before: neighbor })
+    if end >= rest.start { rest = Gap { ..rest, start: end, after: neighbor } }
   }
 
   gaps.push(rest)
@@ -306,7 +301,7 @@ fn propose(town: Town, today: Day, effort: Int) -> Schedule {
 
   gaps = town.meetings
     .filter(meeting => meeting.day >= today)
-    .flat_map(meeting => gaps_in(meeting, town.cases))
+    .flat_map(meeting => gaps_in(meeting, town))
   groups = waiting_groups(town)
   items = groups.map(group => Item {
     size: group.length(town),
@@ -339,10 +334,10 @@ fn propose(town: Town, today: Day, effort: Int) -> Schedule {
   Schedule { placements, apart_in_doubt }
 }
 
-// Whether each advertised case is at its own date and time, and no other passes for advertised.
+// Whether each advertised case is at its latest session, and no other passes for advertised.
 pub spec fn keeps_advertised(town: Town, placements: [Placement]) -> Bool {
   placements.size == town.cases.size and every index, case in town.cases {
-    if case.advertised is some(slot) {
+    if case.latest_session() is some(slot) {
       placements[index] == :advertised(slot)
     } else {
       placements[index] is not :advertised(_)
@@ -359,7 +354,11 @@ pub fn place_cases(town: Town, today: Day, effort: Int = packing.usual_effort) -
 
   Schedule { placements: proposals, apart_in_doubt } = propose(town, today, effort)
   placements: List<Placement> = List.filled_by(town.cases.size, index => {
-    if town.cases[index].advertised is some(slot) { :advertised(slot) } else { proposals[index] }
+    if town.cases[index].latest_session() is some(slot) {
+      :advertised(slot)
+    } else {
+      proposals[index]
+    }
   })
 
   if not audit.is_sound(town, today, placements) { panic("the calendar breaks a rule") }

@@ -1,6 +1,6 @@
 import random
 import ./helpers { day, sample_case, sample_town }
-import ./town { Length, Span }
+import ./town { Case, Continuance, Length, Span }
 import ./values
 
 fn agenda(town: Town, effort: Int = packing.usual_effort) -> List<Text> {
@@ -102,6 +102,28 @@ test "a companion comes just before a relative that's advertised for after hours
     taking(30, sample_case("C", 0)),
   ]
   expect agenda(sample_town(cases))[2] == "01-26 8:30 pm"
+}
+
+fn continued(take case: Case, date: Str, start: Minute) -> Case {
+  case.continued.push(Continuance { slot: Slot { day: day(date), start }, present: none })
+  case
+}
+
+test "a continued hearing is fixed at its latest session, where a companion joins it" {
+  opened = advertised("A", 0, "2027-01-26", 19 * 60)
+  cases = [
+    continued(continued(opened, "2027-02-09", 19 * 60), "2027-03-09", 20 * 60),
+    sample_case("C", 0),
+  ]
+  expect agenda(sample_town(cases)) == ["03-09 8:00 pm", "03-09 7:00 pm"]
+}
+
+test "a session keeps its time once its hearing is continued, but draws no companion" {
+  first = continued(advertised("A", 0, "2027-02-09", 19 * 60), "2027-03-23", 19 * 60)
+  expect agenda(sample_town([first, sample_case("C", 0)]))[1] == "01-26 7:00 pm"
+
+  others = List.filled_by(3, n => sample_case("{n}", n + 1))
+  expect agenda(sample_town([first] + others))[3] == "02-09 8:00 pm"
 }
 
 // With an effort of 0 every search gives up, so a companion can only join by a trade.

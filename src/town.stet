@@ -45,7 +45,41 @@ pub data Town {
   cases: List<Case>,        // the open ones, in order of filing
 }
 
+pub fn Case.is_continued(self) -> Bool { not @continued.is_empty() }
+
 pub fn Case.latest_session(self) -> Slot? { @continued.last()?.slot else @advertised }
+
+pub spec fn Case.has_session(self, slot: Slot) -> Bool {
+  @advertised == slot or any continuance in @continued { continuance.slot == slot }
+}
+
+// The minutes that one of a case's sessions takes.
+pub data Booking { start: Int, end: Int, group: Size, is_latest: Bool }
+
+pub Booking is Ordered
+
+fn Case.booking(self, slot: Slot) -> Booking {
+  Booking {
+    start: slot.start,
+    end: slot.start + @length,
+    group: @group,
+    is_latest: slot == @latest_session(),
+  }
+}
+
+// The time that advertised and continued hearings take on `day`. A session keeps its time when its
+// hearing is continued, since it's still held.
+pub fn Town.bookings_on(self, day: Day) -> List<Booking> {
+  var bookings = List<Booking>()
+  for case in @cases {
+    if case.advertised is some(slot) and slot.day == day { bookings.push(case.booking(slot)) }
+    for continuance in case.continued {
+      if continuance.slot.day == day { bookings.push(case.booking(continuance.slot)) }
+    }
+  }
+
+  bookings
+}
 
 // Why a member can't vote on a case.
 pub table Absence | words: Str {
