@@ -1,5 +1,5 @@
-// Finds what needs the clerk's attention: cases with no hearing, and advertised hearings that are
-// past or in trouble.
+// Finds what needs the clerk's attention: cases with no hearing, and advertised or continued
+// hearings that are past or in trouble.
 import ./audit
 import ./days { Day, show }
 import ./notices { Notice, Timing }
@@ -86,11 +86,13 @@ spec fn is_badly_timed(
 // Whether the case at `index` has no hearing, or has an advertised one that's past or in trouble.
 pub spec fn needs_attention(town: Town, today: Day, placements: [Placement], index: Int) -> Bool {
   case = town.cases.get(index) else return false
-  slot = case.advertised else return placements.get(index) is some(:left_off | :undecided)
+  first = case.advertised else return placements.get(index) is some(:left_off | :undecided)
+  slot = case.continued.last()?.slot else first
   slot.day < today
-    or slot.day > case.deadline
+    or first.day > case.deadline
+    or (case.continued.size > 0 and case.finish_by is some(last) and slot.day > last)
     or town.voters(case, slot.day) < case.voters_needed
-    or (any notice in case.notices { is_in_doubt(town, case, notice, slot.day, today) })
+    or (any notice in case.notices { is_in_doubt(town, case, notice, first.day, today) })
     or is_badly_timed(town, placements, index, case, slot)
 }
 
@@ -158,22 +160,44 @@ fn in_trouble(town: Town, today: Day, placements: [Placement], index: Size) -> C
   }
 
   case = town.cases[index]
-  slot = try case.advertised
-  var details = notice_troubles(town, case, slot.day, today)
+  first = try case.advertised
+  slot = try case.latest_session()
+  var details = notice_troubles(town, case, first.day, today)
   if not town.has_enough_voters(case, slot.day) { details.push(shortage(town, case, slot.day)) }
 
-  if slot.day > case.deadline { details.push("the hearing is after the deadline") }
+  if case.is_continued() and first.day > case.deadline {
+    details.push("the hearing was opened after its deadline of {show(case.deadline)}")
+  }
+
+  deadline = if case.is_continued() { case.finish_by } else { case.deadline }
+  if deadline is some(last) and slot.day > last {
+    details.push("the hearing is after the deadline")
+  }
+
   if slot.day < today {
     details.push("If it was held, add the line 'closed: heard' to the case.")
+    details.push("If it was continued, run 'continue'.")
   } else {
     details.append(timing_troubles(town, placements, index, slot))
   }
 
   if details.is_empty() { return none }
-  heading =
-    "{case.id} is advertised for {show(slot.day)}, and has to be heard by {show(case.deadline)}"
+  details.push(if case.is_continued() { how_to_start_over_continued } else { how_to_start_over })
+  heading = "{case.id} {standing(case, slot.day)}"
   proof appears_at_starts_with(heading, case.id, 0)
-  Concern { cases: [index], heading, details: details + [how_to_start_over] }
+  Concern { cases: [index], heading, details }
+}
+
+const how_to_start_over_continued =
+  "To start over, delete the case's 'advertised', 'sent' and 'continued' lines."
+
+fn standing(case: Case, day: Day) -> Text {
+  if not case.is_continued() {
+    return "is advertised for {show(day)}, and has to be heard by {show(case.deadline)}"
+  }
+
+  limit = case.finish_by.map(last => ", and has to be finished by {show(last)}")
+  "is continued to {show(day)}{limit else ""}"
 }
 
 fn left_off(town: Town, group: Group, placement: Placement, today: Day) -> Concern {

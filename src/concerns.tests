@@ -1,5 +1,5 @@
 import ./helpers { day, sample_case, sample_town }
-import ./town { Sent, Span }
+import ./town { Continuance, Sent, Span }
 
 fn lines(town: Town, today: Str) -> List<Text> {
   find(town, day(today), schedule.place_cases(town, day(today)).placements).flat_map(concern => {
@@ -53,6 +53,7 @@ test "a notice that was sent late doesn't count, even after the hearing's day" {
     "the 'mail' that was sent doesn't count, because it's too close to the hearing",
     "'mail' was due by Tue 2027-01-26, and isn't recorded as sent",
     "If it was held, add the line 'closed: heard' to the case.",
+    "If it was continued, run 'continue'.",
   ]
 }
 
@@ -70,17 +71,20 @@ test "an advertised hearing is flagged when the facts change under it" {
 
 test "a hearing whose day has passed is flagged, but not for its place in the evening" {
   on_time = advertised("A", ["2027-01-26"])
-  expect lines(sample_town([on_time]), each("2027-02-10", "2027-06-01"))[1..]
-    == ["If it was held, add the line 'closed: heard' to the case."]
+  expect lines(sample_town([on_time]), each("2027-02-10", "2027-06-01"))[1..] == [
+    "If it was held, add the line 'closed: heard' to the case.",
+    "If it was continued, run 'continue'.",
+  ]
 
   late = Case { ..advertised("A"), deadline: day("2027-02-08"), length: 121 }
   var town = sample_town([late, advertised("B")])
   thin_out(edit town)
-  expect lines(town, "2027-02-10")[1..5] == [
+  expect lines(town, "2027-02-10")[1..6] == [
     "'mail' was due by Tue 2027-01-26, and isn't recorded as sent",
     shortage_line,
     "the hearing is after the deadline",
     "If it was held, add the line 'closed: heard' to the case.",
+    "If it was continued, run 'continue'.",
   ]
 }
 
@@ -98,4 +102,46 @@ test "a hearing that's advertised too soon after the filing has no day for its n
 test "a board that's too small is reported, though nobody is missing" {
   town = sample_town([Case { ..advertised("A"), voters_needed: 4 }])
   expect lines(town, "2027-01-07")[1..] == ["3 of the 4 members needed can vote on A"]
+}
+
+// It was opened on February 9, and goes on after its old deadline.
+fn continued(id: Str) -> Case {
+  slot = Slot { day: day("2027-03-23"), start: 19 * 60 }
+  Case {
+    ..advertised(id, ["2027-01-26"]),
+    continued: [Continuance { slot, present: ["Ann", "Bo"] }],
+  }
+}
+
+test "a continued hearing needs no attention up to its day to finish, if it has one" {
+  limits: List<Day?> = [none, day("2027-03-23")]
+  case = Case { ..continued("A"), finish_by: each(limits), deadline: day("2027-02-09") }
+  expect lines(sample_town([case]), each("2027-02-09", "2027-03-23")) == []
+  expect lines(
+    sample_town([Case { ..advertised("A"), finish_by: day("2027-02-08") }]),
+    "2027-01-07",
+  ) == []
+}
+
+test "a continued hearing is flagged for the same causes as an advertised one" {
+  late = Case { ..continued("A"), finish_by: day("2027-03-22"), length: 121, sent: [] }
+  var town = sample_town([late, continued("B")])
+  town.members[0].sits_out.add("A")
+  expect lines(town, "2027-02-10")[..6] == [
+    "A is continued to Tue 2027-03-23, and has to be finished by Mon 2027-03-22",
+    "'mail' was due by Tue 2027-01-26, and isn't recorded as sent",
+    "1 of the 2 members needed can vote on A (Ann sits out, Cy missed a session)",
+    "the hearing is after the deadline",
+    "the hearing doesn't fit in the meeting's hours",
+    "the hearing overlaps that of B",
+  ]
+}
+
+test "a continued hearing is flagged if it was opened late" {
+  expect lines(sample_town([Case { ..continued("A"), deadline: day("2027-02-08") }]), "2027-02-10")
+    == [
+      "A is continued to Tue 2027-03-23",
+      "the hearing was opened after its deadline of Mon 2027-02-08",
+      "To start over, delete the case's 'advertised', 'sent' and 'continued' lines.",
+    ]
 }

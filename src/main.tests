@@ -562,6 +562,7 @@ test "a hearing whose day has passed needs attention until its case is closed" w
     NEEDS ATTENTION
       A is advertised for Tue 2027-02-09, and has to be heard by Wed 2027-03-10
         If it was held, add the line 'closed: heard' to the case.
+        If it was continued, run 'continue'.
         To set a new date, delete the case's 'advertised' and 'sent' lines.
 
     Tue 2027-03-09: no hearings
@@ -599,6 +600,7 @@ test "a hearing whose day has passed is still said to be after its deadline" wit
         'letters' was due by Tue 2027-01-26, and isn't recorded as sent
         the hearing is after the deadline
         If it was held, add the line 'closed: heard' to the case.
+        If it was continued, run 'continue'.
         To set a new date, delete the case's 'advertised' and 'sent' lines.
 
     No notice is waiting to go out.
@@ -744,4 +746,69 @@ test "a continued hearing is shown only at its latest session, with no notices" 
     """
   expect_output("plan", "2027-02-09", entries, CommandResult { stdout })
   expect_notices("2027-02-09", "Tue", entries, "No notice is waiting to go out.")
+}
+
+test "sent still records a continued hearing's notice, by its first session's date" with scenarios {
+  with_example(() => {
+    write_file(
+      "town",
+      elm_falls
+        + march_9
+        + filing("A", 4, 45, opens_february_9)
+        + "  continued: 2027-03-09 at 7:00 pm\n",
+    )
+    expect zoning("plan", today: "2027-02-10").stdout
+      .contains("'letters' was due by Tue 2027-01-26")
+    expect refusal("sent 2027-03-09 letters", today: "2027-02-10").contains("no case is advertised")
+    expect zoning("sent 2027-02-09 letters --on 2027-01-26", today: "2027-02-10")
+      == CommandResult { stdout: "A: recorded letters for Tue 2027-01-26\n" }
+  })
+}
+
+// Elm Falls with a fourth member, where a variance has this many days to finish.
+fn finishing_in(days: Int) -> Text {
+  elm_falls.replace("  needs:", "  finished within: {days} calendar days\n  needs:") + "member Di\n"
+}
+
+fn away(text: Str, member: Str, date: Str) -> Text {
+  text.replace("member {member}\n", "member {member}\n  away: {date}\n")
+}
+
+fn with_town(text: Str, scene: fn()) {
+  files: [(Str, [u8])] = [("town", text.bytes)]
+  scenarios.run(main, autostart: false, files: files, scene)
+}
+
+test "a continued hearing needs attention if it loses a member, or its day passes" with scenarios {
+  text = away(finishing_in(32), "Bo", "2027-03-09")
+    + february_23
+    + march_9
+    + filing("A", 4, 45, opens_february_9)
+    + letters_sent
+    + "  continued: 2027-03-09 at 7:00 pm, after a session with Ann, Bo, Cy\n"
+    + filing("B", 4, 45, "advertised: 2027-02-09 at 7:45 pm")
+    + letters_sent
+    + "  continued: 2027-02-23 at 7:00 pm, after a session with Ann, Bo, Cy, Di\n"
+  stdout = """
+    Elm Falls Zoning Board
+    Hearing calendar as of Wed 2027-02-24
+
+    NEEDS ATTENTION
+      A is continued to Tue 2027-03-09, and has to be finished by Mon 2027-03-15
+        2 of the 3 members needed can vote on A (Bo is away, Di missed a session)
+        To start over, delete the case's 'advertised', 'sent' and 'continued' lines.
+      B is continued to Tue 2027-02-23, and has to be finished by Mon 2027-03-15
+        If it was held, add the line 'closed: heard' to the case.
+        If it was continued, run 'continue'.
+        To start over, delete the case's 'advertised', 'sent' and 'continued' lines.
+
+    Tue 2027-03-09: 1 hearing, ending at 7:45 pm
+       7:00 pm  A  [continued]
+                variance, 45 minutes, opened Tue 2027-02-09, to be finished by Mon 2027-03-15
+                can vote (3 needed): Ann, Cy
+
+    """
+  with_town(text, () => {
+    expect zoning("plan", today: "2027-02-24") == CommandResult { exit_code: 1, stdout }
+  })
 }
