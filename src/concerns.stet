@@ -245,15 +245,16 @@ fn reason(town: Town, group: Group, placement: Placement, meeting: Meeting, toda
     }
   }
 
+  if placement is not :undecided { return no_room(group.length(town), meeting) }
   minutes = group.length(town).with_noun("minute", "minutes")
-  if placement is :undecided {
-    "no room was found for {minutes}, though there were too many arrangements to try them all"
-  } else {
-    "there's no room for {minutes} before {show_minute(meeting.ends)}"
-  }
+  "no room was found for {minutes}, though there were too many arrangements to try them all"
 }
 
-fn shortage(town: Town, case: Case, day: Day) -> Text {
+pub fn no_room(minutes: Int, meeting: Meeting) -> Text {
+  "there's no room for {minutes.with_noun("minute", "minutes")} before {show_minute(meeting.ends)}"
+}
+
+pub fn shortage(town: Town, case: Case, day: Day) -> Text {
   absent = town.members.filter_map(member => {
     member.absence(case, day).map(absence => "{member.name} {absence.words}")
   })

@@ -4,6 +4,7 @@ import io
 import system
 import time
 import zone
+import ./continuing { Attendance }
 import ./days { Day }
 import ./recording { Change, Refusal }
 import ./report { Plan }
@@ -27,6 +28,7 @@ type Command =
   | notices  // list the notices still to send, the most urgent first
   | advertise(meeting: time.Date)  // fix a meeting's hearings, before their notices go out
   | sent(meeting: time.Date, notice: Text, Sending)  // record that a notice has gone out
+  | continue(case: Text, Continuing)  // list the meetings at which a hearing could go on
 
 data Sending {
   cases: List<Text>,       // only for this case, and not for all of the meeting's
@@ -34,6 +36,13 @@ data Sending {
 }
 
 Sending is cli.Cli { cases as "--case ID", dates as "--on DATE" }
+
+data Continuing {
+  absent: List<Text>,  // a member who missed the session
+  no_evidence: Bool,   // the session only set a new date
+}
+
+Continuing is cli.Cli { absent as "--absent NAME" }
 
 fn read_today(options: Options) -> Day {
   date = options.today else zone.local(system.time_zone()).to_local(Clock.now()).date
@@ -51,6 +60,11 @@ fn print(text: Str, exit_code: u8) -> u8 {
 fn show_plan(path: Path, today: Day, word: fn(Plan) -> Text) -> u8 {
   plan = Plan(town_file.parse(io.read_text(path)), today)
   print(word(plan), if plan.concerns.is_empty() { 0 } else { 1 })
+}
+
+fn print_with_warnings(plan: Plan, text: Str) -> u8 {
+  if not plan.concerns.is_empty() { io.print_error(plan.warnings()) }
+  print(text, 0)
 }
 
 fn keeps_advertised(was: Town, now: Town) -> Bool {
@@ -75,9 +89,13 @@ fn record<E>(path: Path, today: Day, decide: readonly fn(Plan) -> Change fails E
   })
 
   // The warnings are about the file as it is now, since a record may have mended a hearing.
-  now = Plan(town_file.parse(saved), today)
-  if not now.concerns.is_empty() { io.print_error(now.warnings()) }
-  print(summary, 0)
+  print_with_warnings(Plan(town_file.parse(saved), today), summary)
+}
+
+fn continue_hearing(path: Path, today: Day, id: Str, options: Continuing) -> u8 {
+  attendance = Attendance { absent: options.absent, took_evidence: not options.no_evidence }
+  plan = Plan(town_file.parse(io.read_text(path)), today)
+  print_with_warnings(plan, continuing.find_session(plan.town, id, attendance).choices(plan))
 }
 
 fn run(options: Options) -> u8 {
@@ -128,6 +146,7 @@ fn run(options: Options) -> u8 {
       dates = sending.dates.map(date => date.day_number())
       recording.sent(plan, meeting.day_number(), notice, sending.cases, dates)
     })
+    :continue(id, asked) => continue_hearing(path, today, id, asked)
   }
 }
 

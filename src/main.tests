@@ -812,3 +812,69 @@ test "a continued hearing needs attention if it loses a member, or its day passe
     expect zoning("plan", today: "2027-02-24") == CommandResult { exit_code: 1, stdout }
   })
 }
+
+fn meetings(dates: Str) -> Text { dates.words().map(date => "meeting 2027-{date}\n").join("") }
+
+// A opens on February 9, and each later meeting has something else in its way.
+fn busy_spring() -> Text {
+  away(finishing_in(35), "Bo", "2027-02-16")
+    + meetings("02-16 02-23 03-02 03-09 03-16 03-23")
+    + filing("A", 4, 45, opens_february_9)
+    + letters_sent
+    + filing("B", 4, 120, "advertised: 2027-02-23 at 7:00 pm")
+    + filing("D", 4, 45, "advertised: 2027-03-09 at 7:00 pm")
+    + "case C\n  kind: variance\n  filed: 2027-02-05\n  takes: 120 minutes\n  deadline: 2027-03-02\n"
+}
+
+test "continue lists each later meeting's time or the reason against it, and changes nothing"
+    with scenarios {
+  stdout = """
+    A could be continued from Tue 2027-02-09 to:
+      Tue 2027-02-16: 2 of the 3 members needed can vote on A (Bo is away, Di missed a session)
+      Tue 2027-02-23: there's no room for 45 minutes before 9:30 pm
+      Tue 2027-03-02: 7:00 pm, but C would have no hearing
+      Tue 2027-03-09: 7:45 pm
+      Tue 2027-03-16: 7:00 pm
+      Tue 2027-03-23: A has to be finished by Tue 2027-03-16
+
+    """
+  with_town(busy_spring(), () => {
+    expect zoning("continue A --absent Di", today: each("2027-02-09", "2027-01-07"))
+      == CommandResult { stdout }
+    expect zoning("continue A --absent Di --no-evidence").stdout.contains("02-16: 7:00 pm\n")
+    expect town_text() == busy_spring()
+  })
+}
+
+test "the list begins today, and warns as advertise does" with scenarios {
+  with_town(busy_spring(), () => {
+    outcome = zoning("continue A", today: "2027-03-16")
+    expect outcome.exit_code == 0 and outcome.stdout.lines()[1] == "  Tue 2027-03-16: 7:00 pm"
+    expect outcome.stderr.starts_with("NEEDS ATTENTION\n  C has no hearing")
+    expect zoning("continue A", today: "2027-03-24").stdout.lines()[1..]
+      == ["  There are no more meetings."]
+  })
+}
+
+test "the list names those that would lose a hearing, in order of filing" with scenarios {
+  text = elm_falls
+    + february_23
+    + filing("A", 4, 150, opens_february_9)
+    + filing("never", 7, 60)
+    + filing("X", 6, 60)
+    + filing("Y", 5, 60)
+  with_town(text, () => {
+    expect zoning("continue A").stdout.lines()[1..]
+      == ["  Tue 2027-02-23: 7:00 pm, but Y, X would have no hearing"]
+  })
+}
+
+test "continue refuses a case that has no session, and an unknown member" with scenarios {
+  with_town(busy_spring() + filing("E", 4, 45, opens_february_9) + "  closed: heard\n", () => {
+    expect refusal("continue Z") == "zoning: the file has no case named 'Z'\n"
+    expect refusal("continue E") == "zoning: E is closed\n"
+    expect refusal("continue C") == "zoning: C isn't advertised\n"
+    expect refusal("continue A --absent Di --absent Ed {each("", "--no-evidence")}")
+      == "zoning: the file has no member named 'Ed'\n"
+  })
+}

@@ -84,7 +84,7 @@ pub fn Plan.hearings_on(self, day: Day) -> List<(Size, Slot)> {
 }
 
 // Joins the pieces of a page, and loses nothing that's in them.
-fn page(top: Str, parts: [Text]) -> Text {
+pub fn page(top: Str, parts: [Text]) -> Text {
   claim every words: List<u8> {
     if top.contains(words) { result.contains(words) }
   }

@@ -41,8 +41,9 @@ pub data Town {
   board: Text,
   office: Calendar,
   members: List<Member>,
-  meetings: List<Meeting>,  // in order of date
-  cases: List<Case>,        // the open ones, in order of filing
+  meetings: List<Meeting>,    // in order of date
+  cases: List<Case>,          // the open ones, in order of filing
+  closed: Set<Text> = Set(),  // the ids of the others
 }
 
 pub fn Case.is_continued(self) -> Bool { not @continued.is_empty() }

@@ -40,6 +40,7 @@ pub fn parse(text: Str) -> Town {
     if section.word == "meeting" { meetings.push(read_meeting(section, rules)) }
   }
 
+  var closed = Set<Text>()
   groups = read_groups(case_sections, positions)
   for position, section in case_sections {
     invariant every at in 0..position {
@@ -50,12 +51,14 @@ pub fn parse(text: Str) -> Town {
 
     if is_open(section) {
       cases.push(read_case(section, groups[position], rules, members, meetings))
+    } else {
+      closed.add(section.name)
     }
   }
 
   meetings.sort_by(meeting => meeting.day)
   cases.sort_by(case => case.filed)
-  Town { board: rules.board, office: rules.office, members, meetings, cases }
+  Town { board: rules.board, office: rules.office, members, meetings, cases, closed }
 }
 
 // Names are compared loosely here, since a member who was entered twice would have two votes.

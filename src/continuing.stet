@@ -1,0 +1,137 @@
+// Works out when hearings that have been opened can go on, and lists the meetings for the clerk.
+import ./concerns
+import ./days { Day, show }
+import ./recording { Refusal }
+import ./report { Plan }
+import ./schedule
+import ./town { Case, Continuance, Meeting, Minute, Slot, Town }
+import ./values { show_minute }
+
+// What the clerk says of a session.
+pub data Attendance { absent: List<Text> = [], took_evidence: Bool = true }
+
+// The members who heard the evidence in a case on `day`, if any was taken.
+fn Attendance.present(self, town: Town, case: Case, day: Day) -> List<Text>? {
+  if not @took_evidence { return none }
+  town.members
+    .filter(member => member.can_vote(case, day) and not @absent.has(member.name))
+    .map(member => member.name)
+}
+
+// A case at its latest session. `index` is its position in the town's list.
+pub data Hearing { index: Size, case: Case, start: Minute, present: List<Text>? }
+
+// The case as it would be with another session.
+fn Hearing.continued_to(self, slot: Slot) -> Case {
+  Case { ..@case, continued: @case.continued + [Continuance { slot, present: @present }] }
+}
+
+// The hearings that are continued as one, in their evening's order.
+pub data Session { day: Day, hearings: List<Hearing> }
+
+// The latest session of the case with this id, and of its relatives on that evening.
+pub fn find_session(town: Town, id: Str, attendance: Attendance) -> Session {
+  if town.closed.has(id) { fail Refusal { message: "{id} is closed" } }
+  named = town.cases.first_where(case => case.id == id)
+    else fail Refusal { message: "the file has no case named '{id}'" }
+
+  day = named.latest_session()?.day else fail Refusal { message: "{id} isn't advertised" }
+  for name in attendance.absent {
+    if not town.members.any(member => member.name == name) {
+      fail Refusal { message: "the file has no member named '{name}'" }
+    }
+  }
+
+  var hearings = List<Hearing>()
+  for index, case in town.cases {
+    if case.group == named.group and case.latest_session() is some(slot) and slot.day == day {
+      present = attendance.present(town, case, day)
+      hearings.push(Hearing { index, case, start: slot.start, present })
+    }
+  }
+
+  Session { day, hearings: hearings.sorted_by(hearing => hearing.start) }
+}
+
+pub fn Session.ids(self) -> Text { @hearings.map(hearing => hearing.case.id).join(", ") }
+
+// When the first of a session's hearings would begin at a meeting, or why they can't go on there.
+pub type Offer = at(Minute) | ruled_out(Text)
+
+pub fn Session.offer(self, town: Town, meeting: Meeting) -> Offer {
+  for hearing in @hearings {
+    if hearing.case.finish_by is some(last) and meeting.day > last {
+      return :ruled_out("{hearing.case.id} has to be finished by {show(last)}")
+    }
+  }
+
+  for hearing in @hearings {
+    case = hearing.continued_to(Slot { day: meeting.day, start: meeting.starts })
+    if not town.has_enough_voters(case, meeting.day) {
+      return :ruled_out(concerns.shortage(town, case, meeting.day))
+    }
+  }
+
+  minutes = @hearings.sum(hearing => Int(hearing.case.length))
+  start = earliest_start(town, meeting, minutes)
+    else return :ruled_out(concerns.no_room(minutes, meeting))
+
+  :at(start)
+}
+
+fn earliest_start(town: Town, meeting: Meeting, minutes: Int) -> Minute? {
+  bookings = town.bookings_on(meeting.day)
+  for start in meeting.starts..meeting.ends {
+    if minutes > meeting.ends - start { break }
+    if bookings.all(each => each.end <= start or start + minutes <= each.start) { return start }
+  }
+
+  none
+}
+
+// A slot for each hearing, back to back from `first`.
+pub fn Session.slots_from(self, first: Slot) -> List<Slot> {
+  var slots = List<Slot>(), start = Int(first.start)
+  for hearing in @hearings {
+    slots.push(Slot { day: first.day, start: Minute(start) })
+    start += hearing.case.length
+  }
+
+  slots
+}
+
+// The cases whose proposed hearings would be lost if the session went on at `first`.
+fn Session.displaced(self, plan: Plan, first: Slot) -> List<Text> {
+  var town = copy plan.town
+  for at, slot in @slots_from(first) {
+    town.cases[@hearings[at].index] = @hearings[at].continued_to(slot)
+  }
+
+  var ids = List<Text>()
+  for index, placement in schedule.place_cases(town, plan.today).placements {
+    if placement.slot() is none and plan.placements[index] is :proposed(_) {
+      ids.push(town.cases[index].id)
+    }
+  }
+
+  ids
+}
+
+fn Session.choice(self, plan: Plan, meeting: Meeting) -> Text {
+  match @offer(plan.town, meeting) {
+    :ruled_out(reason) => "  {show(meeting.day)}: {reason}\n"
+    :at(start) => {
+      ids = @displaced(plan, Slot { day: meeting.day, start })
+      cost = if ids.is_empty() { "" } else { ", but {ids.join(", ")} would have no hearing" }
+      "  {show(meeting.day)}: {show_minute(start)}{cost}\n"
+    }
+  }
+}
+
+// Each meeting to come after the session, with the time that it would get or the reason against it.
+pub fn Session.choices(self, plan: Plan) -> Text {
+  meetings = plan.town.meetings.filter(meeting => meeting.day > @day and meeting.day >= plan.today)
+  top = "{@ids()} could be continued from {show(@day)} to:\n"
+  if meetings.is_empty() { return "{top}  There are no more meetings.\n" }
+  report.page(top, meetings.map(meeting => @choice(plan, meeting)))
+}
