@@ -9,7 +9,7 @@ import ./days { Day }
 import ./recording { Change, Refusal }
 import ./report { Plan }
 import ./sections { Mistake }
-import ./town { Town }
+import ./town { Continuance, Meeting, Town }
 import ./town_file
 
 // Assigns applications to zoning board meetings, and gives the last safe date for every notice.
@@ -28,7 +28,7 @@ type Command =
   | notices  // list the notices still to send, the most urgent first
   | advertise(meeting: time.Date)  // fix a meeting's hearings, before their notices go out
   | sent(meeting: time.Date, notice: Text, Sending)  // record that a notice has gone out
-  | continue(case: Text, Continuing)  // list the meetings at which a hearing could go on
+  | continue(case: Text, Continuing)  // list when a hearing could go on, or record it with --to
 
 data Sending {
   cases: List<Text>,       // only for this case, and not for all of the meeting's
@@ -38,11 +38,12 @@ data Sending {
 Sending is cli.Cli { cases as "--case ID", dates as "--on DATE" }
 
 data Continuing {
+  to: time.Date?,      // the meeting that it's continued to
   absent: List<Text>,  // a member who missed the session
   no_evidence: Bool,   // the session only set a new date
 }
 
-Continuing is cli.Cli { absent as "--absent NAME" }
+Continuing is cli.Cli { to as "--to MEETING", absent as "--absent NAME" }
 
 fn read_today(options: Options) -> Day {
   date = options.today else zone.local(system.time_zone()).to_local(Clock.now()).date
@@ -67,33 +68,49 @@ fn print_with_warnings(plan: Plan, text: Str) -> u8 {
   print(text, 0)
 }
 
-fn keeps_advertised(was: Town, now: Town) -> Bool {
+// Whether every case has all of its sessions still, and no new one but those that are `added`.
+fn keeps_advertised(was: Town, now: Town, added: Map<Text, Continuance> = Map()) -> Bool {
   was.cases.size == now.cases.size and every index, case in was.cases {
     now.cases[index].id == case.id
       and (case.advertised is none or now.cases[index].advertised == case.advertised)
+      and now.cases[index].continued
+        == if added.get(case.id) is some(last) { case.continued + [last] } else { case.continued }
   }
 }
 
 // Every command that changes the file goes through here, and takes its turn with other runs.
 fn record<E>(path: Path, today: Day, decide: readonly fn(Plan) -> Change fails E) -> u8 {
-  var summary = "", saved = ""
+  var summary = "", saved = "", agenda: Meeting? = none
   io.update(path, contents => {
     bytes = contents else fail io.error(path, :missing)
     text = bytes.utf8() else fail io.error(path, :not_utf8)
     plan = Plan(town_file.parse(text), today)
     change = decide(plan)
     saved = change.apply(text)
-    if not keeps_advertised(plan.town, town_file.parse(saved)) { panic("a hearing would move") }
+    if not keeps_advertised(plan.town, town_file.parse(saved), change.continuances) {
+      panic("a hearing would move")
+    }
+
     summary = change.summary
+    agenda = change.agenda
     copy saved.bytes
   })
 
   // The warnings are about the file as it is now, since a record may have mended a hearing.
-  print_with_warnings(Plan(town_file.parse(saved), today), summary)
+  now = Plan(town_file.parse(saved), today)
+  if agenda is some(meeting) { summary.add(now.agenda(meeting)) }
+  print_with_warnings(now, summary)
 }
 
 fn continue_hearing(path: Path, today: Day, id: Str, options: Continuing) -> u8 {
   attendance = Attendance { absent: options.absent, took_evidence: not options.no_evidence }
+  if options.to is some(meeting) {
+    return record(path, today, plan => {
+      session = continuing.find_session(plan.town, id, attendance)
+      recording.continue_to(plan, session, meeting.day_number())
+    })
+  }
+
   plan = Plan(town_file.parse(io.read_text(path)), today)
   print_with_warnings(plan, continuing.find_session(plan.town, id, attendance).choices(plan))
 }

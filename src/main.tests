@@ -871,10 +871,167 @@ test "the list names those that would lose a hearing, in order of filing" with s
 
 test "continue refuses a case that has no session, and an unknown member" with scenarios {
   with_town(busy_spring() + filing("E", 4, 45, opens_february_9) + "  closed: heard\n", () => {
-    expect refusal("continue Z") == "zoning: the file has no case named 'Z'\n"
-    expect refusal("continue E") == "zoning: E is closed\n"
-    expect refusal("continue C") == "zoning: C isn't advertised\n"
-    expect refusal("continue A --absent Di --absent Ed {each("", "--no-evidence")}")
+    to = each("", "--to 2027-03-09")
+    expect refusal("continue Z {to}") == "zoning: the file has no case named 'Z'\n"
+    expect refusal("continue E {to}") == "zoning: E is closed\n"
+    expect refusal("continue C {to}") == "zoning: C isn't advertised\n"
+    expect refusal("continue A {to} --absent Di --absent Ed {each("", "--no-evidence")}")
       == "zoning: the file has no member named 'Ed'\n"
   })
+}
+
+test "continue --to adds one line, and prints the new agenda" with scenarios {
+  stdout = """
+    Continued A. No new notice is needed.
+
+    Tue 2027-03-09: 2 hearings, ending at 8:30 pm
+       7:00 pm  D  [advertised]
+                variance, 45 minutes, to be heard by Wed 2027-03-10
+                can vote (3 needed): Ann, Bo, Cy, Di
+                letters: send by Tue 2027-02-23
+       7:45 pm  A  [continued]
+                variance, 45 minutes, opened Tue 2027-02-09, to be finished by Tue 2027-03-16
+                can vote (3 needed): Ann, Bo, Cy
+
+    """
+  with_town(busy_spring(), () => {
+    expect zoning("continue A --to 2027-03-09 --absent Di", today: "2027-02-09")
+      == CommandResult { stdout }
+    line = "  continued: 2027-03-09 at 7:45 pm, after a session with Ann, Bo, Cy\n"
+    expect town_text() == busy_spring().replace(letters_sent, letters_sent + line)
+  })
+}
+
+test "a proposed hearing gives way to a continued one, with a warning" with scenarios {
+  with_town(busy_spring(), () => {
+    outcome = zoning("continue A --to 2027-03-02", today: "2027-02-09")
+    expect outcome.exit_code == 0 and outcome.stdout.contains("03-02: 1 hearing, ending at 7:45 pm")
+    expect outcome.stderr.starts_with("NEEDS ATTENTION\n  C has no hearing")
+  })
+}
+
+test "relatives go together, in their evening's order, and a companion joins them" with scenarios {
+  text = elm_falls
+    + "member Di\n  sits out: B\n"
+    + february_23
+    + march_9
+    + filing("A", 4, 45, "advertised: 2027-02-09 at 7:30 pm")
+    + letters_sent
+    + filing("B", 4, 30, opens_february_9)
+    + letters_sent
+    + "  related: A\n"
+    + "case P\n  kind: variance\n  filed: 2027-02-05\n  takes: 60 minutes\n"
+    + "case E\n  kind: variance\n  filed: 2027-02-08\n  takes: 30 minutes\n  related: A\n"
+  stdout = """
+    Continued B, A. No new notice is needed.
+
+    Tue 2027-02-23: 3 hearings, ending at 8:45 pm
+       7:00 pm  B  [continued]
+                variance, 30 minutes, opened Tue 2027-02-09
+                can vote (3 needed): Ann, Bo, Cy
+                related to A, E
+       7:30 pm  A  [continued]
+                variance, 45 minutes, opened Tue 2027-02-09
+                can vote (3 needed): Ann, Bo, Cy, Di
+                related to B, E
+       8:15 pm  E  [proposed]
+                variance, 30 minutes, to be heard by Wed 2027-04-14
+                can vote (3 needed): Ann, Bo, Cy, Di
+                related to A, B
+                letters: send by Tue 2027-02-09
+
+    """
+  with_town(text, () => {
+    expect zoning("continue A --to 2027-02-23", today: "2027-02-09") == CommandResult { stdout }
+    expect zoning("notices", today: "2027-02-09") == CommandResult {
+      stdout: """
+        Elm Falls Zoning Board
+        Notices to send as of Tue 2027-02-09
+
+        letters: send by Tue 2027-02-09
+          for E, to be heard Tue 2027-02-23 [proposed]
+        letters: send by Tue 2027-02-23
+          for P, to be heard Tue 2027-03-09 [proposed]
+
+        """,
+    }
+  })
+}
+
+test "a hearing is continued again, and a session with no evidence costs no vote" with scenarios {
+  text = away(finishing_in(35), "Cy", "2027-02-23")
+    + meetings("02-23 03-23")
+    + filing("A", 4, 45, opens_february_9)
+    + letters_sent
+    + "  finish by: 2027-03-27\n"
+    + "  continued: 2027-02-23 at 7:00 pm, after a session with Ann, Bo, Cy\n"
+  stdout = """
+    Continued A. No new notice is needed.
+
+    Tue 2027-03-23: 1 hearing, ending at 7:45 pm
+       7:00 pm  A  [continued]
+                variance, 45 minutes, opened Tue 2027-02-09, to be finished by Sat 2027-03-27
+                can vote (3 needed): Ann, Bo, Cy
+
+    """
+  with_town(text, () => {
+    expect refusal("continue A --to 2027-03-23", today: "2027-02-24").contains(
+      "2 of the 3 members needed can vote on A (Cy missed a session, Di missed a session)"
+    )
+    expect zoning("continue A --to 2027-03-23 --no-evidence", today: "2027-02-24")
+      == CommandResult { stdout }
+    expect town_text() == text + "  continued: 2027-03-23 at 7:00 pm\n"
+  })
+}
+
+test "continue --to refuses a meeting with no time, and a session that's still to come"
+    with scenarios {
+  (date, today, reason) = each(
+    ("02-10", "02-09", "there's no meeting on Wed 2027-02-10"),
+    ("02-09", "02-09", "isn't after the session on Tue 2027-02-09"),
+    ("03-09", "03-10", "Tue 2027-03-09, which has passed"),
+    ("02-23", "02-09", "there's no room for 45 minutes"),
+    ("03-23", "02-09", "A has to be finished by Tue 2027-03-16"),
+    ("03-09", "02-08", "the session on Tue 2027-02-09 is still to come"),
+  )
+  with_town(busy_spring(), () => {
+    expect refusal("continue A --to 2027-{date}", today: "2027-{today}").contains(reason)
+  })
+}
+
+test "no relative is continued if one's notice doesn't count as sent" with scenarios {
+  text = elm_falls
+    + february_23
+    + filing("A", 4, 45, opens_february_9)
+    + each("", letters_sent.replace("01-26", "01-27"))
+    + each(
+      "",
+      filing("B", 4, 45, "advertised: 2027-02-09 at 6:15 pm") + letters_sent + "  related: A\n",
+    )
+  with_town(text, () => {
+    expect refusal("continue A --to 2027-02-23", today: "2027-02-09")
+      == "zoning: A can't be continued, since its 'letters' for Tue 2027-02-09 doesn't count as sent\n"
+  })
+}
+
+test "a comma in a name gives nobody another's vote" with scenarios {
+  with_town(busy_spring() + "member Ann, Bo\nmember Di, Jr.\n", () => {
+    to = "continue A --to 2027-03-09"
+    expect refusal("{to} --absent 'Ann, Bo'", today: "2027-02-09")
+      .contains("could mean other members")
+    expect zoning("{to} --absent Ann --absent Di", today: "2027-02-09").stdout
+      .ends_with("can vote (3 needed): Bo, Cy, Ann, Bo, Di, Jr.\n")
+  })
+}
+
+test "the check before a save notices a session that has moved, gone or been misread" {
+  line = "  continued: 2027-03-09 at 7:45 pm, after a session with Ann, Bo\n"
+  text = elm_falls + march_9 + filing("A", 4, 45, opens_february_9)
+  (opened, continued) = (town_file.parse(text), town_file.parse(text + line))
+  added: Map<Text, Continuance> = Map.of_pairs([("A", continued.cases[0].continued[0])])
+  expect keeps_advertised(opened, continued, added) and keeps_advertised(continued, continued)
+  expect not keeps_advertised(opened, continued)
+
+  other = town_file.parse(text + each("", line.replace("7:45", "7:50"), line.replace("Bo", "Cy")))
+  expect not keeps_advertised(continued, other) and not keeps_advertised(opened, other, added)
 }

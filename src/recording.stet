@@ -1,18 +1,24 @@
 // Adds lines to the town's file, and leaves everything that the clerk typed as it is.
 import time
 import ./concerns
+import ./continuing { Hearing, Session }
 import ./days { Day, show }
 import ./notices { Notice }
 import ./report { Plan, show_all }
-import ./sections
-import ./town { Case, Meeting, Slot }
+import ./sections { Field }
+import ./town { Case, Continuance, Meeting, Slot, Town }
 import ./values { show_minute }
 
 // The command can't be carried out, and nothing was recorded.
 pub data Refusal { message: Text }
 
 // A line to add to each of some cases, by their ids, and what to tell the clerk.
-pub data Change { lines: Map<Text, Text> = Map(), summary: Text }
+pub data Change {
+  lines: Map<Text, Text> = Map(),
+  continuances: Map<Text, Continuance> = Map(),  // what the `continued` lines have to read back as
+  summary: Text,
+  agenda: Meeting? = none,  // It's printed after the summary, as it is once the lines are saved.
+}
 
 fn file_date(day: Day) -> Text { "{time.Date.from_day_number(day)}" }
 
@@ -275,5 +281,76 @@ fn check_dates(plan: Plan, case: Case, notice: Notice, appears: [Day], hearing: 
   // An ad is recorded when it's ordered, so only its dates may be still to come.
   if notice.newspaper is none and appears.any(day => day > plan.today) {
     fail Refusal { message: "{start} can't be recorded until it has gone out" }
+  }
+}
+
+// Continues a session's hearings to the meeting on `day`, at the time that the list offers.
+pub fn continue_to(plan: Plan, session: Session, day: Day) -> Change {
+  meeting = find_meeting(plan, day)
+  start = "{session.ids()} can't be continued"
+  if day <= session.day {
+    fail Refusal {
+      message: "{start} to {show(day)}, which isn't after the session on {show(session.day)}",
+    }
+  }
+
+  if day < plan.today {
+    fail Refusal { message: "{start} to {show(day)}, which has passed" }
+  }
+
+  first = match session.offer(plan.town, meeting) {
+    :at(minute) => Slot { day, start: minute }
+    :ruled_out(reason) => fail Refusal { message: "{start} to {show(day)}: {reason}" }
+  }
+
+  if session.day > plan.today {
+    fail Refusal {
+      message: "{start} yet, since the session on {show(session.day)} is still to come",
+    }
+  }
+
+  var change = Change {
+    summary: "Continued {session.ids()}. No new notice is needed.\n\n",
+    agenda: meeting,
+  }
+
+  for at, slot in session.slots_from(first) {
+    hearing = session.hearings[at]
+    check_notices(plan, hearing.case)
+    if hearing.present is some(names) { check_names(plan.town, names) }
+    continuance = Continuance { slot, present: hearing.present }
+    change.lines[hearing.case.id] = continued_line(continuance)
+    change.continuances[hearing.case.id] = continuance
+  }
+
+  change
+}
+
+fn continued_line(continuance: Continuance) -> Text {
+  slot = continuance.slot
+  members = continuance.present.map(names => ", after a session with {names.join(", ")}")
+  "continued: {file_date(slot.day)} at {show_minute(slot.start)}{members else ""}"
+}
+
+// The announcement of a new date is only good if the first session was properly noticed.
+fn check_notices(plan: Plan, case: Case) {
+  first = case.advertised else panic("a case with a session is advertised")
+  for notice in case.notices {
+    if concerns.progress(plan.town, case, notice, first.day, plan.today) is not :sent(_) {
+      fail Refusal {
+        message: "{case.id} can't be continued, since its '{notice.name}' for {show(first.day)} doesn't count as sent",
+      }
+    }
+  }
+}
+
+// If there's a member "Lee, Ann", a list of "Lee" and "Ann" would give their votes to her.
+fn check_names(town: Town, names: [Text]) {
+  listed = Field { line: 0, key: "continued", value: names.join(", ") }
+  read_back = values.names(listed, town.members.map(member => member.name)) catch _ { [] }
+  if read_back != names {
+    fail Refusal {
+      message: "'{listed.value}' could mean other members, so take the commas out of their names",
+    }
   }
 }
