@@ -1035,3 +1035,30 @@ test "the check before a save notices a session that has moved, gone or been mis
   other = town_file.parse(text + each("", line.replace("7:45", "7:50"), line.replace("Bo", "Cy")))
   expect not keeps_advertised(continued, other) and not keeps_advertised(opened, other, added)
 }
+
+// February 23 has room for just one of the three cases.
+fn rivals() -> Text {
+  elm_falls
+    + february_23
+    + filing("A", 4, 90, opens_february_9)
+    + letters_sent
+    + filing("B", 4, 90, "advertised: 2027-02-09 at 8:30 pm")
+    + letters_sent
+    + filing("C", 4, 90)
+}
+
+const rival_commands = [
+  "town continue A --to 2027-02-23 --today 2027-02-09",
+  "town continue B --to 2027-02-23 --today 2027-02-09",
+  "town advertise 2027-02-23 --today 2027-02-09",
+  "town continue B --today 2027-02-09",
+]
+
+test "two commands that want one stretch of an evening take turns" with scenarios {
+  with_town(rivals(), () => check_concurrent(rival_commands[0], each(rival_commands)))
+}
+
+test "whatever fails, all of the relatives are continued or none" with scenarios {
+  text = rivals().replace("90 minutes", "45 minutes") + "  related: A, B\n"
+  with_town(text, () => check_all_or_nothing(rival_commands[0]))
+}

@@ -5,18 +5,23 @@ import ./days { Day }
 import ./helpers { day, sample_case, sample_town }
 import ./report { Plan }
 import ./schedule { Placement, Schedule }
-import ./town { Case, Length, Minute, Slot, Span, Town }
+import ./town { Case, Continuance, Length, Minute, Slot, Span, Town }
 
-// A run of a meeting's minutes that no advertised hearing takes.
+fn sessions(case: Case) -> List<Slot> {
+  first = case.advertised else return []
+  [first] + case.continued.map(each => each.slot)
+}
+
+// A run of a meeting's minutes that no advertised or continued hearing takes.
 data Stretch { day: Day, start: Int, minutes: Int }
 
-// Whether `case` is advertised for that evening, with no other advertised hearing in between.
+// Whether the latest session of `case` is on that evening, with no other session in between.
 fn Stretch.is_next_to(self, case: Case, town: Town) -> Bool {
-  slot = case.advertised else return false
+  slot = sessions(case).last() else return false
   slot.day == @day and not town.cases.any(other => {
-    other.advertised is some(between)
-      and between.day == @day
-      and min(@start, slot.start) < between.start < max(@start, slot.start)
+    sessions(other).any(between => {
+      between.day == @day and min(@start, slot.start) < between.start < max(@start, slot.start)
+    })
   })
 }
 
@@ -26,9 +31,9 @@ fn stretches_in(town: Town) -> List<Stretch> {
     var start = Int(meeting.starts)
     for minute in meeting.starts..=meeting.ends {
       is_taken = town.cases.any(case => {
-        case.advertised is some(slot)
-          and slot.day == meeting.day
-          and slot.start <= minute < slot.start + case.length
+        sessions(case).any(slot => {
+          slot.day == meeting.day and slot.start <= minute < slot.start + case.length
+        })
       })
 
       if is_taken or minute == meeting.ends {
@@ -64,7 +69,7 @@ fn parties_in(town: Town) -> List<Party> {
 fn Party.minutes(self) -> Int { @waiting.sum(case => Int(case.length)) }
 
 fn Party.joins_in(self, stretch: Stretch?) -> Bool {
-  stretch is some(heard) and @advertised.any(case => case.advertised?.day == heard.day)
+  stretch is some(heard) and @advertised.any(case => sessions(case).last()?.day == heard.day)
 }
 
 // Where each party is heard, if it is.
@@ -131,6 +136,7 @@ fn scheduled(town: Town, parties: [Party], placements: [Placement]) -> Arrangeme
 }
 
 // Its three evenings are crowded, and about half of its waiting cases have an advertised relative.
+// Some hearings are continued from one of those evenings to another.
 fn crowded_town(edit rng: random.Rng) -> Town {
   var town = sample_town([])
   for meeting in town.meetings[..3] {
@@ -142,6 +148,15 @@ fn crowded_town(edit rng: random.Rng) -> Town {
       case.advertised = Slot { day: meeting.day, start: Minute(start) }
       start += case.length
       town.cases.push(case)
+    }
+
+    if rng.below(3) == 0
+        and edit town.cases.first_where(case => sessions(case).all(slot => slot.day < meeting.day))
+          is some(case) {
+      case.continued.push(Continuance {
+        slot: Slot { day: meeting.day, start: Minute(start) },
+        present: none,
+      })
     }
 
     if rng.below(2) == 0 {
