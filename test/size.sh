@@ -83,6 +83,13 @@ timed 1 plan
 proposed < out | sort | diff before -
 grep -q "related to $companion\$" out
 
+# With no day to finish, the list plans the whole backlog again for each of the 52 meetings to come.
+timed 0 continue old0 --no-evidence
+[ "$(grep -c '^  Tue' out)" -eq 52 ]
+grep -q 'would have no hearing$' out
+timed 0 continue old0 --no-evidence --to 2027-02-16
+grep -q '7:00 pm  old0  \[continued\]' out
+
 # Under the same rules, 40 long cases for 12 evenings make the search give up at its usual limit.
 sed '/^member /,$d' town > rules
 mv rules town
@@ -103,3 +110,9 @@ PYTHON
 timed 1 plan
 grep -q 'too many arrangements' out
 expect_all_accounted_for 40
+
+# It gives up again for each meeting in the list.
+printf 'meeting 2027-01-05\ncase opened\n  kind: variance\n  filed: 2026-12-01\n' >> town
+echo '  advertised: 2027-01-05 at 7:00 pm' >> town
+timed 0 continue opened
+[ "$(grep -c '^  Tue.*: 7:00 pm' out)" -eq 12 ]
