@@ -12,6 +12,15 @@ pub data Attendance { absent: List<Text> = [], took_evidence: Bool = true }
 
 // The members who heard the evidence in a case on `day`, if any was taken.
 fn Attendance.present(self, town: Town, case: Case, day: Day) -> List<Text>? {
+  claim (result is not none) == @took_evidence
+  claim if result is some(names) {
+    every name: Text {
+      names.has(name)
+        == (not @absent.has(name)
+          and any member in town.members { member.name == name and member.is_eligible(case, day) })
+    }
+  }
+
   if not @took_evidence { return none }
   town.members
     .filter(member => member.can_vote(case, day) and not @absent.has(member.name))
@@ -31,6 +40,30 @@ pub data Session { day: Day, hearings: List<Hearing> }
 
 // The latest session of the case with this id, and of its relatives on that evening.
 pub fn find_session(town: Town, id: Str, attendance: Attendance) -> Session {
+  // It has each relative whose latest session is that evening, and no other case.
+  claim if succeeds {
+    town.cases.first_where(case => case.id == id) is some(named)
+      and named.latest_session()?.day == result.day
+      and (every index, case in town.cases {
+        if case.group == named.group and case.latest_session()?.day == result.day {
+          any hearing in result.hearings { hearing.index == index }
+        }
+      })
+      and every hearing in result.hearings {
+        town.cases.get(hearing.index) is some(case)
+          and identical(case, hearing.case)
+          and case.group == named.group
+          and case.latest_session() == Slot { day: result.day, start: hearing.start }
+          and hearing.present == attendance.present(town, case, result.day)
+      }
+  }
+
+  claim if succeeds {
+    every at in 1..result.hearings.size {
+      result.hearings[at - 1].start <= result.hearings[at].start
+    }
+  }
+
   if town.closed.has(id) { fail Refusal { message: "{id} is closed" } }
   named = town.cases.first_where(case => case.id == id)
     else fail Refusal { message: "the file has no case named '{id}'" }
@@ -55,10 +88,54 @@ pub fn find_session(town: Town, id: Str, attendance: Attendance) -> Session {
 
 pub fn Session.ids(self) -> Text { @hearings.map(hearing => hearing.case.id).join(", ") }
 
+// Whether a hearing is in time on `day`, and enough of those who heard all its evidence can vote.
+spec fn Hearing.may_go_on(self, town: Town, day: Day) -> Bool {
+  (if @case.finish_by is some(last) { day <= last } else { true })
+    and @voters(town, day) >= @case.voters_needed
+}
+
+spec fn Hearing.voters(self, town: Town, day: Day) -> Int {
+  town.members.count(member => {
+    member.is_eligible(@case, day)
+      and if @present is some(names) { names.has(member.name) } else { true }
+  })
+}
+
+// How long the first `count` hearings take.
+pub spec fn Session.minutes_of(self, count: Int) -> Int {
+  if 0 <= count <= @hearings.size {
+    @hearings[..count].sum(hearing => Int(hearing.case.length))
+  } else {
+    0
+  }
+}
+
+spec fn has_room(town: Town, meeting: Meeting, start: Int, minutes: Int) -> Bool {
+  meeting.starts <= start < meeting.ends
+    and start + minutes <= meeting.ends
+    and town.is_free(meeting.day, start, start + minutes)
+}
+
+spec fn Session.may_go_on(self, town: Town, meeting: Meeting, start: Int) -> Bool {
+  (every hearing in @hearings { hearing.may_go_on(town, meeting.day) })
+    and has_room(town, meeting, start, @minutes_of(@hearings.size))
+}
+
+// Whether `start` is the earliest time at which all of the hearings may go on at this meeting.
+pub spec fn Session.is_due_at(self, town: Town, meeting: Meeting, start: Int) -> Bool {
+  @may_go_on(town, meeting, start)
+    and every sooner in 0..start { not @may_go_on(town, meeting, sooner) }
+}
+
 // When the first of a session's hearings would begin at a meeting, or why they can't go on there.
 pub type Offer = at(Minute) | ruled_out(Text)
 
 pub fn Session.offer(self, town: Town, meeting: Meeting) -> Offer {
+  claim if result is :at(start) { @is_due_at(town, meeting, start) }
+  claim if result is :ruled_out(_) {
+    every start: Int { not @may_go_on(town, meeting, start) }
+  }
+
   for hearing in @hearings {
     if hearing.case.finish_by is some(last) and meeting.day > last {
       return :ruled_out("{hearing.case.id} has to be finished by {show(last)}")
@@ -80,6 +157,11 @@ pub fn Session.offer(self, town: Town, meeting: Meeting) -> Offer {
 }
 
 fn earliest_start(town: Town, meeting: Meeting, minutes: Int) -> Minute? {
+  claim if result is some(start) { has_room(town, meeting, start, minutes) }
+  claim every other: Int {
+    if has_room(town, meeting, other, minutes) { result is some(start) and start <= other }
+  }
+
   bookings = town.bookings_on(meeting.day)
   for start in meeting.starts..meeting.ends {
     if minutes > meeting.ends - start { break }
@@ -91,8 +173,15 @@ fn earliest_start(town: Town, meeting: Meeting, minutes: Int) -> Minute? {
 
 // A slot for each hearing, back to back from `first`.
 pub fn Session.slots_from(self, first: Slot) -> List<Slot> {
+  claim result.size == @hearings.size
+  claim every at, slot in result {
+    slot.day == first.day and slot.start == first.start + @minutes_of(at)
+  }
+
   var slots = List<Slot>(), start = Int(first.start)
-  for hearing in @hearings {
+  for at, hearing in @hearings {
+    invariant start == first.start + @minutes_of(at)
+
     slots.push(Slot { day: first.day, start: Minute(start) })
     start += hearing.case.length
   }
@@ -117,19 +206,35 @@ fn Session.displaced(self, plan: Plan, first: Slot) -> List<Text> {
   ids
 }
 
+fn day_and_time(day: Day, start: Minute) -> Text { "  {show(day)}: {show_minute(start)}" }
+
 fn Session.choice(self, plan: Plan, meeting: Meeting) -> Text {
+  claim every start: Minute {
+    if @is_due_at(plan.town, meeting, start) { result.contains(day_and_time(meeting.day, start)) }
+  }
+
   match @offer(plan.town, meeting) {
     :ruled_out(reason) => "  {show(meeting.day)}: {reason}\n"
     :at(start) => {
       ids = @displaced(plan, Slot { day: meeting.day, start })
       cost = if ids.is_empty() { "" } else { ", but {ids.join(", ")} would have no hearing" }
-      "  {show(meeting.day)}: {show_minute(start)}{cost}\n"
+      report.page(day_and_time(meeting.day, start), [cost, "\n"])
     }
   }
 }
 
 // Each meeting to come after the session, with the time that it would get or the reason against it.
 pub fn Session.choices(self, plan: Plan) -> Text {
+  claim every meeting in plan.town.meetings {
+    every start: Minute {
+      if meeting.day > @day
+          and meeting.day >= plan.today
+          and @is_due_at(plan.town, meeting, start) {
+        result.contains(day_and_time(meeting.day, start))
+      }
+    }
+  }
+
   meetings = plan.town.meetings.filter(meeting => meeting.day > @day and meeting.day >= plan.today)
   top = "{@ids()} could be continued from {show(@day)} to:\n"
   if meetings.is_empty() { return "{top}  There are no more meetings.\n" }

@@ -6,7 +6,7 @@ import ./days { Day, show }
 import ./notices { Notice }
 import ./report { Plan, show_all }
 import ./sections { Field }
-import ./town { Case, Continuance, Meeting, Slot, Town }
+import ./town { Case, Continuance, Meeting, Minute, Slot, Town }
 import ./values { show_minute }
 
 // The command can't be carried out, and nothing was recorded.
@@ -284,8 +284,60 @@ fn check_dates(plan: Plan, case: Case, notice: Notice, appears: [Day], hearing: 
   }
 }
 
+// Whether this continues one of the session's hearings, in its turn after `start`.
+spec fn is_continued_as(
+  session: Session,
+  day: Day,
+  start: Int,
+  id: Text,
+  continuance: Continuance,
+) -> Bool {
+  any at, hearing in session.hearings {
+    hearing.case.id == id
+      and continuance.slot.day == day
+      and continuance.slot.start == start + session.minutes_of(at)
+      and continuance.present == hearing.present
+  }
+}
+
+spec fn is_noticed(town: Town, case: Case) -> Bool {
+  case.advertised is some(first)
+    and every notice in case.notices { concerns.is_given(town, case, notice, first.day) }
+}
+
 // Continues a session's hearings to the meeting on `day`, at the time that the list offers.
 pub fn continue_to(plan: Plan, session: Session, day: Day) -> Change {
+  // Only a session that has been held, after all of its notices, goes on. All of its hearings do.
+  claim if succeeds {
+    session.day <= plan.today <= day and session.day < day and every hearing in session.hearings {
+      is_noticed(plan.town, hearing.case) and result.lines.has(hearing.case.id)
+    }
+  }
+
+  // It's refused only for one of those, for a meeting with no time, or for names that get confused.
+  claim if fails and session.day <= plan.today <= day and session.day < day {
+    (every meeting in plan.town.meetings { meeting.day != day })
+      or (any meeting in plan.town.meetings {
+        meeting.day == day and session.offer(plan.town, meeting) is :ruled_out(_)
+      })
+      or any hearing in session.hearings {
+        not is_noticed(plan.town, hearing.case)
+          or (hearing.present is some(names) and not reads_back(plan.town, names))
+      }
+  }
+
+  // The hearings go back to back from the time that the list offers. No other case gets a line.
+  claim if succeeds {
+    plan.town.meetings.first_where(meeting => meeting.day == day) is some(meeting)
+      and any start: Minute {
+        session.is_due_at(plan.town, meeting, start) and every id, line in result.lines {
+          result.continuances.get(id) is some(continuance)
+            and is_continued_as(session, day, start, id, continuance)
+            and line == continued_line(continuance)
+        }
+      }
+  }
+
   meeting = find_meeting(plan, day)
   start = "{session.ids()} can't be continued"
   if day <= session.day {
@@ -317,7 +369,12 @@ pub fn continue_to(plan: Plan, session: Session, day: Day) -> Change {
   for at, slot in session.slots_from(first) {
     hearing = session.hearings[at]
     check_notices(plan, hearing.case)
-    if hearing.present is some(names) { check_names(plan.town, names) }
+    if hearing.present is some(names) and not reads_back(plan.town, names) {
+      fail Refusal {
+        message: "'{names.join(", ")}' could mean other members, so take the commas out of their names",
+      }
+    }
+
     continuance = Continuance { slot, present: hearing.present }
     change.lines[hearing.case.id] = continued_line(continuance)
     change.continuances[hearing.case.id] = continuance
@@ -334,6 +391,8 @@ fn continued_line(continuance: Continuance) -> Text {
 
 // The announcement of a new date is only good if the first session was properly noticed.
 fn check_notices(plan: Plan, case: Case) {
+  claim succeeds == is_noticed(plan.town, case)
+
   first = case.advertised else panic("a case with a session is advertised")
   for notice in case.notices {
     if concerns.progress(plan.town, case, notice, first.day, plan.today) is not :sent(_) {
@@ -345,12 +404,8 @@ fn check_notices(plan: Plan, case: Case) {
 }
 
 // If there's a member "Lee, Ann", a list of "Lee" and "Ann" would give their votes to her.
-fn check_names(town: Town, names: [Text]) {
+fn reads_back(town: Town, names: [Text]) -> Bool {
   listed = Field { line: 0, key: "continued", value: names.join(", ") }
-  read_back = values.names(listed, town.members.map(member => member.name)) catch _ { [] }
-  if read_back != names {
-    fail Refusal {
-      message: "'{listed.value}' could mean other members, so take the commas out of their names",
-    }
-  }
+  found = values.names(listed, town.members.map(member => member.name)) catch _ { return false }
+  found == names
 }

@@ -48,10 +48,23 @@ pub data Town {
 
 pub fn Case.is_continued(self) -> Bool { not @continued.is_empty() }
 
-pub fn Case.latest_session(self) -> Slot? { @continued.last()?.slot else @advertised }
+pub fn Case.latest_session(self) -> Slot? {
+  first = try @advertised
+  @continued.last()?.slot else first
+}
 
-pub spec fn Case.has_session(self, slot: Slot) -> Bool {
-  @advertised == slot or any continuance in @continued { continuance.slot == slot }
+spec fn Case.is_clear_of(self, slot: Slot, day: Day, start: Int, end: Int) -> Bool {
+  slot.day != day or slot.start + @length <= start or end <= slot.start
+}
+
+spec fn Case.leaves_free(self, day: Day, start: Int, end: Int) -> Bool {
+  (if @advertised is some(slot) { @is_clear_of(slot, day, start, end) } else { true })
+    and every continuance in @continued { @is_clear_of(continuance.slot, day, start, end) }
+}
+
+// Whether no session of an advertised or continued hearing overlaps these minutes.
+pub spec fn Town.is_free(self, day: Day, start: Int, end: Int) -> Bool {
+  every case in @cases { case.leaves_free(day, start, end) }
 }
 
 // The minutes that one of a case's sessions takes.
@@ -68,18 +81,53 @@ fn Case.booking(self, slot: Slot) -> Booking {
   }
 }
 
+pub spec fn leave_free(bookings: [Booking], start: Int, end: Int) -> Bool {
+  every each in bookings { each.end <= start or end <= each.start }
+}
+
 // The time that advertised and continued hearings take on `day`. A session keeps its time when its
 // hearing is continued, since it's still held.
 pub fn Town.bookings_on(self, day: Day) -> List<Booking> {
+  claim every start: Int {
+    every end: Int { @is_free(day, start, end) == leave_free(result, start, end) }
+  }
+
   var bookings = List<Booking>()
-  for case in @cases {
-    if case.advertised is some(slot) and slot.day == day { bookings.push(case.booking(slot)) }
-    for continuance in case.continued {
-      if continuance.slot.day == day { bookings.push(case.booking(continuance.slot)) }
+  for index, case in @cases {
+    invariant every start: Int {
+      every end: Int {
+        leave_free(bookings, start, end)
+          == every at in 0..index { @cases[at].leaves_free(day, start, end) }
+      }
     }
+
+    case.book(edit bookings, day)
   }
 
   bookings
+}
+
+fn Case.book(self, edit bookings: List<Booking>, day: Day) {
+  claim every start: Int {
+    every end: Int {
+      leave_free(bookings, start, end)
+        == (leave_free(old bookings, start, end) and @leaves_free(day, start, end))
+    }
+  }
+
+  if @advertised is some(slot) and slot.day == day { bookings.push(@booking(slot)) }
+  spec before = bookings
+  for done, continuance in @continued {
+    invariant every start: Int {
+      every end: Int {
+        leave_free(bookings, start, end)
+          == (leave_free(before, start, end)
+            and every at in 0..done { @is_clear_of(@continued[at].slot, day, start, end) })
+      }
+    }
+
+    if continuance.slot.day == day { bookings.push(@booking(continuance.slot)) }
+  }
 }
 
 // Why a member can't vote on a case.
@@ -100,6 +148,11 @@ pub fn Member.absence(self, case: Case, day: Day) -> Absence? {
 
 pub fn Member.can_vote(self, case: Case, day: Day) -> Bool {
   claim result == @is_eligible(case, day)
+
+  // A member who missed evidence is never counted, whatever has happened since.
+  claim every continuance in case.continued {
+    if continuance.present is some(names) and not names.has(@name) { not result }
+  }
 
   @absence(case, day) is none
 }
