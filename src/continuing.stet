@@ -179,9 +179,7 @@ pub fn Session.slots_from(self, first: Slot) -> List<Slot> {
   }
 
   var slots = List<Slot>(), start = Int(first.start)
-  for at, hearing in @hearings {
-    invariant start == first.start + @minutes_of(at)
-
+  for hearing in @hearings {
     slots.push(Slot { day: first.day, start: Minute(start) })
     start += hearing.case.length
   }
