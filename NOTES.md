@@ -84,8 +84,8 @@
   bearing on the first session.
 - A session keeps its time after its hearing is continued, so nothing else is put there, though the
   agenda no longer shows it.
-- For relatives, the list tries each rule on all of them before the next rule, and names the first in
-  the evening's order that fails it. Each gets its own list of members.
+- For relatives, the list tries each rule on all of them before the next rule, and names the first
+  in the evening's order that fails it. Each gets its own list of members.
 - The list names only the cases that have a proposed hearing now and would lose it.
 - `--absent` with `--no-evidence` changes nothing, but the name still has to be a member's.
 - The names in a `continued` line are trusted, even that of a member who's entered as away that day.
