@@ -205,7 +205,12 @@ fn is_trade(was: Arrangement, now: Arrangement, first: Size, second: Size) -> Bo
 // Whether a case's own entry on the agendas says that the search gave up on joining.
 fn has_caveat(agendas: Str, case: Case) -> Bool {
   entry = agendas.cut_text("  {case.id}  [").1 else return false
-  entry.cut_text("mail: ").0.contains(", though not every arrangement was tried)")
+  for line in entry.lines()[1..] {
+    if not line.starts_with("            ") { break }
+    if line.contains(", though not every arrangement was tried)") { return true }
+  }
+
+  false
 }
 
 // Checks that a companion says so if it's apart when it needn't be, and that no other case does.
