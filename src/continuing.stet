@@ -77,6 +77,13 @@ pub fn find_session(town: Town, id: Str, attendance: Attendance) -> Session {
 
   var hearings = List<Hearing>()
   for index, case in town.cases {
+    // Without this, the first claim is proved only by the longer search.
+    invariant every at in 0..index {
+      if town.cases[at].group == named.group and town.cases[at].latest_session()?.day == day {
+        any hearing in hearings { hearing.index == at }
+      }
+    }
+
     if case.group == named.group and case.latest_session() is some(slot) and slot.day == day {
       present = attendance.present(town, case, day)
       hearings.push(Hearing { index, case, start: slot.start, present })
