@@ -1,5 +1,10 @@
 # Notes
 
+## Open question
+- Should `heard` close a case that was advertised for that meeting, but has been continued from it?
+  The ticket's words take it in, but closing it would take its later session off the calendar,
+  against rule 5. So it's left open, `--case` refuses it, and it's closed with its latest session.
+
 ## Rules that must always hold
 1. No case is put on an evening when too few members can vote on it. A member who is away, or who
    sits it out, is never counted. Nor is one who missed evidence in it.
@@ -33,6 +38,9 @@
 15. The time that `continue` lists for a meeting is the time that `--to` records.
 16. Open relatives whose latest sessions are on one evening are continued together, back to back and
     in that evening's order, or not at all.
+17. `heard` closes exactly the cases that it says it closed, and leaves the rest of the file as it
+    was typed.
+18. `heard` never closes a case whose hearing lacked a notice or enough members.
 
 ## Other rules
 - Once companions have joined, cases take the soonest evening that has room, in order of filing, and
@@ -78,8 +86,8 @@
 - From the day after its latest session, an advertised case needs attention until it's closed,
   continued or taken off. The warning gives any trouble with its notices or members, and says if it
   was after the deadline, but no longer speaks of the meeting's hours or an overlap.
-- `advertise`, `sent` and `continue` exit with 0 once they've done their job, even if they warn. A
-  command that's refused gives only its reason, and no warnings.
+- `advertise`, `sent`, `continue` and `heard` exit with 0 once they've done their job, even if they
+  warn. A command that's refused gives only its reason, and no warnings.
 - A hearing may be continued to its day to finish, and to a meeting that's today. That day has no
   bearing on the first session.
 - A session keeps its time after its hearing is continued, so nothing else is put there, though the
@@ -93,6 +101,11 @@
   that would read back as other members.
 - A `continued` line that's typed by hand counts at once, even before the first session. `notices`
   then leaves the case out, and a notice that it lacks is flagged only once it's missed.
+- `heard` judges a continued case's notices against its first session, and its members at its latest.
+  An earlier session that was short of members is no bar if it took no evidence.
+- `heard` names hearings that began at the same time in order of filing, and a case that's given
+  twice with `--case` once. Its refusal names every case that lacked a notice or enough members.
+- A line that a command adds goes after the last line of its case that isn't a comment.
 - Every member in the file may vote, so alternates are entered as members.
 - The whole file is refused for a line that isn't understood, a name that isn't in it, or a hearing
   that's advertised for a day with no meeting. So a member who's deleted has to be taken out of the
