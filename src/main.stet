@@ -68,9 +68,17 @@ fn print_with_warnings(plan: Plan, text: Str) -> u8 {
   print(text, 0)
 }
 
-// Whether every case has all of its sessions still, and no new one but those that are `added`.
-fn keeps_advertised(was: Town, now: Town, added: Map<Text, Continuance> = Map()) -> Bool {
-  was.cases.size == now.cases.size and every index, case in was.cases {
+// Whether just the cases in `closed` have been closed, and every other has all of its sessions
+// still, and no new one but those that are `added`.
+fn keeps_advertised(
+  was: Town,
+  now: Town,
+  added: Map<Text, Continuance> = Map(),
+  closed: Set<Text> = Set(),
+) -> Bool {
+  if now.closed.difference(was.closed) != closed { return false }
+  kept = was.cases.filter(case => not closed.has(case.id))
+  kept.size == now.cases.size and every index, case in kept {
     now.cases[index].id == case.id
       and (case.advertised is none or now.cases[index].advertised == case.advertised)
       and now.cases[index].continued
@@ -87,8 +95,9 @@ fn record<E>(path: Path, today: Day, decide: readonly fn(Plan) -> Change fails E
     plan = Plan(town_file.parse(text), today)
     change = decide(plan)
     saved = change.apply(text)
-    if not keeps_advertised(plan.town, town_file.parse(saved), change.continuances) {
-      panic("a hearing would move")
+    closed = Set.of(change.closed)
+    if not keeps_advertised(plan.town, town_file.parse(saved), change.continuances, closed) {
+      panic("a hearing would move, or the wrong cases would be closed")
     }
 
     summary = change.summary

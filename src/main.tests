@@ -1036,6 +1036,19 @@ test "the check before a save notices a session that has moved, gone or been mis
   expect not keeps_advertised(continued, other) and not keeps_advertised(opened, other, added)
 }
 
+test "the check before a save notices a case that's closed unsaid, or said to be and isn't" {
+  (a, b) = (filing("A", 4, 45, opens_february_9), filing("B", 4, 45))
+  was = town_file.parse(elm_falls + a + b)
+  now = town_file.parse(elm_falls + a + "  closed: heard\n" + b)
+  just_a: Set<Text> = Set.of(["A"])
+  expect keeps_advertised(was, now, closed: just_a)
+  others: List<Text> = each("", "B", "A B", "A Z").words().map(id => copy id)
+  expect not keeps_advertised(was, now, closed: Set.of(others))
+  expect not keeps_advertised(was, was, closed: just_a)
+  expect not keeps_advertised(now, now, closed: just_a)
+  expect not keeps_advertised(was, town_file.parse(elm_falls + b), closed: just_a)
+}
+
 // February 23 has room for just one of the three cases.
 fn rivals() -> Text {
   elm_falls

@@ -16,6 +16,7 @@ pub data Refusal { message: Text }
 pub data Change {
   lines: Map<Text, Text> = Map(),
   continuances: Map<Text, Continuance> = Map(),  // what the `continued` lines have to read back as
+  closed: List<Text> = [],                       // the cases that have to read back as closed
   summary: Text,
   agenda: Meeting? = none,  // It's printed after the summary, as it is once the lines are saved.
 }
