@@ -29,6 +29,7 @@ type Command =
   | advertise(meeting: time.Date)  // fix a meeting's hearings, before their notices go out
   | sent(meeting: time.Date, notice: Text, Sending)  // record that a notice has gone out
   | continue(case: Text, Continuing)  // list when a hearing could go on, or record it with --to
+  | heard(meeting: time.Date, Closing)  // close the cases that were heard at a meeting
 
 data Sending {
   cases: List<Text>,       // only for this case, and not for all of the meeting's
@@ -44,6 +45,12 @@ data Continuing {
 }
 
 Continuing is cli.Cli { to as "--to MEETING", absent as "--absent NAME" }
+
+data Closing {
+  cases: List<Text>,  // only this case, and not all of the meeting's
+}
+
+Closing is cli.Cli { cases as "--case ID" }
 
 fn read_today(options: Options) -> Day {
   date = options.today else zone.local(system.time_zone()).to_local(Clock.now()).date
@@ -173,6 +180,8 @@ fn run(options: Options) -> u8 {
       recording.sent(plan, meeting.day_number(), notice, sending.cases, dates)
     })
     :continue(id, asked) => continue_hearing(path, today, id, asked)
+    :heard(meeting, closing) =>
+      record(path, today, plan => recording.heard(plan, meeting.day_number(), closing.cases))
   }
 }
 

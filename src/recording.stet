@@ -410,3 +410,64 @@ fn reads_back(town: Town, names: [Text]) -> Bool {
   found = values.names(listed, town.members.map(member => member.name)) catch _ { return false }
   found == names
 }
+
+// The cases whose latest session is on `day`, or just those in `only`, in the order they were
+// heard.
+fn cases_to_close(town: Town, day: Day, only: [Text]) -> List<Case> {
+  held = town.cases.filter(case => case.latest_session()?.day == day)
+  if only.first_where(id => not held.any(case => case.id == id)) is some(id) {
+    fail Refusal { message: "{id} isn't an open case whose latest session is on {show(day)}" }
+  }
+
+  if held.is_empty() {
+    fail Refusal { message: "no open case has its latest session on {show(day)}" }
+  }
+
+  held.filter(case => only.is_empty() or only.has(case.id)).sorted_by(case => latest_start(case))
+}
+
+fn latest_start(case: Case) -> Minute {
+  case.latest_session()?.start else panic("a case that was heard has a session")
+}
+
+// Why a hearing whose latest session was on `day` may have to be held again, if it may.
+fn flaws(plan: Plan, case: Case, day: Day) -> List<Text> {
+  first = case.advertised else panic("a case with a session is advertised")
+  var found = List<Text>()
+  for notice in case.notices {
+    if concerns.progress(plan.town, case, notice, first.day, plan.today) is not :sent(_) {
+      found.push("{case.id}'s '{notice.name}' for {show(first.day)} doesn't count as sent")
+    }
+  }
+
+  if not plan.town.has_enough_voters(case, day) {
+    found.push(concerns.shortage(plan.town, case, day))
+  }
+
+  found
+}
+
+fn closed_summary(ids: [Text], day: Day) -> Text {
+  "Closed {ids.join(", ")} as heard on {show(day)}.\n"
+}
+
+// Closes the cases that were heard at the meeting on `day`, or just those in `only`.
+pub fn heard(plan: Plan, day: Day, only: [Text]) -> Change {
+  _ = find_meeting(plan, day)
+  if day > plan.today {
+    fail Refusal { message: "the meeting on {show(day)} is still to come" }
+  }
+
+  cases = cases_to_close(plan.town, day, only)
+  found = cases.flat_map(case => flaws(plan, case, day))
+  if not found.is_empty() {
+    fail Refusal {
+      message: "nothing was closed, since a hearing may have to be held again: {found.join("; ")}. To close only some cases, use --case",
+    }
+  }
+
+  closed = cases.map(case => copy case.id)
+  var lines = Map<Text, Text>()
+  for id in closed { lines[id] = "closed: heard" }
+  Change { lines, summary: closed_summary(closed, day), closed }
+}
