@@ -1222,3 +1222,12 @@ test "a hearing that was late, overlapped another or ran over is closed like any
       == CommandResult { stdout: "Closed tied, late, over as heard on Tue 2027-02-09.\n" }
   })
 }
+
+test "heard takes turns with a command that closes or continues the same cases" with scenarios {
+  other = each(rival_commands[0], "town heard 2027-02-09 --case B --today 2027-02-09")
+  with_town(rivals(), () => check_concurrent("town heard 2027-02-09 --today 2027-02-09", other))
+}
+
+test "whatever fails, all of a meeting's cases are closed or none" with scenarios {
+  with_town(rivals(), () => check_all_or_nothing("town heard 2027-02-09 --today 2027-02-10"))
+}
