@@ -90,6 +90,28 @@ grep -q 'would have no hearing$' out
 timed 0 continue old0 --no-evidence --to 2027-02-16
 grep -q '7:00 pm  old0  \[continued\]' out
 
+# The others from that case's first evening are closed, and it stays open.
+timed 0 heard 2026-12-29
+grep -qx 'Closed old1, old2, old3, old4, old5, old6, old7, old8, old9 as heard on Tue 2026-12-29.' out
+
+# With 5,000 hearings on one evening, `heard` names each that lacks a notice, and closes them all
+# once none does.
+sed '/^member /,$d' town > rules
+mv rules town
+python3 - >> town <<'PYTHON'
+for member in range(4):
+    print(f"member Member {member}")
+print("meeting 2026-12-29")
+for n in range(5000):
+    print(f"case old{n}\n  kind: variance\n  filed: 2026-11-09\n  advertised: 2026-12-29 at 7:00 pm")
+    print("  sent: ad on 2026-12-10, 2026-12-17 for 2026-12-29")
+PYTHON
+timed 1 heard 2026-12-29 2> err
+[ "$(grep -o "old[0-9]*'s 'mail'" err | sort -u | wc -l)" -eq 5000 ]
+timed 0 sent 2026-12-29 mail --on 2026-12-08 2> err
+timed 0 heard 2026-12-29 $(seq -f '--case old%g' 0 4999)
+[ "$(grep -c '^  closed: heard$' town)" -eq 5000 ]
+
 # Under the same rules, 40 long cases for 12 evenings make the search give up at its usual limit.
 sed '/^member /,$d' town > rules
 mv rules town
