@@ -63,3 +63,61 @@ README.md or NOTES.md names each of these, and each was tried on the example.
 - **`sent --on` takes an ad that's too late to order.** With 26-41's `sent` line deleted, on
   2027-01-06 `sent` refuses its ad as too late. With `--on 2027-01-07 --on 2027-01-14` it's recorded,
   and counts as sent from then on.
+
+## 2027-01-07, a second look, at the search for room and at odd input
+
+The code hasn't changed since the review above, so its bugs and questions stand.
+
+Tried:
+- About 25,000 made-up towns of 10 to 40 cases, which is more than the tests can compare with every
+  calendar. A separate, bounded search looked for room for cases that were left off, and in 1,000 for
+  companions that were left apart. Those 1,000 were then advertised evening by evening. No hearing
+  moved once advertised, and no case was lost or companion needlessly parted without a word.
+- `plan` with many companions, which took at most 6 s for 150 cases.
+- 30,000 garbled copies of the example, with lines lost or doubled, odd spaces and extreme numbers,
+  through all six commands. There was no panic, lost line or file that couldn't be read back.
+- Ids that look alike, other ways to write a date, stray arguments, time zones, a canceled issue, a
+  save that fails, and output that's closed or full.
+
+### Bugs
+**1. With only 14 cases, the search gives up and leaves off one that has room.**
+
+    {
+      sed '/^member /,$d; /no issue/d; s/65 calendar/100 calendar/' examples/maple-glen.txt
+      for m in A B C D; do echo "member $m"; done
+      for w in $(seq 0 6); do date -d "2027-02-02 + $w weeks" '+meeting %F'; done
+      i=0
+      for t in 45 60 90 60 30 45 75 20 45 90 90 120 120 90; do
+        printf 'case c%d\n kind: variance\n filed: 2027-01-04\n takes: %d minutes\n' $((i+=1)) $t
+      done
+    } > tmp/town.txt
+    tmp/zoning tmp/town.txt plan --today 2027-01-07
+
+All 14 should have a hearing. They fit the seven evenings of 150 minutes as 120+30, 120+20, 90+60,
+90+60, 90+45, 90+45 and 75+45, and `plan` places them all if they're typed longest first. README.md
+and NOTES.md allow giving up only "in a very large backlog", which README.md puts at about 25 cases.
+
+After 0.2 s it said that c14 has no hearing, as "there were too many arrangements to try them all".
+So the clerk is warned, but once she advertises 2027-02-02 as proposed, there really is no room for
+c14. Among towns with nearly full evenings, the same happened in 15 of 1,000 with 15 cases, and in 18
+of 1,000 with 20 cases of 30 to 90 minutes. It wasn't seen with 13 cases or fewer.
+
+### For the owner to decide
+README.md or NOTES.md names each of these. All but the first were tried on the example.
+- **`advertise` can cost another case its hearing.** In the town above, use `seq 0 8` and the lengths
+  `120 90 45 60 20 45 75 90 60 60 75 75 30 30 90 20 60 30 45 20 120 45 45`. `plan` places all 23 and
+  exits with 0. After `advertise 2027-02-02`, c23 has no hearing. It warns, but only once the evening
+  is fixed. Should a plan that had room for everyone survive being followed?
+- **A remark before a commented-out heading gives its lines to the section above.** Change
+  `meeting 2027-02-23` to `# CANCELED meeting 2027-02-23`. Its `starts: 7:30 pm` then applies to
+  2027-02-09, where `advertise` fixes 7:30 pm, and 27-04 loses its hearing for lack of room. Likewise
+  `# former member Bo Okafor` makes Ann Lee away. Is that within rule 13?
+- **Mail that's recorded on a closed day counts, even after its last safe date.** On Sun 2027-01-10,
+  `plan` says that 26-41's letters were due by Friday. `sent 2027-01-26 letters` then records them and
+  the warning goes, though on Monday, when the post would take them, they're refused as too late.
+- **A `sent` line that's typed ahead of its day ends the reminders.** On 2027-01-07, type
+  `sent: sign on 2027-01-15 for 2027-01-26` under 26-41, and the like for its letters. `notices` no
+  longer lists them, and `heard` closes the case whether or not they went out.
+- **Saving from an editor that was left open undoes `advertise` and `sent`.** Advertise 2027-02-09 and
+  record its ad, and then save the older text with a new appeal filed on 2026-12-28. 27-01 and 27-02
+  move to 2027-02-23 with no warning, though their ad is ordered. Should there be a second record?
