@@ -1231,3 +1231,51 @@ test "heard takes turns with a command that closes or continues the same cases" 
 test "whatever fails, all of a meeting's cases are closed or none" with scenarios {
   with_town(rivals(), () => check_all_or_nothing("town heard 2027-02-09 --today 2027-02-10"))
 }
+
+const all_four = ", after a session with Ann, Bo, Cy, Di\n"
+
+test "a member who was away for evidence missed it, though the continued line names them"
+    with scenarios {
+  members =
+    away(away(elm_falls + "member Di\n", "Cy", "2027-02-09"), "Di", "2027-02-08 to 2027-02-10")
+  text =
+    members + february_23 + noticed("A", "7:00") + "  continued: 2027-02-23 at 7:00 pm{all_four}"
+  short = "2 of the 3 members needed can vote on A (Cy missed a session, Di missed a session)"
+  stdout = """
+    Elm Falls Zoning Board
+    Hearing calendar as of Wed 2027-02-10
+
+    NEEDS ATTENTION
+      A is continued to Tue 2027-02-23
+        {short}
+        To start over, delete the case's 'advertised', 'sent' and 'continued' lines.
+
+    Tue 2027-02-23: 1 hearing, ending at 7:45 pm
+       7:00 pm  A  [continued]
+                variance, 45 minutes, opened Tue 2027-02-09
+                can vote (3 needed): Ann, Bo
+
+    """
+  with_town(text, () => {
+    expect zoning("plan", today: "2027-02-10") == CommandResult { exit_code: 1, stdout }
+    expect refusal("heard 2027-02-23", today: "2027-02-24") == held_again(short)
+  })
+}
+
+test "being away costs a vote only if that day's session took evidence" with scenarios {
+  members = away(away(elm_falls, "Bo", "2027-03-09"), "Cy", "2027-02-09")
+    + "member Di\n  away: 2027-02-16\n"
+  text = members
+    + meetings("02-16 02-23 03-09 03-23")
+    + noticed("A", "7:00")
+    + "  continued: 2027-02-16 at 7:00 pm\n  continued: 2027-02-23 at 7:00 pm{all_four}"
+  stdout = """
+    A could be continued from Tue 2027-02-23 to:
+      Tue 2027-03-09: 2 of the 3 members needed can vote on A (Bo is away, Di missed a session)
+      Tue 2027-03-23: 7:00 pm
+
+    """
+  with_town(text, () => {
+    expect zoning("continue A", today: "2027-02-23") == CommandResult { stdout }
+  })
+}
