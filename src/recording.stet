@@ -519,6 +519,8 @@ pub fn heard(plan: Plan, day: Day, only: [Text]) -> Change {
           and case.latest_session() is some(last)
           and last.day <= plan.today
           and is_noticed(plan.town, case)
+          and plan.town.members.count(member => not member.was_away_for_evidence(case))
+            >= case.voters_needed
           and every continuance in case.continued {
             if continuance.present is some(names) {
               plan.town.members.count(member => names.has(member.name)) >= case.voters_needed

@@ -154,7 +154,23 @@ pub fn Member.can_vote(self, case: Case, day: Day) -> Bool {
     if continuance.present is some(names) and not names.has(@name) { not result }
   }
 
+  // Nor is one who was away for any, whatever names were written down.
+  claim if @was_away_for_evidence(case) { not result }
+
   @absence(case, day) is none
+}
+
+// Whether a member is entered as away for a session that a `continued` line says took evidence.
+pub spec fn Member.was_away_for_evidence(self, case: Case) -> Bool {
+  any at, continuance in case.continued {
+    continuance.present is not none
+      and case.session_before(at) is some(slot)
+      and any span in @away { span.first <= slot.day <= span.last }
+  }
+}
+
+spec fn Case.session_before(self, at: Int) -> Slot? {
+  if at == 0 { @advertised } else { @continued.get(at - 1)?.slot }
 }
 
 pub spec fn Member.is_eligible(self, case: Case, day: Day) -> Bool {

@@ -86,12 +86,13 @@ kind variance
 
     # Why each member who can't vote can't, if `present` were one more of the case's lists.
     def absences(self, case, day, present=None):
-        lists = [each for each in [session[2] for session in case.sessions] + [present] if each is not None]
+        lists = [session[2] for session in case.sessions[1:]] + [present]
+        evidence = [(session[0], each) for session, each in zip(case.sessions, lists) if each is not None]
         reasons = {}
         for name, (away, sits_out) in self.members.items():
             if sits_out is case:
                 reasons[name] = "sits out"
-            elif any(name not in each for each in lists):
+            elif any(name not in each or away == held for held, each in evidence):
                 reasons[name] = "missed a session"
             elif away == day:
                 reasons[name] = "is away"
@@ -193,6 +194,12 @@ def check_continuance(town):
     for case, added in zip(party, random.choice(options[:2] or [[]])):
         case.sessions.append(added)
 
+    # Sometimes the clerk enters an absence from that session only now.
+    if random.random() < 0.3:
+        name = random.choice(list(town.members))
+        town.members[name] = (session, town.members[name][1])
+        seen["late"] += any(c.sessions[-1][0] > session and name in (present[c] or []) for c in party)
+
 
 for seed in range(80):
     random.seed(seed)
@@ -206,4 +213,4 @@ for seed in range(80):
 
 # Each outcome has to be common for the comparison to mean much.
 print(dict(seen))
-assert all(seen[each] >= 20 for each in ["finished", "members", "room", "relatives", "again", "unsent", "lost"])
+assert all(seen[each] >= 20 for each in ["finished", "members", "room", "relatives", "again", "unsent", "lost", "late"])

@@ -89,7 +89,11 @@ kind variance
             for name, (away, sits_out) in self.members.items()
             if away != case.sessions[-1][0]
             and sits_out is not case
-            and all(name in present for _, _, present in case.sessions if present)
+            and all(
+                name in present and away != held
+                for (held, _, _), (_, _, present) in zip(case.sessions, case.sessions[1:])
+                if present
+            )
         ]
         if len(voters) < NEEDED:
             return "members"
