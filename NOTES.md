@@ -1,13 +1,9 @@
 # Notes
 
-## Open question
-- Should `heard` close a case that was advertised for that meeting, but has been continued from it?
-  The ticket's words take it in, but closing it would take its later session off the calendar,
-  against rule 5. So it's left open, `--case` refuses it, and it's closed with its latest session.
-
 ## Rules that must always hold
 1. No case is put on an evening when too few members can vote on it. A member who is away, or who
-   sits it out, is never counted. Nor is one who missed evidence in it.
+   sits it out, is never counted. Nor is one who missed evidence in it, whenever the absence is
+   entered.
 2. No case is put on an evening unless every notice can still go out in time, and a notice that
    goes out on its printed last safe date is never late. A continued hearing needs no new notice,
    but isn't continued until those of its first session count as sent.
@@ -96,9 +92,8 @@
   in the evening's order that fails it. Each gets its own list of members.
 - The list names only the cases that have a proposed hearing now and would lose it.
 - `--absent` with `--no-evidence` changes nothing, but the name still has to be a member's.
-- The names in a `continued` line are trusted, even that of a member who's entered as away that day.
-  One with a comma in it is read as the longest name that fits, and `--to` refuses to write a list
-  that would read back as other members.
+- A name with a comma in it is read from a `continued` line as the longest name that fits, and `--to`
+  refuses to write a list that would read back as other members.
 - A `continued` line that's typed by hand counts at once, even before the first session. `notices`
   then leaves the case out, and a notice that it lacks is flagged only once it's missed.
 - `heard` judges a continued case's notices against its first session, and its members at its latest.

@@ -4,7 +4,7 @@ import ./days { Day, show }
 import ./recording { Refusal }
 import ./report { Plan }
 import ./schedule
-import ./town { Case, Continuance, Meeting, Minute, Slot, Town }
+import ./town { Case, Continuance, Meeting, Member, Minute, Slot, Town }
 import ./values { show_minute }
 
 // What the clerk says of a session.
@@ -32,6 +32,10 @@ pub data Hearing { index: Size, case: Case, start: Minute, present: List<Text>? 
 
 // The case as it would be with another session.
 fn Hearing.continued_to(self, slot: Slot) -> Case {
+  claim every member: Member {
+    member.is_eligible(result, slot.day) == @is_voter(member, slot.day)
+  }
+
   Case { ..@case, continued: @case.continued + [Continuance { slot, present: @present }] }
 }
 
@@ -102,10 +106,16 @@ spec fn Hearing.may_go_on(self, town: Town, day: Day) -> Bool {
 }
 
 spec fn Hearing.voters(self, town: Town, day: Day) -> Int {
-  town.members.count(member => {
-    member.is_eligible(@case, day)
-      and if @present is some(names) { names.has(member.name) } else { true }
-  })
+  town.members.count(member => @is_voter(member, day))
+}
+
+spec fn Hearing.is_voter(self, member: Member, day: Day) -> Bool {
+  member.is_eligible(@case, day)
+    and if @present is some(names) {
+      names.has(member.name) and not member.is_away_for(@case.session_before(@case.continued.size))
+    } else {
+      true
+    }
 }
 
 // How long the first `count` hearings take.

@@ -139,11 +139,36 @@ pub table Absence | words: Str {
 
 pub fn Member.absence(self, case: Case, day: Day) -> Absence? {
   if @sits_out.has(case.id) { return :sits_out }
-  if case.continued.any(each => each.present is some(names) and not names.has(@name)) {
-    return :missed_session
+  if @missed_evidence(case) { return :missed_session }
+  if @is_away(day) { :away } else { none }
+}
+
+fn Member.is_away(self, day: Day) -> Bool { @away.any(span => span.first <= day <= span.last) }
+
+// An absence may have been entered after the `continued` line was written, so it outranks the line.
+fn Member.missed_evidence(self, case: Case) -> Bool {
+  claim result
+    == (@was_away_for_evidence(case) or any continuance in case.continued {
+      continuance.present is some(names) and not names.has(@name)
+    })
+
+  var session = case.advertised
+  for at, continuance in case.continued {
+    invariant session == case.session_before(at)
+    invariant every earlier in 0..at {
+      if case.continued[earlier].present is some(names) {
+        names.has(@name) and not @is_away_for(case.session_before(earlier))
+      }
+    }
+
+    if continuance.present is some(names) {
+      if not names.has(@name) or (session is some(slot) and @is_away(slot.day)) { return true }
+    }
+
+    session = continuance.slot
   }
 
-  if @away.any(span => span.first <= day <= span.last) { :away } else { none }
+  false
 }
 
 pub fn Member.can_vote(self, case: Case, day: Day) -> Bool {
@@ -163,19 +188,22 @@ pub fn Member.can_vote(self, case: Case, day: Day) -> Bool {
 // Whether a member is entered as away for a session that a `continued` line says took evidence.
 pub spec fn Member.was_away_for_evidence(self, case: Case) -> Bool {
   any at, continuance in case.continued {
-    continuance.present is not none
-      and case.session_before(at) is some(slot)
-      and any span in @away { span.first <= slot.day <= span.last }
+    continuance.present is not none and @is_away_for(case.session_before(at))
   }
 }
 
-spec fn Case.session_before(self, at: Int) -> Slot? {
+pub spec fn Member.is_away_for(self, session: Slot?) -> Bool {
+  session is some(slot) and any span in @away { span.first <= slot.day <= span.last }
+}
+
+pub spec fn Case.session_before(self, at: Int) -> Slot? {
   if at == 0 { @advertised } else { @continued.get(at - 1)?.slot }
 }
 
 pub spec fn Member.is_eligible(self, case: Case, day: Day) -> Bool {
   not @sits_out.has(case.id)
     and (every span in @away { day < span.first or day > span.last })
+    and not @was_away_for_evidence(case)
     and every continuance in case.continued {
       if continuance.present is some(names) { names.has(@name) }
     }
