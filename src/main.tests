@@ -1279,3 +1279,41 @@ test "being away costs a vote only if that day's session took evidence" with sce
     expect zoning("continue A", today: "2027-02-23") == CommandResult { stdout }
   })
 }
+
+fn february_23_at(start: Str) -> Text { "advertised: 2027-02-23 at {start} pm" }
+
+test "a continuance goes after a hearing that was held that day and closed" with scenarios {
+  text = elm_falls
+    + "member Di\n"
+    + february_23
+    + march_9
+    + noticed("A", "7:00")
+    + filing("B", 4, 45, february_23_at("7:00"))
+    + closed_line
+    + filing("W", 4, 45, february_23_at("7:45"))
+    + "  closed: withdrawn\n"
+    + noticed("H", "7:45")
+    + "  continued: 2027-03-09 at 7:00 pm\n"
+    + closed_line
+  listed = """
+    A could be continued from Tue 2027-02-09 to:
+      Tue 2027-02-23: 7:45 pm
+      Tue 2027-03-09: 7:00 pm
+
+    """
+  recorded = """
+    Continued A. No new notice is needed.
+
+    Tue 2027-02-23: 1 hearing, ending at 8:30 pm
+       7:45 pm  A  [continued]
+                variance, 45 minutes, opened Tue 2027-02-09
+                can vote (3 needed): Ann, Bo, Cy, Di
+
+    """
+  with_town(text, () => {
+    outcome = zoning("continue A", today: "2027-02-23")
+    expect outcome.exit_code == 0 and outcome.stdout == listed
+    expect zoning("continue A --to 2027-02-23", today: "2027-02-23")
+      == CommandResult { stdout: recorded }
+  })
+}
