@@ -37,6 +37,27 @@ class Case:
         self.sessions = [] if waits else [first]
 
 
+# A closed case has sessions on any evenings, and its lines may be stale or garbled.
+class ClosedCase:
+    def __init__(self, name):
+        how = random.choice(["heard", "heard", "Heard", "withdrawn"])
+        kind = random.choice(["variance", "variance", "repealed", None])
+        takes = random.choice([None, None, 15, 30, "many"])
+        self.text = f"case {name}\n  closed: {how}\n"
+        self.text += f"  kind: {kind}\n" if kind else ""
+        self.text += f"  takes: {takes} minutes\n" if takes else ""
+        minutes = takes or (45 if kind == "variance" else None)
+
+        # Each is (day, start, minutes), for a session that was held and whose time can be told.
+        self.held = []
+        for n, day in enumerate(sorted(random.sample(MEETINGS, random.randint(0, 4)))):
+            start = random.choice([STARTS, STARTS, STARTS + 5 * random.randrange(28), None])
+            names = random.choice(["", ", after a session with Ann, Former Member"]) if n else ""
+            self.text += f"  {'continued' if n else 'advertised'}: {day} at {clock(start) if start else 'dusk'}{names}\n"
+            if how != "withdrawn" and start and isinstance(minutes, int):
+                self.held.append((day, start, minutes))
+
+
 class Town:
     def __init__(self):
         self.within = random.choice([None, random.randint(15, 35)])
@@ -45,6 +66,7 @@ class Town:
         random.shuffle(self.cases)
         names = ["Ann", "Ann Lee", "Bo", "Bo, Jr.", "Cy"]
         self.members = {name: (random.choice(MEETINGS), random.choice(self.cases)) for name in names}
+        self.closed = [ClosedCase(f"old{n}") for n in range(4)]
 
     def text(self):
         text = f"""board Model
@@ -74,7 +96,7 @@ kind variance
             for n, (day, start, present) in enumerate(case.sessions):
                 names = f", after a session with {', '.join(present)}" if present else ""
                 text += f"  {'continued' if n else 'advertised'}: {day} at {clock(start)}{names}\n"
-        return text
+        return text + "".join(case.text for case in self.closed)
 
     def finish_by(self, case):
         if case.agreed or not self.within:
@@ -102,7 +124,7 @@ kind variance
         return [name for name in self.members if name not in self.absences(case, day)]
 
     # The minute at which these cases would go on, or else the reason against that day.
-    def offer(self, party, present, day):
+    def offer(self, party, present, day, today):
         for case in party:
             if self.finish_by(case) and day > self.finish_by(case):
                 return f"{case.name} has to be finished by {show(self.finish_by(case))}"
@@ -117,7 +139,12 @@ kind variance
             for start in [session[1] for session in case.sessions if session[0] == day]:
                 free[start : start + case.minutes] = "-" * case.minutes
         minutes = sum(case.minutes for case in party)
+        if_all_free = "".join(free).find("+" * minutes)
+        for held, start, length in [each for case in self.closed for each in case.held]:
+            if held == day == today:
+                free[start : start + length] = "-" * length
         start = "".join(free).find("+" * minutes)
+        seen["held"] += start != if_all_free
         return start if start >= 0 else f"there's no room for {minutes} minutes before {clock(ENDS)}"
 
 
@@ -133,6 +160,7 @@ def zoning(text, today, *arguments):
 # Checks the entry of each case that has a session to come, and returns the proposed cases.
 def check_plan(town, today):
     plan = zoning(town.text(), today, "plan")[0].stdout
+    assert not re.search(r"old\d", plan)
     for case in [case for case in town.cases if case.sessions]:
         day, start, _ = case.sessions[-1]
         assert plan.count(f"  {case.name}  [") == (day >= today), case.name
@@ -161,7 +189,7 @@ def check_continuance(town):
     proposed = check_plan(town, today)[1]
     expected = [f"{names} could be continued from {show(session)} to:"]
     for day in [day for day in MEETINGS if day > session and day >= today]:
-        offer = town.offer(party, present, day)
+        offer = town.offer(party, present, day, today)
         run, saved = zoning(before, today, *command, "--to", day)
         if isinstance(offer, str):
             assert (run.returncode, run.stdout, saved) == (1, "", before) and offer in run.stderr, day
@@ -201,7 +229,7 @@ def check_continuance(town):
         seen["late"] += any(c.sessions[-1][0] > session and name in (present[c] or []) for c in party)
 
 
-for seed in range(80):
+for seed in range(120):
     random.seed(seed)
     town = Town()
     try:
@@ -213,4 +241,4 @@ for seed in range(80):
 
 # Each outcome has to be common for the comparison to mean much.
 print(dict(seen))
-assert all(seen[each] >= 20 for each in ["finished", "members", "room", "relatives", "again", "unsent", "lost", "late"])
+assert all(seen[each] >= 20 for each in ["finished", "members", "room", "relatives", "again", "unsent", "lost", "late", "held"])
