@@ -14,7 +14,7 @@
    whichever other hearing is continued.
 6. Related applications that aren't advertised yet are heard back to back on one evening.
 7. A new hearing or session never overlaps another, or runs past the hour at which the meeting has
-   to end.
+   to end. That includes a hearing that was held that day and has been closed as heard.
 8. A companion, which is a waiting case with an advertised relative, is heard apart from it only if
    it can't join without breaking a rule, costing a case its hearing, or displacing an earlier
    companion, or if the search gave up and its own line says so. However full the calendar, it joins
@@ -88,6 +88,8 @@
   bearing on the first session.
 - A session keeps its time after its hearing is continued, so nothing else is put there, though the
   agenda no longer shows it.
+- A closed case takes up time only if its session's line and its length can be read. Its length is its
+  `takes`, or its kind's if it has no such line. The names in its `continued` lines don't matter.
 - For relatives, the list tries each rule on all of them before the next rule, and names the first
   in the evening's order that fails it. Each gets its own list of members.
 - The list names only the cases that have a proposed hearing now and would lose it.

@@ -127,30 +127,30 @@ pub spec fn Session.minutes_of(self, count: Int) -> Int {
   }
 }
 
-spec fn has_room(town: Town, meeting: Meeting, start: Int, minutes: Int) -> Bool {
+spec fn has_room(plan: Plan, meeting: Meeting, start: Int, minutes: Int) -> Bool {
   meeting.starts <= start < meeting.ends
     and start + minutes <= meeting.ends
-    and town.is_free(meeting.day, start, start + minutes)
+    and plan.town.is_free(meeting.day, plan.today, start, start + minutes)
 }
 
-spec fn Session.may_go_on(self, town: Town, meeting: Meeting, start: Int) -> Bool {
-  (every hearing in @hearings { hearing.may_go_on(town, meeting.day) })
-    and has_room(town, meeting, start, @minutes_of(@hearings.size))
+spec fn Session.may_go_on(self, plan: Plan, meeting: Meeting, start: Int) -> Bool {
+  (every hearing in @hearings { hearing.may_go_on(plan.town, meeting.day) })
+    and has_room(plan, meeting, start, @minutes_of(@hearings.size))
 }
 
 // Whether `start` is the earliest time at which all of the hearings may go on at this meeting.
-pub spec fn Session.is_due_at(self, town: Town, meeting: Meeting, start: Int) -> Bool {
-  @may_go_on(town, meeting, start)
-    and every sooner in 0..start { not @may_go_on(town, meeting, sooner) }
+pub spec fn Session.is_due_at(self, plan: Plan, meeting: Meeting, start: Int) -> Bool {
+  @may_go_on(plan, meeting, start)
+    and every sooner in 0..start { not @may_go_on(plan, meeting, sooner) }
 }
 
 // When the first of a session's hearings would begin at a meeting, or why they can't go on there.
 pub type Offer = at(Minute) | ruled_out(Text)
 
-pub fn Session.offer(self, town: Town, meeting: Meeting) -> Offer {
-  claim if result is :at(start) { @is_due_at(town, meeting, start) }
+pub fn Session.offer(self, plan: Plan, meeting: Meeting) -> Offer {
+  claim if result is :at(start) { @is_due_at(plan, meeting, start) }
   claim if result is :ruled_out(_) {
-    every start: Int { not @may_go_on(town, meeting, start) }
+    every start: Int { not @may_go_on(plan, meeting, start) }
   }
 
   for hearing in @hearings {
@@ -159,27 +159,30 @@ pub fn Session.offer(self, town: Town, meeting: Meeting) -> Offer {
     }
   }
 
-  for hearing in @hearings {
+  for done, hearing in @hearings {
+    invariant every at in 0..done { @hearings[at].may_go_on(plan.town, meeting.day) }
+
     case = hearing.continued_to(Slot { day: meeting.day, start: meeting.starts })
-    if not town.has_enough_voters(case, meeting.day) {
-      return :ruled_out(concerns.shortage(town, case, meeting.day))
+    prove plan.town.voters(case, meeting.day) == hearing.voters(plan.town, meeting.day)
+    if not plan.town.has_enough_voters(case, meeting.day) {
+      return :ruled_out(concerns.shortage(plan.town, case, meeting.day))
     }
   }
 
   minutes = @hearings.sum(hearing => Int(hearing.case.length))
-  start = earliest_start(town, meeting, minutes)
+  start = earliest_start(plan, meeting, minutes)
     else return :ruled_out(concerns.no_room(minutes, meeting))
 
   :at(start)
 }
 
-fn earliest_start(town: Town, meeting: Meeting, minutes: Int) -> Minute? {
-  claim if result is some(start) { has_room(town, meeting, start, minutes) }
+fn earliest_start(plan: Plan, meeting: Meeting, minutes: Int) -> Minute? {
+  claim if result is some(start) { has_room(plan, meeting, start, minutes) }
   claim every other: Int {
-    if has_room(town, meeting, other, minutes) { result is some(start) and start <= other }
+    if has_room(plan, meeting, other, minutes) { result is some(start) and start <= other }
   }
 
-  bookings = town.bookings_on(meeting.day)
+  bookings = plan.town.bookings_on(meeting.day, plan.today)
   for start in meeting.starts..meeting.ends {
     if minutes > meeting.ends - start { break }
     if bookings.all(each => each.end <= start or start + minutes <= each.start) { return start }
@@ -225,10 +228,10 @@ fn day_and_time(day: Day, start: Minute) -> Text { "  {show(day)}: {show_minute(
 
 fn Session.choice(self, plan: Plan, meeting: Meeting) -> Text {
   claim every start: Minute {
-    if @is_due_at(plan.town, meeting, start) { result.contains(day_and_time(meeting.day, start)) }
+    if @is_due_at(plan, meeting, start) { result.contains(day_and_time(meeting.day, start)) }
   }
 
-  match @offer(plan.town, meeting) {
+  match @offer(plan, meeting) {
     :ruled_out(reason) => "  {show(meeting.day)}: {reason}\n"
     :at(start) => {
       ids = @displaced(plan, Slot { day: meeting.day, start })
@@ -242,9 +245,7 @@ fn Session.choice(self, plan: Plan, meeting: Meeting) -> Text {
 pub fn Session.choices(self, plan: Plan) -> Text {
   claim every meeting in plan.town.meetings {
     every start: Minute {
-      if meeting.day > @day
-          and meeting.day >= plan.today
-          and @is_due_at(plan.town, meeting, start) {
+      if meeting.day > @day and meeting.day >= plan.today and @is_due_at(plan, meeting, start) {
         result.contains(day_and_time(meeting.day, start))
       }
     }

@@ -319,7 +319,7 @@ pub fn continue_to(plan: Plan, session: Session, day: Day) -> Change {
   claim if fails and session.day <= plan.today <= day and session.day < day {
     (every meeting in plan.town.meetings { meeting.day != day })
       or (any meeting in plan.town.meetings {
-        meeting.day == day and session.offer(plan.town, meeting) is :ruled_out(_)
+        meeting.day == day and session.offer(plan, meeting) is :ruled_out(_)
       })
       or any hearing in session.hearings {
         not is_noticed(plan.town, hearing.case)
@@ -331,7 +331,7 @@ pub fn continue_to(plan: Plan, session: Session, day: Day) -> Change {
   claim if succeeds {
     plan.town.meetings.first_where(meeting => meeting.day == day) is some(meeting)
       and any start: Minute {
-        session.is_due_at(plan.town, meeting, start) and every id, line in result.lines {
+        session.is_due_at(plan, meeting, start) and every id, line in result.lines {
           result.continuances.get(id) is some(continuance)
             and is_continued_as(session, day, start, id, continuance)
             and line == continued_line(continuance)
@@ -351,7 +351,7 @@ pub fn continue_to(plan: Plan, session: Session, day: Day) -> Change {
     fail Refusal { message: "{start} to {show(day)}, which has passed" }
   }
 
-  first = match session.offer(plan.town, meeting) {
+  first = match session.offer(plan, meeting) {
     :at(minute) => Slot { day, start: minute }
     :ruled_out(reason) => fail Refusal { message: "{start} to {show(day)}: {reason}" }
   }

@@ -19,8 +19,8 @@ pub fn Placement.slot(self) -> Slot? {
 // groups whose companions are apart, though not every arrangement was tried.
 pub data Schedule { placements: List<Placement>, apart_in_doubt: Set<Size> }
 
-// A stretch of a meeting with no advertised or continued hearing in it. `after` and `before` are
-// the groups of the hearings on either side, unless those have gone on to a later meeting.
+// A stretch of a meeting that isn't booked. `after` and `before` are the groups of the hearings on
+// either side, unless those are closed or have gone on to a later meeting.
 data Gap { day: Day, start: Int, end: Int, after: Size?, before: Size? }
 
 // Related cases that aren't advertised yet. `cases` are positions in the town's list, and `joins`
@@ -81,7 +81,7 @@ pub fn Group.deadline(self, town: Town) -> Day {
   @cases.map(index => town.cases[index].deadline).min() else panic("a group has a case")
 }
 
-fn gaps_in(meeting: Meeting, town: Town) -> List<Gap> {
+fn gaps_in(meeting: Meeting, town: Town, today: Day) -> List<Gap> {
   var gaps = List<Gap>()
   var rest = Gap {
     day: meeting.day,
@@ -91,7 +91,7 @@ fn gaps_in(meeting: Meeting, town: Town) -> List<Gap> {
     before: none,
   }
 
-  for Booking { start, end, group, is_latest } in town.bookings_on(meeting.day).sorted() {
+  for Booking { start, end, group, is_latest } in town.bookings_on(meeting.day, today).sorted() {
     neighbor: Size? = if is_latest { group } else { none }
     gaps.push(Gap { ..rest, end: min(start, rest.end), before: neighbor })
     if end >= rest.start { rest = Gap { ..rest, start: end, after: neighbor } }
@@ -301,7 +301,7 @@ fn propose(town: Town, today: Day, effort: Int) -> Schedule {
 
   gaps = town.meetings
     .filter(meeting => meeting.day >= today)
-    .flat_map(meeting => gaps_in(meeting, town))
+    .flat_map(meeting => gaps_in(meeting, town, today))
   groups = waiting_groups(town)
   items = groups.map(group => Item {
     size: group.length(town),

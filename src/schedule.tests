@@ -1,6 +1,6 @@
 import random
 import ./helpers { day, sample_case, sample_town }
-import ./town { Case, Continuance, Length, Span }
+import ./town { Case, Continuance, HeardSession, Length, Span }
 import ./values
 
 fn agenda(town: Town, effort: Int = packing.usual_effort) -> List<Text> {
@@ -215,4 +215,13 @@ test "an unrelated new filing never costs an older case its place on the calenda
       expect after[index] == placement
     }
   }
+}
+
+// A file's cases all need a notice, which keeps them off today's meeting anyway.
+test "no hearing is proposed on top of one that was held today, but later it may be" {
+  var town = sample_town([Case { ..sample_case("A", 0), notices: [] }])
+  slot = Slot { day: day("2027-01-26"), start: 19 * 60 }
+  town.heard = [HeardSession { slot, length: 45, group: 1 }]
+  expect place_cases(town, day("2027-01-26")).placements[0].slot()?.start == 19 * 60 + 45
+  expect place_cases(town, day("2027-01-25")).placements[0].slot()?.start == 19 * 60
 }

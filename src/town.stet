@@ -37,6 +37,9 @@ pub data Case {
   sent: List<Sent> = [],
 }
 
+// A session of a case that's closed as heard.
+pub data HeardSession { slot: Slot, length: Length, group: Size }
+
 pub data Town {
   board: Text,
   office: Calendar,
@@ -44,6 +47,7 @@ pub data Town {
   meetings: List<Meeting>,    // in order of date
   cases: List<Case>,          // the open ones, in order of filing
   closed: Set<Text> = Set(),  // the ids of the others
+  heard: List<HeardSession> = [],
 }
 
 pub fn Case.is_continued(self) -> Bool { not @continued.is_empty() }
@@ -62,12 +66,18 @@ spec fn Case.leaves_free(self, day: Day, start: Int, end: Int) -> Bool {
     and every continuance in @continued { @is_clear_of(continuance.slot, day, start, end) }
 }
 
-// Whether no session of an advertised or continued hearing overlaps these minutes.
-pub spec fn Town.is_free(self, day: Day, start: Int, end: Int) -> Bool {
-  every case in @cases { case.leaves_free(day, start, end) }
+// Whether a closed case was heard today during these minutes. At a later meeting it never will be.
+spec fn HeardSession.was_held_in(self, day: Day, today: Day, start: Int, end: Int) -> Bool {
+  @slot.day == day and day == today and @slot.start < end and start < @slot.start + @length
 }
 
-// The minutes that one of a case's sessions takes.
+// Whether these minutes overlap no session of an open case, and no hearing that was held today.
+pub spec fn Town.is_free(self, day: Day, today: Day, start: Int, end: Int) -> Bool {
+  (every case in @cases { case.leaves_free(day, start, end) })
+    and every session in @heard { not session.was_held_in(day, today, start, end) }
+}
+
+// The minutes that one of a case's sessions takes. `is_latest` is only for an open case's.
 pub data Booking { start: Int, end: Int, group: Size, is_latest: Bool }
 
 pub Booking is Ordered
@@ -85,19 +95,23 @@ pub spec fn leave_free(bookings: [Booking], start: Int, end: Int) -> Bool {
   every each in bookings { each.end <= start or end <= each.start }
 }
 
-// The time that advertised and continued hearings take on `day`. A session keeps its time when its
-// hearing is continued, since it's still held.
-pub fn Town.bookings_on(self, day: Day) -> List<Booking> {
+// The time that's taken on `day`. A session keeps its time when its hearing is continued, since
+// it's still held, and so does one of today's when its case is closed as heard.
+pub fn Town.bookings_on(self, day: Day, today: Day) -> List<Booking> {
   claim every start: Int {
-    every end: Int { @is_free(day, start, end) == leave_free(result, start, end) }
+    every end: Int {
+      @is_free(day, today, start, end) == leave_free(result, start, end)
+    }
   }
 
-  var bookings = List<Booking>()
+  var bookings = @heard_today(day, today)
+  spec held = bookings
   for index, case in @cases {
     invariant every start: Int {
       every end: Int {
         leave_free(bookings, start, end)
-          == every at in 0..index { @cases[at].leaves_free(day, start, end) }
+          == (leave_free(held, start, end)
+            and every at in 0..index { @cases[at].leaves_free(day, start, end) })
       }
     }
 
@@ -105,6 +119,23 @@ pub fn Town.bookings_on(self, day: Day) -> List<Booking> {
   }
 
   bookings
+}
+
+fn Town.heard_today(self, day: Day, today: Day) -> List<Booking> {
+  claim every start: Int {
+    every end: Int {
+      leave_free(result, start, end)
+        == every session in @heard { not session.was_held_in(day, today, start, end) }
+    }
+  }
+
+  if day != today { return [] }
+  @heard.filter(session => session.slot.day == day).map(session => Booking {
+    start: session.slot.start,
+    end: session.slot.start + session.length,
+    group: session.group,
+    is_latest: false,
+  })
 }
 
 fn Case.book(self, edit bookings: List<Booking>, day: Day) {

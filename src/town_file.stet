@@ -4,7 +4,7 @@ import unicode
 import ./days { Day, Period }
 import ./rulebook { Kind, Rulebook, unknown }
 import ./sections { Field, Mistake, Section, headings }
-import ./town { Case, Continuance, Meeting, Member, Sent, Slot, Town }
+import ./town { Case, Continuance, HeardSession, Length, Meeting, Member, Sent, Slot, Town }
 import ./values
 
 // Whether a section is that of a case that isn't closed.
@@ -40,7 +40,7 @@ pub fn parse(text: Str) -> Town {
     if section.word == "meeting" { meetings.push(read_meeting(section, rules)) }
   }
 
-  var closed = Set<Text>()
+  var closed = Set<Text>(), heard = List<HeardSession>()
   groups = read_groups(case_sections, positions)
   for position, section in case_sections {
     invariant every at in 0..position {
@@ -53,12 +53,13 @@ pub fn parse(text: Str) -> Town {
       cases.push(read_case(section, groups[position], rules, members, meetings))
     } else {
       closed.add(section.name)
+      heard.append(read_heard_sessions(section, groups[position], rules))
     }
   }
 
   meetings.sort_by(meeting => meeting.day)
   cases.sort_by(case => case.filed)
-  Town { board: rules.board, office: rules.office, members, meetings, cases, closed }
+  Town { board: rules.board, office: rules.office, members, meetings, cases, closed, heard }
 }
 
 // Names are compared loosely here, since a member who was entered twice would have two votes.
@@ -137,6 +138,25 @@ fn is_open(section: Section) -> Bool {
   }
 
   false
+}
+
+// A closed case's lines may be stale, so a time or a length that can't be read is no mistake.
+fn read_heard_sessions(section: Section, group: Size, rules: Rulebook) -> List<HeardSession> {
+  if not section.required("closed").value.equals_no_case_ascii("heard") { return [] }
+  length = closed_length(section, rules) else return []
+  (section.repeated("advertised") + section.repeated("continued")).filter_map(field => {
+    when = Field { ..field, value: field.value.cut_text(before_names).0 }
+    slot = values.slot(when) catch _ { return none }
+    HeardSession { slot, length, group }
+  })
+}
+
+fn closed_length(section: Section, rules: Rulebook) -> Length? {
+  if section.optional("takes") is some(field) {
+    return values.length(field) catch _ { return none }
+  }
+
+  rules.kinds.get(try section.optional("kind")?.value)?.length
 }
 
 fn read_case(
@@ -263,6 +283,8 @@ fn read_finish_by(section: Section, opened: Day?, kind: Kind, rules: Rulebook) -
   last
 }
 
+const before_names = ", after a session with "
+
 // Reads "2027-03-09 at 7:45 pm, after a session with Ann, Bo, Cy", which may end after the time.
 fn read_continuance(
   field: Field,
@@ -270,7 +292,7 @@ fn read_continuance(
   members: [Member],
   meetings: [Meeting],
 ) -> Continuance {
-  (when, names) = field.value.cut_text(", after a session with ")
+  (when, names) = field.value.cut_text(before_names)
   slot = values.slot(Field { ..field, value: when })
   if not meetings.any(meeting => meeting.day == slot.day) {
     fail field.mistake("there's no meeting on that day")

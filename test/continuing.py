@@ -50,7 +50,7 @@ class ClosedCase:
 
         # Each is (day, start, minutes), for a session that was held and whose time can be told.
         self.held = []
-        for n, day in enumerate(sorted(random.sample(MEETINGS, random.randint(0, 4)))):
+        for n, day in enumerate(sorted(random.sample(MEETINGS, random.randint(0, 6)))):
             start = random.choice([STARTS, STARTS, STARTS + 5 * random.randrange(28), None])
             names = random.choice(["", ", after a session with Ann, Former Member"]) if n else ""
             self.text += f"  {'continued' if n else 'advertised'}: {day} at {clock(start) if start else 'dusk'}{names}\n"
@@ -176,7 +176,7 @@ def check_plan(town, today):
 def check_continuance(town):
     named = random.choice([case for case in town.cases if case.sessions])
     session = named.sessions[-1][0]
-    today = session + timedelta(days=random.choice([0, 0, 0, 7, 8]))
+    today = session + timedelta(days=random.choice([0, 0, 0, 7, 7, 7, 8]))
     absent = random.sample(list(town.members), random.choice([0, 0, 1]))
     took_evidence = random.random() < 0.7
     command = ["continue", named.name, *[f"--absent={name}" for name in absent]]
