@@ -52,6 +52,7 @@ pub spec fn keeps_rules(town: Town, today: Day, placements: [Placement]) -> Bool
         and town.may_hear(case, slot.day, today)
         and keeps_hours(town, case, slot)
         and has_the_floor(town, placements, index, slot)
+        and town.is_free(slot.day, today, slot.start, slot.start + case.length)
         and is_back_to_back(town, placements, case.group, slot)
     }
   }
@@ -66,6 +67,7 @@ pub fn is_sound(town: Town, today: Day, placements: [Placement]) -> Bool {
     if slot.day < today or town.obstacle(case, slot.day, today) is not none { return false }
     if not is_within_meeting(town, case, slot) { return false }
     if overlap(town, placements, index, slot) is not none { return false }
+    if not is_unbooked(town, case, slot, today) { return false }
     if not is_with_group(town, placements, case.group, slot) { return false }
   }
 
@@ -80,6 +82,13 @@ pub fn is_within_meeting(town: Town, case: Case, slot: Slot) -> Bool {
       and meeting.starts <= slot.start
       and slot.start + case.length <= meeting.ends
   })
+}
+
+fn is_unbooked(town: Town, case: Case, slot: Slot, today: Day) -> Bool {
+  claim result == town.is_free(slot.day, today, slot.start, slot.start + case.length)
+
+  end = slot.start + case.length
+  town.bookings_on(slot.day, today).all(each => each.end <= slot.start or end <= each.start)
 }
 
 // Another case that's heard during the one at `index`, which begins at `slot`.

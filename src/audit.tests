@@ -1,5 +1,5 @@
 import ./helpers { day, sample_case, sample_town }
-import ./town { Minute }
+import ./town { Continuance, HeardSession, Minute }
 
 fn at(date: Str, start: Minute) -> Placement { :proposed(Slot { day: day(date), start }) }
 
@@ -50,4 +50,18 @@ test "the audit rejects a hearing that's proposed for a day gone by" {
   town = sample_town([Case { ..sample_case("A", 0), notices: [] }])
   expect is_sound(town, day("2027-01-26"), [at("2027-01-26", 19 * 60)])
   expect not is_sound(town, day("2027-01-27"), [at("2027-01-26", 19 * 60)])
+}
+
+test "the audit rejects a hearing on top of a session that's off the agenda" {
+  slot = Slot { day: day("2027-01-26"), start: 19 * 60 }
+  later = Slot { ..slot, day: day("2027-02-09") }
+  continued = [Continuance { slot: later, present: none }]
+  var town = sample_town([
+    Case { ..sample_case("A", 0), advertised: slot, continued, length: 30 },
+    Case { ..sample_case("B", 1), notices: [], length: 30 },
+  ])
+  town.heard = [HeardSession { slot: Slot { ..slot, start: 20 * 60 }, length: 30, group: 2 }]
+  minutes = each(29, 30, 31, 89, 90)
+  expect is_sound(town, slot.day, [:advertised(later), at("2027-01-26", Minute(19 * 60 + minutes))])
+    == (minutes is 30 | 90)
 }
