@@ -1317,3 +1317,46 @@ test "a continuance goes after a hearing that was held that day and closed" with
       == CommandResult { stdout: recorded }
   })
 }
+
+// Weekly meetings from February 2, and cases c1, c2 and so on, with these minutes.
+fn nearly_full(later_meetings: Str, lengths: Str) -> Text {
+  var text = elm_falls.replace("65 calendar", "100 calendar")
+    + meetings("02-02 02-16 02-23 03-02 03-09 03-16 {later_meetings}")
+  for n, minutes in lengths.words().list() {
+    text.add(filing("c{n + 1}", 4, minutes.to_int() else panic("a length is a number")))
+  }
+
+  text
+}
+
+// The cases on each evening, as `notices` lists them.
+fn evenings_in(notices: CommandResult) -> List<Text> {
+  expect notices.exit_code == 0
+  notices.stdout.lines()
+    .filter_map(line => copy (try line.strip_prefix("  for ")).cut_text(", to be").0)
+}
+
+test "14 cases that just fit are all heard, each as soon as it can be" with scenarios {
+  with_town(nearly_full("", "45 60 90 60 30 45 75 20 45 90 90 120 120 90"), () => {
+    expect evenings_in(zoning("notices"))
+      == ["c1, c3", "c2, c10", "c4, c11", "c5, c6, c7", "c8, c12", "c9, c14", "c13"]
+  })
+}
+
+test "a plan with room for all 23 cases still has it once an evening is advertised" with scenarios {
+  lengths = "120 90 45 60 20 45 75 90 60 60 75 75 30 30 90 20 60 30 45 20 120 45 45"
+  with_town(nearly_full("03-23 03-30", lengths), () => {
+    expect zoning("advertise 2027-02-02").stdout.starts_with("Advertised c1, c13.")
+    expect evenings_in(zoning("notices")) == [
+      "c1, c13",
+      "c2, c4",
+      "c3, c5, c6, c16, c20",
+      "c7, c11",
+      "c8, c9",
+      "c10, c15",
+      "c12, c14, c19",
+      "c17, c22, c23",
+      "c18, c21",
+    ]
+  })
+}
