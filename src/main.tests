@@ -2,6 +2,9 @@
 import server/scenarios {
   CommandResult, check_all_or_nothing, check_concurrent, read_file, run_command, write_file,
 }
+import ./concerns
+import ./helpers { day }
+import ./schedule { Schedule }
 
 const example: [u8] = embed "../examples/maple-glen.txt"
 
@@ -446,7 +449,7 @@ fn crowded_weeks(lengths: Str, due_days: Str) -> Text {
   text
 }
 
-test "a case that the search gave up on takes time that's left free" with scenarios {
+test "26 cases that just fit before their deadlines are all heard" with scenarios {
   set_time_limit(120s)
   text = crowded_weeks(
     "25 25 40 90 40 60 25 60 25 90 75 20 25 30 90 30 20 30 90 25 25 60 20 20 30 90",
@@ -465,7 +468,7 @@ fn anchor(id: Str, date: Str, relative: Str) -> Text {
   filing(id, 4, 45, "advertised: {date} at 7:00 pm\n  deadline: 2027-03-30\n  related: {relative}")
 }
 
-test "a companion trades evenings to join its relative, though the search gave up" with scenarios {
+test "companions join their relatives in a calendar that's too full for every case" with scenarios {
   set_time_limit(120s)
   text = crowded_weeks(
     "20 90 20 40 20 30 90 40 25 30 40 75 40 25 20 20 25 30 30 90 20 25 90 20 90 30 30 25",
@@ -481,26 +484,39 @@ test "a companion trades evenings to join its relative, though the search gave u
   })
 }
 
-// Here c9 is due too soon to trade with c26, which could join only if c5 moved as well.
-test "a companion that the search gave up on says so, and needs no attention" with scenarios {
-  set_time_limit(120s)
+// Here c9 is due too soon to trade with c26, which can join only if c5 moves as well.
+test "a companion joins in a crowded calendar, where no single trade would do" with scenarios {
   text = crowded_weeks(
     "20 90 20 40 20 30 90 40 25 30 40 75 40 25 20 20 25 30 30 90 20 25 90 20 90 30 30",
     "30 23 30 16 23 30 30 23 30 23 16 30 16 23 23 16 30 30 23 16 30 23 23 16 30 23 30",
   )
 
-  with_example(() => {
-    write_file("town", text + anchor("a0", "2027-02-16", "c17") + anchor("a1", "2027-03-02", "c26"))
-    for command in ["plan", "advertise 2027-03-30"] {
-      outcome = zoning(command)
-      expect outcome.exit_code == 0 and not outcome.stderr.contains("c26")
-      expect outcome.stdout.count("not every arrangement") == 1
-      expect outcome.stdout.contains(
-        "related to a1 (apart, on Tue 2027-03-02, though not every arrangement was tried)\n"
-      )
-      if command == "plan" { expect outcome.stderr == "" }
-    }
+  with_town(text + anchor("a0", "2027-02-16", "c17") + anchor("a1", "2027-03-02", "c26"), () => {
+    outcome = zoning("plan")
+    expect outcome.exit_code == 0 and not outcome.stdout.contains("(apart")
   })
+}
+
+// C could join only if B and D both moved, and with no effort the search gives up on that.
+test "a companion that the search gave up on says so, and needs no attention" {
+  entries = [
+    february_23,
+    filing("A", 4, 90, opens_february_9),
+    filing("B", 5, 30),
+    filing("D", 6, 30),
+    filing("C", 7, 60, "related: A"),
+  ]
+  (town, today) = (town_file.parse(elm_falls + entries.join("")), day("2027-01-07"))
+  Schedule { placements, apart_in_doubt } = schedule.place_cases(town, today, effort: 0)
+  expect concerns.find(town, today, placements).is_empty()
+
+  plan = Plan { town, today, placements, apart_in_doubt, concerns: [] }
+  for text in [plan.calendar(), recording.advertise(plan, day("2027-02-23")).summary] {
+    expect text.count("not every arrangement") == 1
+    expect text.contains(
+      "related to A (apart, on Tue 2027-02-09, though not every arrangement was tried)\n"
+    )
+  }
 }
 
 test "a notice is recorded only for the cases whose kind has it" with scenarios {

@@ -1,5 +1,6 @@
 // Fits items into bins, first come, first served. An item that has been placed may be moved to make
 // room for a later one, but is never put out. The bins are numbered in order of time.
+import ./search
 
 // `choices` are the bins that it may go in, best first.
 pub data Item { size: Int, choices: List<Size> }
@@ -8,8 +9,8 @@ pub data Item { size: Int, choices: List<Size> }
 // With `gave_up`, there were too many arrangements to tell, and `tidy` may yet find it room.
 pub type Outcome = placed(Size) | no_room | gave_up
 
-// How many bins one search may look at. It bounds both time and memory.
-pub const usual_effort = 4_000_000
+// About how many steps one search may take. It bounds both time and memory.
+pub const usual_effort = 16_000_000
 
 pub type Packer {
   pub readonly items: [Item],
@@ -269,7 +270,7 @@ fn Packer.neighborhood(self, newcomer: Size) -> (List<Size>, List<Size>) {
       every item in held { @outcome(item) is :placed(_) }
     }
 
-    if outcome is :placed(bin) { contents[bin].push(index) }
+    if outcome is :placed(bin) and @allowed[index].size > 1 { contents[bin].push(index) }
   }
 
   var movers: List<Size> = [newcomer], bins = Set<Size>(), done = 0
@@ -289,16 +290,9 @@ fn Packer.neighborhood(self, newcomer: Size) -> (List<Size>, List<Size>) {
     done += 1
   }
 
-  // Those that have been narrowed down go first, so that the rest are fitted around them.
-  movers.sort_by(index => {
-    (@allowed[index].size == @items[index].choices.size, @items[index].last_choice(), index)
-  })
-
+  // The search does best with the hardest to place first.
+  movers.sort_by(index => (-@items[index].size, @allowed[index].max() else 0, @allowed[index].size))
   (movers, bins.keys().sorted())
-}
-
-fn Item.last_choice(self) -> Size {
-  @choices.max() else panic("an item with no choices can't move")
 }
 
 fn Packer.make_room(edit self, newcomer: Size) {
@@ -307,7 +301,7 @@ fn Packer.make_room(edit self, newcomer: Size) {
   if @allowed[newcomer].is_empty() { return }
   (movers, bins) = @neighborhood(newcomer)
 
-  // The search numbers these bins from 0. Each mover tries the one that it's in first.
+  // The search numbers these bins from 0.
   var free = bins.map(bin => @free[bin]), items = List<Item>()
   for done, index in movers {
     invariant items.size == done
@@ -317,24 +311,19 @@ fn Packer.make_room(edit self, newcomer: Size) {
       }
     }
 
-    var choices = copy @allowed[index]
-    if @outcomes[index] is :placed(current) {
-      choices.sort_by(bin => bin != current)
-      free[position(bins, current)] += @items[index].size
-    }
-
-    items.push(Item { size: @items[index].size, choices: choices.map(bin => position(bins, bin)) })
+    size = @items[index].size
+    if @outcomes[index] is :placed(current) { free[position(bins, current)] += size }
+    items.push(Item { size, choices: @allowed[index].map(bin => position(bins, bin)) })
   }
 
-  var search = Search.new(items, free, @effort)
-  if search.place_from(0) {
-    for at, index in movers {
+  match search.arrange(items, free, @effort) {
+    :found(chosen) => for at, index in movers {
       invariant @only_made_room(old self, newcomer)
 
-      @move(index, bins[search.chosen[at]])
+      @move(index, bins[chosen[at]])
     }
-  } else if search.effort < 0 {
-    @outcomes[newcomer] = :gave_up
+    :impossible => {}
+    :gave_up => @outcomes[newcomer] = :gave_up
   }
 }
 
@@ -342,78 +331,4 @@ fn position(sorted: [Size], bin: Size) -> Size {
   claim if sorted.is_sorted() and sorted.has(bin) { sorted.get(result) == bin }
 
   sorted.partition_point(each => each < bin)
-}
-
-// A depth-first search for a bin for each item.
-type Search {
-  items: List<Item>,
-  free: List<Int>,
-  effort: Int,
-  smallest: Int,
-  due: List<Int>,  // for each bin, the size of the unplaced items that can go in no later one
-  wanted_until: List<Size>,  // for each bin, the position after the last item that may go in it
-  chosen: List<Size> = [],
-  dead_ends: Set<(Size, List<Int>)> = Set(),
-}
-
-fn Search.new(take items: List<Item>, take free: List<Int>, effort: Int) -> Search {
-  var due = List.filled(free.size, 0), wanted_until = List.filled(free.size, Size(0))
-  var smallest = Int.max_value()
-  for at, item in items {
-    smallest = min(smallest, item.size)
-    due[item.last_choice()] += item.size
-    for bin in item.choices { wanted_until[bin] = at + 1 }
-  }
-
-  Search { items, free, effort, smallest, due, wanted_until }
-}
-
-// The room that the items from `at` on could use, or none if it's plainly too little.
-fn Search.usable_room(self, at: Size) -> List<Int>? {
-  var usable = List<Int>(), spare = 0
-  for bin, free in @free {
-    room = if at < @wanted_until[bin] and free >= @smallest { free } else { 0 }
-    spare += room - @due[bin]
-    if spare < 0 { return none }
-    usable.push(room)
-  }
-
-  usable
-}
-
-// Whether the first `count` items, and no others, have each been given one of their own choices.
-spec fn Search.has_chosen(self, count: Int) -> Bool {
-  @chosen.size == count
-    and count <= @items.size
-    and every at, bin in @chosen { @items[at].choices.has(bin) }
-}
-
-fn Search.place_from(edit self, at: Size) -> Bool {
-  proved require @has_chosen(at)
-  claim identical(@items, old @items)
-  claim @has_chosen(if result { @items.size } else { at })
-
-  if at == @items.size { return true }
-  @effort -= @free.size
-  if @effort < 0 { return false }
-
-  // A success ends the search, so a state that has been seen before has already failed.
-  usable = @usable_room(at) else return false
-  if not @dead_ends.put((at, usable)) { return false }
-
-  item = copy @items[at]
-  @due[item.last_choice()] -= item.size
-  for bin in item.choices {
-    invariant identical(@items, old @items) and @has_chosen(at)
-
-    if @free[bin] < item.size { continue }
-    @free[bin] -= item.size
-    @chosen.push(bin)
-    if @place_from(at + 1) { return true }
-    @chosen.truncate(at)
-    @free[bin] += item.size
-  }
-
-  @due[item.last_choice()] += item.size
-  false
 }

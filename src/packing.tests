@@ -80,7 +80,7 @@ test "an item is left out only if no arrangement holds it" (seed: u64) {
 
 test "however soon the search gives up, no item is left out of room that's free" (seed: u64) {
   var rng = random.new(seed)
-  for effort in 0..=100 by 10 {
+  for effort in 0..=1000 by 100 {
     capacities = List.filled_by(4, _ => 3 + rng.below(8))
     items = random_items(edit rng)
     var packer = Packer(capacities, items, effort)

@@ -172,8 +172,8 @@ test "a companion that plainly can't join isn't in doubt, though an earlier one 
     sample_case("C", 0),
     sample_case("F", 1),
   ])
-  expect agenda(town, effort: 1)[5..] == ["03-09 7:00 pm", "03-09 8:00 pm"]
-  expect place_cases(town, day("2027-01-07"), effort: 1).apart_in_doubt.keys() == [0]
+  expect agenda(town, effort: 50)[5..] == ["03-09 7:00 pm", "03-09 8:00 pm"]
+  expect place_cases(town, day("2027-01-07"), effort: 50).apart_in_doubt.keys() == [0]
 }
 
 fn random_town(edit rng: random.Rng) -> Town {

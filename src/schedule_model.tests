@@ -191,7 +191,7 @@ test "no calendar is better than the one that's proposed" (seed: u64) {
 }
 
 // From giving up on every search, to giving up on few of a small town's.
-const small_efforts = [0, 6, 12, 18]
+const small_efforts = [0, 50, 100, 200]
 
 fn Party.has_relatives(self) -> Bool { @waiting.size + @advertised.size > 1 }
 

@@ -1,0 +1,156 @@
+// Looks for a bin for each of some items, by trying the ways to fill each bin in turn.
+import ./packing { Item }
+
+// `found` has a bin for each item.
+pub type Answer = found(List<Size>) | impossible | gave_up
+
+// It's quickest if the largest items come first. `effort` is about how many steps it may take.
+pub fn arrange(items: [Item], room: [Int], effort: Int) -> Answer {
+  claim if result is :found(bins) {
+    bins.size == items.size and every at, bin in bins { items[at].choices.has(bin) }
+  }
+
+  var search = Search.new(items, room, effort)
+  if search.fill(0) {
+    return :found(search.bins.map(bin => bin else panic("every item has been placed")))
+  }
+
+  if search.effort < 0 { :gave_up } else { :impossible }
+}
+
+type Search {
+  items: [Item],
+  room: [Int],
+  fits: List<List<Bool>>,  // for each item, whether each bin is a choice that's large enough
+  last_bins: List<Size?>,  // for each item, the last of those
+  bins: List<Size?>,       // for each item, where it has been put
+  effort: Int,
+  dead_ends: Set<(Size, List<Size>)> = Set(),
+}
+
+spec fn Search.keeps_choices(self) -> Bool {
+  @bins.size == @items.size and @fits.size == @items.size and every at, item in @items {
+    (if @bins[at] is some(bin) { item.choices.has(bin) }) and every bin, fits in @fits[at] {
+      if fits { item.choices.has(bin) }
+    }
+  }
+}
+
+fn Search.new(items: [Item], room: [Int], effort: Int) -> Search {
+  claim identical(result.items, items) and result.keeps_choices()
+
+  fits = items.map(item => {
+    List.filled_by(room.size, bin => item.size <= room[bin] and item.choices.has(bin))
+  })
+
+  Search {
+    items,
+    room,
+    last_bins: fits.map(row => row.find_last_where(is_fit => is_fit)),
+    fits,
+    bins: List.filled(items.size, none),
+    effort: effort - items.size * room.size,
+  }
+}
+
+// The most room that could go unused in `bin`, or none if there's plainly too little from there on.
+fn Search.spare_room(self, bin: Size, waiting: [Size]) -> Int? {
+  var due = List.filled(@room.size, 0)
+  for at in waiting { due[try @last_bins[at]] += @items[at].size }
+
+  var spare = 0, least = @room[bin]
+  for later in bin..@room.size {
+    spare += @room[later] - due[later]
+    least = min(least, spare)
+  }
+
+  if least >= 0 { least } else { none }
+}
+
+// One bin's turn. The `optional` items fit in it, but could wait for a later one.
+data Turn { bin: Size, optional: List<Size>, spare: Int }
+
+// Fills the bins from this one on. If it fails, the items are where they were.
+fn Search.fill(edit self, bin: Size) -> Bool {
+  proved require @keeps_choices()
+  claim identical(@items, old @items) and @keeps_choices()
+
+  var waiting = List<Size>()
+  for at, place in @bins {
+    if place is none { waiting.push(at) }
+  }
+
+  if waiting.is_empty() { return true }
+  @effort -= 4 * (@items.size + @room.size)
+  if @effort < 0 { return false }
+  spare = @spare_room(bin, waiting) else return false
+
+  // A success ends the search, so a state that has been seen before has already failed.
+  if not @dead_ends.put((bin, waiting)) { return false }
+
+  var turn = Turn { bin, optional: [], spare }, left = @room[bin]
+  for at in waiting {
+    if not @fits[at][bin] { continue }
+    if @last_bins[at] == bin {
+      @bins[at] = bin
+      left -= @items[at].size
+    } else {
+      turn.optional.push(at)
+    }
+  }
+
+  if @top_up(turn, 0, left) { return true }
+  for at in waiting { @bins[at] = none }
+  false
+}
+
+// Tries each set of the optional items, from that position on, in the room that's `left`.
+fn Search.top_up(edit self, turn: Turn, from: Size, left: Int) -> Bool {
+  proved require @keeps_choices()
+  proved require every at in turn.optional { @items.get(at)?.choices.has(turn.bin) == true }
+  claim identical(@items, old @items) and @keeps_choices()
+
+  @effort -= 1 + turn.optional.size - from
+  for position in from..turn.optional.size {
+    if @effort < 0 { return false }
+    at = turn.optional[position]
+    if @items[at].size > left { continue }
+
+    // Of several items that are alike, only the first few need to be tried.
+    if position > from and @can_replace(turn.optional[position - 1], at, turn.bin, 0) { continue }
+    @bins[at] = turn.bin
+    if @top_up(turn, position + 1, left - @items[at].size) { return true }
+    @bins[at] = none
+  }
+
+  left <= turn.spare and not @could_do_better(turn, left) and @fill(turn.bin + 1)
+}
+
+// Whether the bin could also take an item that's left out, or take it in place of an easier one. If
+// so, that's tried too, and works whenever this would.
+fn Search.could_do_better(edit self, turn: Turn, left: Int) -> Bool {
+  claim identical(self, Search { ..old self, effort: @effort })
+
+  @effort -= turn.optional.size
+  if turn.optional.any(at => @bins[at] is none and @items[at].size <= left) { return true }
+  for position, taken in turn.optional {
+    if @bins[taken] is none { continue }
+    @effort -= position
+    for other in turn.optional[..position] {
+      if @bins[other] is none and @can_replace(other, taken, turn.bin, left) { return true }
+    }
+  }
+
+  false
+}
+
+// Whether `item` could have the place of `other` in `bin`, using at most `left` more of its room,
+// and `other` could have any place that `item` might get later.
+fn Search.can_replace(self, item: Size, other: Size, bin: Size, left: Int) -> Bool {
+  if not (0 <= @items[item].size - @items[other].size <= left) { return false }
+  for later in bin + 1..@room.size {
+    if @fits[item][later] and not @fits[other][later] { return false }
+  }
+
+  true
+}
