@@ -119,3 +119,15 @@ test "a heavy backlog is settled without giving up" {
   set_time_limit(120s)
   expect List.filled_by(20, seed => undecided_in_backlog(u64(seed))) == List.filled(20, 0)
 }
+
+// Few of these go two to an evening, so adding up the minutes says little about whether they fit.
+test "25 cases of very different lengths are settled without giving up" {
+  set_time_limit(120s)
+  var rng = random.new(u64(each(0..5)))
+  items = List.filled_by(25, _ => {
+    evenings = List.filled_by(11, bin => Size(bin))
+    item(20 + rng.below(101), evenings.filter(_ => rng.below(6) > 0))
+  })
+
+  expect not pack(List.filled(11, 150), items).has(:gave_up)
+}

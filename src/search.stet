@@ -1,5 +1,6 @@
 // Looks for a bin for each of some items, by trying the ways to fill each bin in turn.
 import ./packing { Item }
+import ./weights { Puzzle }
 
 // `found` has a bin for each item.
 pub type Answer = found(List<Size>) | impossible | gave_up
@@ -68,7 +69,14 @@ fn Search.spare_room(self, bin: Size, waiting: [Size]) -> Int? {
 }
 
 // One bin's turn. The `optional` items fit in it, but could wait for a later one.
-data Turn { bin: Size, optional: List<Size>, spare: Int }
+data Turn {
+  bin: Size,
+  waiting: List<Size>,
+  optional: List<Size> = [],
+  spare: Int,
+  weigh_at: Int?,  // the effort left at which to try weights, unless they've been tried
+  is_hopeless: Bool = false,
+}
 
 // Fills the bins from this one on. If it fails, the items are where they were.
 fn Search.fill(edit self, bin: Size) -> Bool {
@@ -88,7 +96,9 @@ fn Search.fill(edit self, bin: Size) -> Bool {
   // A success ends the search, so a state that has been seen before has already failed.
   if not @dead_ends.put((bin, waiting)) { return false }
 
-  var turn = Turn { bin, optional: [], spare }, left = @room[bin]
+  // Weights are slow to find, so they wait until the search from here has taken about as long.
+  weigh_at = @effort - 2 * (waiting.size + @room.size - bin).pow(3)
+  var turn = Turn { bin, waiting, spare, weigh_at }, left = @room[bin]
   for at in waiting {
     if not @fits[at][bin] { continue }
     if @last_bins[at] == bin {
@@ -99,31 +109,52 @@ fn Search.fill(edit self, bin: Size) -> Bool {
     }
   }
 
-  if @top_up(turn, 0, left) { return true }
+  if @top_up(edit turn, 0, left) { return true }
   for at in waiting { @bins[at] = none }
   false
 }
 
 // Tries each set of the optional items, from that position on, in the room that's `left`.
-fn Search.top_up(edit self, turn: Turn, from: Size, left: Int) -> Bool {
+fn Search.top_up(edit self, edit turn: Turn, from: Size, left: Int) -> Bool {
   proved require @keeps_choices()
   proved require every at in turn.optional { @items.get(at)?.choices.has(turn.bin) == true }
+  claim turn.bin == old turn.bin and turn.optional == old turn.optional
   claim identical(@items, old @items) and @keeps_choices()
 
   @effort -= 1 + turn.optional.size - from
   for position in from..turn.optional.size {
-    if @effort < 0 { return false }
+    if @effort < 0 or turn.is_hopeless { return false }
     at = turn.optional[position]
     if @items[at].size > left { continue }
 
     // Of several items that are alike, only the first few need to be tried.
     if position > from and @can_replace(turn.optional[position - 1], at, turn.bin, 0) { continue }
     @bins[at] = turn.bin
-    if @top_up(turn, position + 1, left - @items[at].size) { return true }
+    if @top_up(edit turn, position + 1, left - @items[at].size) { return true }
     @bins[at] = none
   }
 
-  left <= turn.spare and not @could_do_better(turn, left) and @fill(turn.bin + 1)
+  if turn.is_hopeless or left > turn.spare or @could_do_better(turn, left) { return false }
+  if @fill(turn.bin + 1) { return true }
+  if turn.weigh_at is some(limit) and 0 <= @effort < limit {
+    turn.weigh_at = none
+    puzzle = @puzzle(turn.bin, turn.waiting)
+    turn.is_hopeless = puzzle.is_overfull(edit @effort)
+  }
+
+  false
+}
+
+// Just these items and the bins from `first` on, both numbered from 0.
+fn Search.puzzle(self, first: Size, waiting: [Size]) -> Puzzle {
+  var takers = List.filled(@room.size - first, List<Size>())
+  for position, at in waiting {
+    for bin in first..@room.size {
+      if @fits[at][bin] { takers[bin - first].push(position) }
+    }
+  }
+
+  Puzzle { sizes: waiting.map(at => @items[at].size), room: copy @room[first..], takers }
 }
 
 // Whether the bin could also take an item that's left out, or take it in place of an easier one. If
