@@ -302,7 +302,7 @@ fn Packer.make_room(edit self, newcomer: Size) {
   (movers, bins) = @neighborhood(newcomer)
 
   // The search numbers these bins from 0.
-  var free = bins.map(bin => @free[bin]), items = List<Item>()
+  var free = bins.map(bin => @free[bin]), items = List<Item>(), current = List<Size?>()
   for done, index in movers {
     invariant items.size == done
     invariant every at in 0..done {
@@ -312,11 +312,13 @@ fn Packer.make_room(edit self, newcomer: Size) {
     }
 
     size = @items[index].size
-    if @outcomes[index] is :placed(current) { free[position(bins, current)] += size }
+    from: Size? = if @outcomes[index] is :placed(bin) { position(bins, bin) } else { none }
+    if from is some(bin) { free[bin] += size }
+    current.push(from)
     items.push(Item { size, choices: @allowed[index].map(bin => position(bins, bin)) })
   }
 
-  match search.arrange(items, free, @effort) {
+  match search.arrange(items, free, current, @effort) {
     :found(chosen) => for at, index in movers {
       invariant @only_made_room(old self, newcomer)
 

@@ -1,18 +1,20 @@
-// Looks for a bin for each of some items, by trying the ways to fill each bin in turn.
+// Looks for a bin for each of some items. It shuffles them from where they are, which soon finds
+// most arrangements that exist. If that fails, it tries the ways to fill each bin in turn.
 import ./packing { Item }
 import ./weights { Puzzle }
 
 // `found` has a bin for each item.
 pub type Answer = found(List<Size>) | impossible | gave_up
 
-// It's quickest if the largest items come first. `effort` is about how many steps it may take.
-pub fn arrange(items: [Item], room: [Int], effort: Int) -> Answer {
+// `current` has the bin that each item is in, if any. It's quickest if the largest items come
+// first. `effort` is about how many steps it may take.
+pub fn arrange(items: [Item], room: [Int], current: [Size?], effort: Int) -> Answer {
   claim if result is :found(bins) {
     bins.size == items.size and every at, bin in bins { items[at].choices.has(bin) }
   }
 
   var search = Search.new(items, room, effort)
-  if search.fill(0) {
+  if search.shuffle(current) or search.fill(0) {
     return :found(search.bins.map(bin => bin else panic("every item has been placed")))
   }
 
@@ -54,6 +56,15 @@ fn Search.new(items: [Item], room: [Int], effort: Int) -> Search {
   }
 }
 
+fn Search.waiting(self) -> List<Size> {
+  var waiting = List<Size>()
+  for at, bin in @bins {
+    if bin is none { waiting.push(at) }
+  }
+
+  waiting
+}
+
 // The most room that could go unused in `bin`, or none if there's plainly too little from there on.
 fn Search.spare_room(self, bin: Size, waiting: [Size]) -> Int? {
   var due = List.filled(@room.size, 0)
@@ -66,6 +77,63 @@ fn Search.spare_room(self, bin: Size, waiting: [Size]) -> Int? {
   }
 
   if least >= 0 { least } else { none }
+}
+
+// Beyond this, more rounds seldom help.
+const shuffling_rounds = 100
+
+// Has each bin in turn keep the heaviest set of its own items and those with no bin. An item gains
+// weight while it has none, so in the end it puts out others that may be easier to place. If this
+// fails, no item has a bin.
+fn Search.shuffle(edit self, current: [Size?]) -> Bool {
+  proved require @keeps_choices()
+  claim identical(@items, old @items) and @keeps_choices()
+
+  if @effort < 0 or @spare_room(0, @waiting()) is none { return false }
+  for at, place in current {
+    if place is some(bin) and @fits[at][bin] { @bins[at] = bin }
+  }
+
+  sizes = @items.map(item => item.size)
+  var heft = copy sizes
+  reserve = @effort / 2
+  for round in 0..shuffling_rounds {
+    for bin in 0..@room.size {
+      if @effort <= reserve { break }
+      @refill(bin, sizes, heft)
+    }
+
+    waiting = @waiting()
+    if waiting.is_empty() { return true }
+    for at in waiting { heft[at] += sizes[at] }
+
+    // Emptying a bin keeps the same few items from changing places forever.
+    for edit place in @bins {
+      if place == round % @room.size { place = none }
+    }
+  }
+
+  @bins = List.filled(@items.size, none)
+  false
+}
+
+fn Search.refill(edit self, bin: Size, sizes: [Int], heft: [Int]) {
+  proved require @keeps_choices()
+  claim identical(@items, old @items) and @keeps_choices()
+
+  @effort -= @items.size
+  var offered = List<Size>()
+  for at, place in @bins {
+    invariant every each in offered { @items.get(each)?.choices.has(bin) == true }
+
+    if (place is none or place == bin) and @fits[at][bin] { offered.push(at) }
+  }
+
+  if offered.all(at => @bins[at] == bin) { return }
+  kept = weights.heaviest(sizes, heft, offered, @room[bin], edit @effort)
+  for at in offered {
+    @bins[at] = if kept.has(at) { bin } else { none }
+  }
 }
 
 // One bin's turn. The `optional` items fit in it, but could wait for a later one.
@@ -83,11 +151,7 @@ fn Search.fill(edit self, bin: Size) -> Bool {
   proved require @keeps_choices()
   claim identical(@items, old @items) and @keeps_choices()
 
-  var waiting = List<Size>()
-  for at, place in @bins {
-    if place is none { waiting.push(at) }
-  }
-
+  waiting = @waiting()
   if waiting.is_empty() { return true }
   @effort -= 4 * (@items.size + @room.size)
   if @effort < 0 { return false }
