@@ -1,5 +1,11 @@
 # Notes
 
+## Open question
+- Should a large calendar ever hear fewer cases than it did when the search gave up sooner? The ticket
+  says no, but rule 11 puts an earlier filing first. Once room is found for a long case, two short
+  ones that were filed later may have to wait. Rule 11 is kept. In made-up towns of 60 cases, 2 of 96
+  heard one case fewer for that reason, and about 70 heard more.
+
 ## Rules that must always hold
 1. No case is put on an evening when too few members can vote on it. A member who is away, or who
    sits it out, is never counted. Nor is one who missed evidence in it, whenever the absence is

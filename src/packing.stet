@@ -9,8 +9,9 @@ pub data Item { size: Int, choices: List<Size> }
 // With `gave_up`, there were too many arrangements to tell, and `tidy` may yet find it room.
 pub type Outcome = placed(Size) | no_room | gave_up
 
-// About how many steps one search may take. It bounds both time and memory.
-pub const usual_effort = 16_000_000
+// About how many steps one search may take. It bounds both time and memory. Fewer items need fewer
+// searches, so each can go on for longer.
+fn usual_effort(items: Size) -> Int { 2_400_000_000 / items.clamp(20, 150) }
 
 pub type Packer {
   pub readonly items: [Item],
@@ -44,7 +45,7 @@ spec fn Packer.only_made_room(self, was: Packer, newcomer: Int) -> Bool {
 }
 
 // Decides which items get a bin. Nothing that's done afterward takes one away.
-pub fn Packer.new(capacities: [Int], items: [Item], effort: Int = usual_effort) -> Packer {
+pub fn Packer.new(capacities: [Int], items: [Item], effort: Int? = none) -> Packer {
   claim identical(result.items, items)
   claim every index, item in items {
     every bin: Size {
@@ -53,7 +54,13 @@ pub fn Packer.new(capacities: [Int], items: [Item], effort: Int = usual_effort) 
   }
 
   allowed = items.map(item => item.choices)
-  var packer = Packer { items, effort, free: copy capacities, allowed }
+  var packer = Packer {
+    items,
+    effort: effort else usual_effort(items.size),
+    free: copy capacities,
+    allowed,
+  }
+
   for index in 0..items.size {
     packer.outcomes.push(:no_room)
     packer.place(index)

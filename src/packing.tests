@@ -2,7 +2,7 @@ import random
 
 fn item(size: Int, take choices: List<Size>) -> Item { Item { size, choices } }
 
-fn pack(capacities: [Int], items: [Item], effort: Int = usual_effort) -> List<Outcome> {
+fn pack(capacities: [Int], items: [Item], effort: Int? = none) -> List<Outcome> {
   var packer = Packer(capacities, items, effort)
   packer.tidy()
   packer.outcomes

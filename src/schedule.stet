@@ -296,7 +296,7 @@ fn choose_gaps(take packer: Packer, groups: [Group], gaps: [Gap]) -> (List<Outco
 }
 
 // An advertised case's placement is left for the caller.
-fn propose(town: Town, today: Day, effort: Int) -> Schedule {
+fn propose(town: Town, today: Day, effort: Int?) -> Schedule {
   claim every placement in result.placements { placement is not :advertised(_) }
 
   gaps = town.meetings
@@ -346,7 +346,7 @@ pub spec fn keeps_advertised(town: Town, placements: [Placement]) -> Bool {
 }
 
 // With a small `effort`, a test can have the search give up in a small town.
-pub fn place_cases(town: Town, today: Day, effort: Int = packing.usual_effort) -> Schedule {
+pub fn place_cases(town: Town, today: Day, effort: Int? = none) -> Schedule {
   claim keeps_advertised(town, result.placements)
 
   // This holds because of the audit below, and not because the search is proved.

@@ -3,7 +3,7 @@ import ./helpers { day, sample_case, sample_town }
 import ./town { Case, Continuance, HeardSession, Length, Span }
 import ./values
 
-fn agenda(town: Town, effort: Int = packing.usual_effort) -> List<Text> {
+fn agenda(town: Town, effort: Int? = none) -> List<Text> {
   place_cases(town, day("2027-01-07"), effort).placements.map(placement => {
     slot = placement.slot() else return "off"
     "{days.show(slot.day)[9..]} {values.show_minute(slot.start)}"

@@ -112,7 +112,7 @@ timed 0 sent 2026-12-29 mail --on 2026-12-08 2> err
 timed 0 heard 2026-12-29 $(seq -f '--case old%g' 0 4999)
 [ "$(grep -c '^  closed: heard$' town)" -eq 5000 ]
 
-# Under the same rules, 40 long cases for 12 evenings make the search give up at its usual limit.
+# Under the same rules, 80 cases of all lengths for 30 evenings make the search give up at its usual limit.
 sed '/^member /,$d' town > rules
 mv rules town
 python3 - >> town <<'PYTHON'
@@ -123,18 +123,18 @@ random.seed(1)
 start = date(2027, 1, 26)
 for member in range(4):
     print(f"member Member {member}")
-for week in range(12):
+for week in range(30):
     print("meeting", start + timedelta(weeks=week))
-for n in range(40):
-    print(f"case c{n}\n  kind: variance\n  filed: 2027-01-04\n  takes: {random.randint(35, 95)} minutes")
-    print(f"  deadline: {start + timedelta(weeks=random.randrange(4, 12))}")
+for n in range(80):
+    print(f"case c{n}\n  kind: variance\n  filed: 2027-01-04\n  takes: {random.randint(40, 130)} minutes")
+    print(f"  deadline: {start + timedelta(weeks=random.randrange(10, 30))}")
 PYTHON
 timed 1 plan
 grep -q 'too many arrangements' out
-expect_all_accounted_for 40
+expect_all_accounted_for 80
 
 # It gives up again for each meeting in the list.
 printf 'meeting 2027-01-05\ncase opened\n  kind: variance\n  filed: 2026-12-01\n' >> town
 echo '  advertised: 2027-01-05 at 7:00 pm' >> town
 timed 0 continue opened
-[ "$(grep -c '^  Tue.*: 7:00 pm' out)" -eq 12 ]
+[ "$(grep -c '^  Tue.*: 7:00 pm' out)" -eq 30 ]
