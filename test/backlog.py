@@ -2,9 +2,11 @@
 # Runs continue's list on large backlogs, with a year of weekly meetings. It has to be quick, and
 # honest about who would lose a hearing.
 import os
+import random
 import re
 import resource
 import subprocess
+from collections import Counter
 from datetime import date, timedelta
 
 MEETINGS = [date(2027, 1, 5) + timedelta(weeks=n) for n in range(52)]
@@ -58,3 +60,20 @@ assert set(costs(backlog(usual, 450)).values()) == {""}
 found = costs(backlog([35 + n * 17 % 71 for n in range(1, 151)], 180))
 assert any(cost.endswith(CAVEAT) for cost in found.values())
 assert {cost for day, cost in found.items() if day > "2027-07"} == {""}
+
+# In any backlog, a line names only cases that the next plan would leave off, and all of them unless
+# it says otherwise. A few meetings of each are checked, as that takes a whole plan.
+seen = Counter()
+for seed in range(6):
+    random.seed(seed)
+    lengths = random.choice([range(20, 76, 5), range(30, 121, 15), range(20, 121)])
+    text = backlog(random.choices(lengths, k=random.choice([50, 100, 150])), random.choice([120, 180, 250]))
+    found, before = costs(text), proposed(text)
+    for day in random.sample(list(found)[:20], 3):
+        lost = before - proposed(f"{text}  continued: {day} at 7:00 pm\n")
+        named = set(re.findall(r"c\d+", found[day]))
+        assert named <= lost and (named == lost or found[day].endswith(CAVEAT)), (seed, day)
+        seen.update(named=bool(named), in_doubt=CAVEAT in found[day])
+
+print(dict(seen))
+assert seen["named"] >= 2 and seen["in_doubt"] >= 2
