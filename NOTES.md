@@ -43,6 +43,7 @@
 17. `heard` closes exactly the cases that it says it closed, and leaves the rest of the file as it
     was typed.
 18. `heard` never closes a case whose hearing lacked a notice or enough members.
+19. The list never hides, without saying so, that a case would lose its hearing.
 
 ## Other rules
 - Once companions have joined, cases take the soonest evening that has room, in order of filing, and
@@ -98,7 +99,9 @@
   `takes`, or its kind's if it has no such line. The names in its `continued` lines don't matter.
 - For relatives, the list tries each rule on all of them before the next rule, and names the first
   in the evening's order that fails it. Each gets its own list of members.
-- The list names only the cases that have a proposed hearing now and would lose it.
+- The list names only the cases that have a proposed hearing now and would lose it. For each meeting
+  it goes through them in order of filing, and stops where the search first gives up. So a line that
+  says that not every arrangement was tried often names nobody, and `--to` then warns of any losses.
 - `--absent` with `--no-evidence` changes nothing, but the name still has to be a member's.
 - A name with a comma in it is read from a `continued` line as the longest name that fits, and `--to`
   refuses to write a list that would read back as other members.

@@ -3,7 +3,7 @@ import ./concerns
 import ./days { Day, show }
 import ./recording { Refusal }
 import ./report { Plan }
-import ./schedule
+import ./schedule { Losses }
 import ./town { Case, Continuance, Meeting, Member, Minute, Slot, Town }
 import ./values { show_minute }
 
@@ -207,21 +207,31 @@ pub fn Session.slots_from(self, first: Slot) -> List<Slot> {
   slots
 }
 
-// The cases whose proposed hearings would be lost if the session went on at `first`.
-fn Session.displaced(self, plan: Plan, first: Slot) -> List<Text> {
+// Whether going on to `day` could change anything for a waiting case, by taking time that it might
+// use or by moving its relative.
+fn Session.affects_waiting_cases(self, plan: Plan, day: Day) -> Bool {
+  plan.town.cases.any(case => {
+    case.advertised is none
+      and (@hearings.any(hearing => hearing.case.group == case.group)
+        or plan.town.obstacle(case, day, plan.today) is none)
+  })
+}
+
+// The proposed hearings that would be lost if the session went on at `first`.
+fn Session.losses(self, plan: Plan, first: Slot) -> Losses {
+  if not @affects_waiting_cases(plan, first.day) { return Losses {} }
   var town = copy plan.town
   for at, slot in @slots_from(first) {
     town.cases[@hearings[at].index] = @hearings[at].continued_to(slot)
   }
 
-  var ids = List<Text>()
-  for index, placement in schedule.place_cases(town, plan.today).placements {
-    if placement.slot() is none and plan.placements[index] is :proposed(_) {
-      ids.push(town.cases[index].id)
-    }
-  }
+  schedule.losses(town, plan.today, plan.placements)
+}
 
-  ids
+fn cost(town: Town, losses: Losses) -> Text {
+  ids = losses.cases.map(index => town.cases[index].id)
+  named = if ids.is_empty() { "" } else { ", but {ids.join(", ")} would have no hearing" }
+  if losses.is_complete { named } else { named + report.caveat }
 }
 
 fn day_and_time(day: Day, start: Minute) -> Text { "  {show(day)}: {show_minute(start)}" }
@@ -234,9 +244,8 @@ fn Session.choice(self, plan: Plan, meeting: Meeting) -> Text {
   match @offer(plan, meeting) {
     :ruled_out(reason) => "  {show(meeting.day)}: {reason}\n"
     :at(start) => {
-      ids = @displaced(plan, Slot { day: meeting.day, start })
-      cost = if ids.is_empty() { "" } else { ", but {ids.join(", ")} would have no hearing" }
-      report.page(day_and_time(meeting.day, start), [cost, "\n"])
+      losses = @losses(plan, Slot { day: meeting.day, start })
+      report.page(day_and_time(meeting.day, start), [cost(plan.town, losses), "\n"])
     }
   }
 }

@@ -53,20 +53,51 @@ pub fn Packer.new(capacities: [Int], items: [Item], effort: Int? = none) -> Pack
     }
   }
 
-  allowed = items.map(item => item.choices)
-  var packer = Packer {
+  var packer = Packer.empty(capacities, items, effort)
+  for index in 0..items.size { packer.admit(index) }
+
+  packer
+}
+
+// What `Packer.new` would decide for the first `count` items. It stops short of the first that it
+// would give up on, so that at most one search takes all of its effort.
+pub fn sure_verdicts(capacities: [Int], items: [Item], count: Size, effort: Int?) -> List<Outcome> {
+  var packer = Packer.empty(capacities, items, effort)
+  for index in 0..count {
+    packer.admit(index)
+    if packer.outcomes[index] is :gave_up { return copy packer.outcomes[..index] }
+  }
+
+  packer.outcomes
+}
+
+fn Packer.empty(capacities: [Int], items: [Item], effort: Int?) -> Packer {
+  Packer {
     items,
     effort: effort else usual_effort(items.size),
     free: copy capacities,
-    allowed,
+    allowed: items.map(item => item.choices),
+  }
+}
+
+fn Packer.admit(edit self, index: Size) {
+  is_hopeless = @had_no_room_for_less(@items[index])
+  @outcomes.push(:no_room)
+  if not is_hopeless { @place(index) }
+}
+
+// Whether an item that's no larger, and has all of this one's choices, has been left out already.
+fn Packer.had_no_room_for_less(self, item: Item) -> Bool {
+  for index, outcome in @outcomes {
+    other = @items[index]
+    if outcome is :no_room
+        and other.size <= item.size
+        and item.choices.all(bin => other.choices.has(bin)) {
+      return true
+    }
   }
 
-  for index in 0..items.size {
-    packer.outcomes.push(:no_room)
-    packer.place(index)
-  }
-
-  packer
+  false
 }
 
 // Moves an item to a bin of the lowest rank for which room can be made. From then on, others can

@@ -222,16 +222,18 @@ fn Plan.details(self, index: Size, day: Day) -> List<Text> {
   lines
 }
 
+pub const caveat = ", though not every arrangement was tried"
+
 fn Plan.relatives(self, own: Size, day: Day) -> List<Text> {
   case = @town.cases[own]
   is_in_doubt = @placements[own] is :proposed(_) and @apart_in_doubt.has(case.group)
-  caveat = if is_in_doubt { ", though not every arrangement was tried" } else { "" }
+  doubt = if is_in_doubt { caveat } else { "" }
   var related = List<Text>()
   for index, other in @town.cases {
     if other.group != case.group or other.id == case.id { continue }
     related.push(match @placements[index].slot() {
       none => "{other.id} (no hearing)"
-      some(slot) if slot.day != day => "{other.id} (apart, on {show(slot.day)}{caveat})"
+      some(slot) if slot.day != day => "{other.id} (apart, on {show(slot.day)}{doubt})"
       some(_) => other.id
     })
   }

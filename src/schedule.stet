@@ -23,6 +23,8 @@ pub data Schedule { placements: List<Placement>, apart_in_doubt: Set<Size> }
 // either side, unless those are closed or have gone on to a later meeting.
 data Gap { day: Day, start: Int, end: Int, after: Size?, before: Size? }
 
+fn Gap.minutes(self) -> Int { @end - @start }
+
 // Related cases that aren't advertised yet. `cases` are positions in the town's list, and `joins`
 // has the days of their other relatives' latest sessions.
 pub data Group { number: Size, cases: List<Size> = [], joins: List<Day> = [] }
@@ -101,6 +103,12 @@ fn gaps_in(meeting: Meeting, town: Town, today: Day) -> List<Gap> {
   gaps.filter(gap => gap.start < gap.end)
 }
 
+fn coming_gaps(town: Town, today: Day) -> List<Gap> {
+  town.meetings
+    .filter(meeting => meeting.day >= today)
+    .flat_map(meeting => gaps_in(meeting, town, today))
+}
+
 spec fn Group.joins_in(self, gaps: [Gap], at: Int) -> Bool {
   gaps.get(at) is some(gap) and @joins.has(gap.day)
 }
@@ -131,6 +139,10 @@ fn Group.choices(self, town: Town, gaps: [Gap], today: Day) -> List<Size> {
   choices.sorted_by(at => (@is_apart_in(gaps[at]), not @has_neighbor_in(gaps[at])))
 }
 
+fn Group.item(self, town: Town, gaps: [Gap], today: Day) -> Item {
+  Item { size: @length(town), choices: @choices(town, gaps, today) }
+}
+
 fn Group.is_apart_in(self, gap: Gap) -> Bool { not @joins.has(gap.day) }
 
 fn Group.has_neighbor_in(self, gap: Gap) -> Bool { gap.after == @number or gap.before == @number }
@@ -149,7 +161,7 @@ spec fn has_joined(packer: Packer, index: Int, group: Group, gaps: [Gap]) -> Boo
 
 // Whether one of its relatives' evenings would do for the group, if nothing else were proposed.
 fn Group.might_join(self, item: Item, gaps: [Gap]) -> Bool {
-  item.choices.any(at => not @is_apart_in(gaps[at]) and item.size <= gaps[at].end - gaps[at].start)
+  item.choices.any(at => not @is_apart_in(gaps[at]) and item.size <= gaps[at].minutes())
 }
 
 // Whether nobody has gained or lost a hearing, or can be moved to a gap that had been ruled out.
@@ -299,16 +311,9 @@ fn choose_gaps(take packer: Packer, groups: [Group], gaps: [Gap]) -> (List<Outco
 fn propose(town: Town, today: Day, effort: Int?) -> Schedule {
   claim every placement in result.placements { placement is not :advertised(_) }
 
-  gaps = town.meetings
-    .filter(meeting => meeting.day >= today)
-    .flat_map(meeting => gaps_in(meeting, town, today))
-  groups = waiting_groups(town)
-  items = groups.map(group => Item {
-    size: group.length(town),
-    choices: group.choices(town, gaps, today),
-  })
-
-  packer = Packer(gaps.map(gap => gap.end - gap.start), items, effort)
+  (gaps, groups) = (coming_gaps(town, today), waiting_groups(town))
+  items = groups.map(group => group.item(town, gaps, today))
+  packer = Packer(gaps.map(gap => gap.minutes()), items, effort)
   (outcomes, apart_in_doubt) = choose_gaps(packer, groups, gaps)
 
   var placements = List.filled(town.cases.size, Placement.left_off)
@@ -363,4 +368,28 @@ pub fn place_cases(town: Town, today: Day, effort: Int? = none) -> Schedule {
 
   if not audit.is_sound(town, today, placements) { panic("the calendar breaks a rule") }
   Schedule { placements, apart_in_doubt }
+}
+
+// `cases` are the positions of those that would certainly lose a hearing, in order of filing.
+// Unless it `is_complete`, others may too.
+pub data Losses { cases: List<Size> = [], is_complete: Bool = true }
+
+// Which of the cases that are proposed in `before` would have no hearing in the plan for `town`.
+// Who is heard is decided first, and in order of filing, so it needs only the start of that plan.
+pub fn losses(town: Town, today: Day, before: [Placement], effort: Int? = none) -> Losses {
+  (gaps, groups) = (coming_gaps(town, today), waiting_groups(town))
+  last = groups.find_last_where(group => group.is_proposed_in(before)) else return Losses {}
+  items = groups.map(group => group.item(town, gaps, today))
+  verdicts = packing.sure_verdicts(gaps.map(gap => gap.minutes()), items, last + 1, effort)
+
+  var cases = List<Size>()
+  for at, verdict in verdicts {
+    if verdict is :no_room and groups[at].is_proposed_in(before) { cases.extend(groups[at].cases) }
+  }
+
+  Losses { cases: cases.sorted(), is_complete: verdicts.size > last }
+}
+
+fn Group.is_proposed_in(self, placements: [Placement]) -> Bool {
+  @cases.any(index => placements[index] is :proposed(_))
 }

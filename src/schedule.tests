@@ -225,3 +225,26 @@ test "no hearing is proposed on top of one that was held today, but later it may
   expect place_cases(town, day("2027-01-26")).placements[0].slot()?.start == 19 * 60 + 45
   expect place_cases(town, day("2027-01-25")).placements[0].slot()?.start == 19 * 60
 }
+
+test "losses are those of the next plan, and if some are missing it says so" (seed: u64) {
+  var rng = random.new(seed)
+  today = day("2027-01-07")
+  for _ in 0..20 {
+    var town = random_town(edit rng)
+    town.cases.push(advertised("opened", rng.below(20), "2027-01-05", 19 * 60))
+    efforts: List<Int?> = [0, 50, 200, none]
+    effort = efforts[rng.below(4)]
+    before = place_cases(town, today, effort).placements
+
+    slot = Slot { day: town.meetings[rng.below(3)].day, start: 19 * 60 }
+    town.cases[town.cases.size - 1].continued.push(Continuance { slot, present: none })
+    var lost = List<Size>()
+    for index, placement in place_cases(town, today, effort).placements {
+      if before[index] is :proposed(_) and placement.slot() is none { lost.push(index) }
+    }
+
+    found = losses(town, today, before, effort)
+    expect found.is_complete or effort is not none
+    expect found.cases == lost.filter(index => found.is_complete or found.cases.has(index))
+  }
+}

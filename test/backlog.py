@@ -57,7 +57,7 @@ assert not any(CAVEAT in cost for cost in found.values())
 assert set(costs(backlog(usual, 450)).values()) == {""}
 
 # These are much harder to fit, but no case can be heard after June.
-found = costs(backlog([35 + n * 17 % 71 for n in range(1, 151)], 180))
+found = costs(backlog([40 + n * 17 % 91 for n in range(1, 151)], 180))
 assert any(cost.endswith(CAVEAT) for cost in found.values())
 assert {cost for day, cost in found.items() if day > "2027-07"} == {""}
 

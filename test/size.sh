@@ -83,7 +83,7 @@ timed 1 plan
 proposed < out | sort | diff before -
 grep -q "related to $companion\$" out
 
-# With no day to finish, the list plans the whole backlog again for each of the 52 meetings to come.
+# With no day to finish, the list has all 52 meetings to come.
 timed 0 continue old0 --no-evidence
 [ "$(grep -c '^  Tue' out)" -eq 52 ]
 grep -q 'would have no hearing$' out
