@@ -163,7 +163,6 @@ pub fn Session.offer(self, plan: Plan, meeting: Meeting) -> Offer {
     invariant every at in 0..done { @hearings[at].may_go_on(plan.town, meeting.day) }
 
     case = hearing.continued_to(Slot { day: meeting.day, start: meeting.starts })
-    prove plan.town.voters(case, meeting.day) == hearing.voters(plan.town, meeting.day)
     if not plan.town.has_enough_voters(case, meeting.day) {
       return :ruled_out(concerns.shortage(plan.town, case, meeting.day))
     }

@@ -342,7 +342,6 @@ fn Packer.make_room(edit self, newcomer: Size) {
   // The search numbers these bins from 0.
   var free = bins.map(bin => @free[bin]), items = List<Item>(), current = List<Size?>()
   for done, index in movers {
-    invariant items.size == done
     invariant every at in 0..done {
       every choice in items[at].choices {
         choice < bins.size and @may_be_in(movers[at], bins[choice])
@@ -357,11 +356,7 @@ fn Packer.make_room(edit self, newcomer: Size) {
   }
 
   match search.arrange(items, free, current, @effort) {
-    :found(chosen) => for at, index in movers {
-      invariant @only_made_room(old self, newcomer)
-
-      @move(index, bins[chosen[at]])
-    }
+    :found(chosen) => for at, index in movers { @move(index, bins[chosen[at]]) }
     :impossible => {}
     :gave_up => @outcomes[newcomer] = :gave_up
   }

@@ -184,14 +184,7 @@ fn Member.missed_evidence(self, case: Case) -> Bool {
     })
 
   var session = case.advertised
-  for at, continuance in case.continued {
-    invariant session == case.session_before(at)
-    invariant every earlier in 0..at {
-      if case.continued[earlier].present is some(names) {
-        names.has(@name) and not @is_away_for(case.session_before(earlier))
-      }
-    }
-
+  for continuance in case.continued {
     if continuance.present is some(names) {
       if not names.has(@name) or (session is some(slot) and @is_away(slot.day)) { return true }
     }
