@@ -1,10 +1,10 @@
 # Notes
 
 ## Open question
-- Should a large calendar ever hear fewer cases than it did when the search gave up sooner? The ticket
-  says no, but rule 11 puts an earlier filing first. Once room is found for a long case, two short
-  ones that were filed later may have to wait. Rule 11 is kept. In made-up towns of 60 cases, 2 of 96
-  heard one case fewer for that reason, and about 70 heard more.
+- May a large calendar ever hear fewer cases than it did when the search gave up sooner? The ticket
+  says no, but rule 11 puts an earlier filing first. Once room is found for a long case, several short
+  ones that were filed later may have to wait. Rule 11 is kept. Of about 300 made-up backlogs of 30
+  to 150 cases, 6 heard one or two cases fewer for that reason, and most heard more.
 
 ## Rules that must always hold
 1. No case is put on an evening when too few members can vote on it. A member who is away, or who
