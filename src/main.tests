@@ -519,6 +519,37 @@ test "a companion that the search gave up on says so, and needs no attention" {
   }
 }
 
+// It takes this many cases to make the search give up with the effort that main gives it.
+test "plan says that not every arrangement was tried for a companion, and exits with 0"
+    with scenarios {
+  set_time_limit(120s)
+  lengths = """
+    36 50 44 63 35 48 63 36 70 109 85 94 74 74 89 76 65 79 93 105 30 105 57 30 54
+    90 26 98 84 53 31 73 54 36 89 107 79 49 54 51 77 46 64 67 26 38 77 64 66 71
+    """
+  later = """
+    02-02 02-16 02-23 03-02 03-09 03-16 03-23 03-30 04-06 04-13 04-20
+    04-27 05-04 05-11 05-18 05-25 06-01 06-08 06-15 06-22 06-29 07-06
+    """
+  var text = elm_falls.replace("65 calendar", "400 calendar") + meetings(later)
+  for n, minutes in lengths.words().list() {
+    text.add(filing("c{n}", 4, minutes.to_int() else panic("a length is a number")))
+  }
+
+  text.add(filing("a0", 4, 44, "advertised: 2027-06-15 at 7:00 pm\n  related: c11"))
+  text.add(filing("a1", 4, 56, "advertised: 2027-03-16 at 7:00 pm\n  related: c10"))
+  text.add(filing("a2", 4, 37, "advertised: 2027-03-23 at 7:00 pm\n  related: c19"))
+  with_town(text, () => {
+    outcome = zoning("plan")
+    expect outcome.exit_code == 0 and outcome.stderr == ""
+    expect outcome.stdout.lines().map(line => line.trim()).filter(line => line.contains("(apart"))
+      == [
+        "related to a0 (apart, on Tue 2027-06-15, though not every arrangement was tried)",
+        "related to c11 (apart, on Tue 2027-03-09)",
+      ]
+  })
+}
+
 test "a notice is recorded only for the cases whose kind has it" with scenarios {
   with_example(() => {
     expect zoning("advertise 2027-02-09").exit_code == 0
