@@ -39,11 +39,12 @@ fn Hearing.continued_to(self, slot: Slot) -> Case {
   Case { ..@case, continued: @case.continued + [Continuance { slot, present: @present }] }
 }
 
-// The hearings that are continued as one, in their evening's order.
-pub data Session { day: Day, hearings: List<Hearing> }
+// Relatives' hearings that are continued as one, in their evening's order. `day` is that of their
+// latest session.
+pub data JointHearing { day: Day, hearings: List<Hearing> }
 
-// The latest session of the case with this id, and of its relatives on that evening.
-pub fn find_session(town: Town, id: Str, attendance: Attendance) -> Session {
+// The hearing of the case with this id, and of each relative whose latest session is that evening.
+pub fn find_joint_hearing(town: Town, id: Str, attendance: Attendance) -> JointHearing {
   // It has each relative whose latest session is that evening, and no other case.
   claim if succeeds {
     town.cases.first_where(case => case.id == id) is some(named)
@@ -94,10 +95,10 @@ pub fn find_session(town: Town, id: Str, attendance: Attendance) -> Session {
     }
   }
 
-  Session { day, hearings: hearings.sorted_by(hearing => hearing.start) }
+  JointHearing { day, hearings: hearings.sorted_by(hearing => hearing.start) }
 }
 
-pub fn Session.ids(self) -> Text { @hearings.map(hearing => hearing.case.id).join(", ") }
+pub fn JointHearing.ids(self) -> Text { @hearings.map(hearing => hearing.case.id).join(", ") }
 
 // Whether a hearing is in time on `day`, and enough of those who heard all its evidence can vote.
 spec fn Hearing.may_go_on(self, town: Town, day: Day) -> Bool {
@@ -119,7 +120,7 @@ spec fn Hearing.is_voter(self, member: Member, day: Day) -> Bool {
 }
 
 // How long the first `count` hearings take.
-pub spec fn Session.minutes_of(self, count: Int) -> Int {
+pub spec fn JointHearing.minutes_of(self, count: Int) -> Int {
   if 0 <= count <= @hearings.size {
     @hearings[..count].sum(hearing => Int(hearing.case.length))
   } else {
@@ -133,21 +134,21 @@ spec fn has_room(plan: Plan, meeting: Meeting, start: Int, minutes: Int) -> Bool
     and plan.town.is_free(meeting.day, plan.today, start, start + minutes)
 }
 
-spec fn Session.may_go_on(self, plan: Plan, meeting: Meeting, start: Int) -> Bool {
+spec fn JointHearing.may_go_on(self, plan: Plan, meeting: Meeting, start: Int) -> Bool {
   (every hearing in @hearings { hearing.may_go_on(plan.town, meeting.day) })
     and has_room(plan, meeting, start, @minutes_of(@hearings.size))
 }
 
 // Whether `start` is the earliest time at which all of the hearings may go on at this meeting.
-pub spec fn Session.is_due_at(self, plan: Plan, meeting: Meeting, start: Int) -> Bool {
+pub spec fn JointHearing.is_due_at(self, plan: Plan, meeting: Meeting, start: Int) -> Bool {
   @may_go_on(plan, meeting, start)
     and every sooner in 0..start { not @may_go_on(plan, meeting, sooner) }
 }
 
-// When the first of a session's hearings would begin at a meeting, or why they can't go on there.
+// When the first of the hearings would begin at a meeting, or why they can't go on there.
 pub type Offer = at(Minute) | ruled_out(Text)
 
-pub fn Session.offer(self, plan: Plan, meeting: Meeting) -> Offer {
+pub fn JointHearing.offer(self, plan: Plan, meeting: Meeting) -> Offer {
   claim if result is :at(start) { @is_due_at(plan, meeting, start) }
   claim if result is :ruled_out(_) {
     every start: Int { not @may_go_on(plan, meeting, start) }
@@ -191,7 +192,7 @@ fn earliest_start(plan: Plan, meeting: Meeting, minutes: Int) -> Minute? {
 }
 
 // A slot for each hearing, back to back from `first`.
-pub fn Session.slots_from(self, first: Slot) -> List<Slot> {
+pub fn JointHearing.slots_from(self, first: Slot) -> List<Slot> {
   claim result.size == @hearings.size
   claim every at, slot in result {
     slot.day == first.day and slot.start == first.start + @minutes_of(at)
@@ -208,7 +209,7 @@ pub fn Session.slots_from(self, first: Slot) -> List<Slot> {
 
 // Whether going on to `day` could change anything for a waiting case, by taking time that it might
 // use or by moving its relative.
-fn Session.affects_waiting_cases(self, plan: Plan, day: Day) -> Bool {
+fn JointHearing.affects_waiting_cases(self, plan: Plan, day: Day) -> Bool {
   plan.town.cases.any(case => {
     case.advertised is none
       and (@hearings.any(hearing => hearing.case.group == case.group)
@@ -216,8 +217,8 @@ fn Session.affects_waiting_cases(self, plan: Plan, day: Day) -> Bool {
   })
 }
 
-// The proposed hearings that would be lost if the session went on at `first`.
-fn Session.losses(self, plan: Plan, first: Slot) -> Losses {
+// The proposed hearings that would be lost if these went on at `first`.
+fn JointHearing.losses(self, plan: Plan, first: Slot) -> Losses {
   if not @affects_waiting_cases(plan, first.day) { return Losses {} }
   var town = copy plan.town
   for at, slot in @slots_from(first) {
@@ -235,7 +236,7 @@ fn cost(town: Town, losses: Losses) -> Text {
 
 fn day_and_time(day: Day, start: Minute) -> Text { "  {show(day)}: {show_minute(start)}" }
 
-fn Session.choice(self, plan: Plan, meeting: Meeting) -> Text {
+fn JointHearing.choice(self, plan: Plan, meeting: Meeting) -> Text {
   claim every start: Minute {
     if @is_due_at(plan, meeting, start) { result.contains(day_and_time(meeting.day, start)) }
   }
@@ -250,7 +251,7 @@ fn Session.choice(self, plan: Plan, meeting: Meeting) -> Text {
 }
 
 // Each meeting to come after the session, with the time that it would get or the reason against it.
-pub fn Session.choices(self, plan: Plan) -> Text {
+pub fn JointHearing.choices(self, plan: Plan) -> Text {
   claim every meeting in plan.town.meetings {
     every start: Minute {
       if meeting.day > @day and meeting.day >= plan.today and @is_due_at(plan, meeting, start) {

@@ -77,7 +77,7 @@ fn print_with_warnings(plan: Plan, text: Str) -> u8 {
 
 // Whether just the cases in `closed` have been closed, and every other has all of its sessions
 // still, and no new one but those that are `added`.
-fn keeps_advertised(
+fn changed_as_meant(
   was: Town,
   now: Town,
   added: Map<Text, Continuance> = Map(),
@@ -103,7 +103,7 @@ fn record<E>(path: Path, today: Day, decide: readonly fn(Plan) -> Change fails E
     change = decide(plan)
     saved = change.apply(text)
     closed = Set.of(change.closed)
-    if not keeps_advertised(plan.town, town_file.parse(saved), change.continuances, closed) {
+    if not changed_as_meant(plan.town, town_file.parse(saved), change.continuances, closed) {
       panic("a hearing would move, or the wrong cases would be closed")
     }
 
@@ -122,13 +122,13 @@ fn continue_hearing(path: Path, today: Day, id: Str, options: Continuing) -> u8 
   attendance = Attendance { absent: options.absent, took_evidence: not options.no_evidence }
   if options.to is some(meeting) {
     return record(path, today, plan => {
-      session = continuing.find_session(plan.town, id, attendance)
-      recording.continue_to(plan, session, meeting.day_number())
+      joint = continuing.find_joint_hearing(plan.town, id, attendance)
+      recording.continue_to(plan, joint, meeting.day_number())
     })
   }
 
   plan = Plan(town_file.parse(io.read_text(path)), today)
-  print_with_warnings(plan, continuing.find_session(plan.town, id, attendance).choices(plan))
+  print_with_warnings(plan, continuing.find_joint_hearing(plan.town, id, attendance).choices(plan))
 }
 
 fn run(options: Options) -> u8 {

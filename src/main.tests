@@ -232,10 +232,10 @@ test "two commands at once act as if one ran after the other" (
 test "the check before a save notices a hearing that has moved or gone" {
   text = example.utf8_lossy()
   was = town_file.parse(text)
-  expect keeps_advertised(was, was)
+  expect changed_as_meant(was, was)
   changed =
     text.replace("26 at 7:00 pm", each("26 at 7:05 pm", "26 at 7:00 pm\n  closed: withdrawn"))
-  expect not keeps_advertised(was, town_file.parse(changed))
+  expect not changed_as_meant(was, town_file.parse(changed))
 }
 
 // Its evenings are 150 minutes long, and the first is on February 9.
@@ -1076,11 +1076,11 @@ test "the check before a save notices a session that has moved, gone or been mis
   text = elm_falls + march_9 + filing("A", 4, 45, opens_february_9)
   (opened, continued) = (town_file.parse(text), town_file.parse(text + line))
   added: Map<Text, Continuance> = Map.of_pairs([("A", continued.cases[0].continued[0])])
-  expect keeps_advertised(opened, continued, added) and keeps_advertised(continued, continued)
-  expect not keeps_advertised(opened, continued)
+  expect changed_as_meant(opened, continued, added) and changed_as_meant(continued, continued)
+  expect not changed_as_meant(opened, continued)
 
   other = town_file.parse(text + each("", line.replace("7:45", "7:50"), line.replace("Bo", "Cy")))
-  expect not keeps_advertised(continued, other) and not keeps_advertised(opened, other, added)
+  expect not changed_as_meant(continued, other) and not changed_as_meant(opened, other, added)
 }
 
 test "the check before a save notices a case that's closed unsaid, or said to be and isn't" {
@@ -1088,12 +1088,12 @@ test "the check before a save notices a case that's closed unsaid, or said to be
   was = town_file.parse(elm_falls + a + b)
   now = town_file.parse(elm_falls + a + "  closed: heard\n" + b)
   just_a: Set<Text> = Set.of(["A"])
-  expect keeps_advertised(was, now, closed: just_a)
+  expect changed_as_meant(was, now, closed: just_a)
   others: List<Text> = each("", "B", "A B", "A Z").words().map(id => copy id)
-  expect not keeps_advertised(was, now, closed: Set.of(others))
-  expect not keeps_advertised(was, was, closed: just_a)
-  expect not keeps_advertised(now, now, closed: just_a)
-  expect not keeps_advertised(was, town_file.parse(elm_falls + b), closed: just_a)
+  expect not changed_as_meant(was, now, closed: Set.of(others))
+  expect not changed_as_meant(was, was, closed: just_a)
+  expect not changed_as_meant(now, now, closed: just_a)
+  expect not changed_as_meant(was, town_file.parse(elm_falls + b), closed: just_a)
 }
 
 // February 23 has room for just one of the three cases.

@@ -1,7 +1,7 @@
 // Adds lines to the town's file, and leaves everything that the clerk typed as it is.
 import time
 import ./concerns
-import ./continuing { Hearing, Session }
+import ./continuing { Hearing, JointHearing }
 import ./days { Day, show }
 import ./notices { Notice }
 import ./report { Plan, show_all }
@@ -285,18 +285,18 @@ fn check_dates(plan: Plan, case: Case, notice: Notice, appears: [Day], hearing: 
   }
 }
 
-// Whether this continues one of the session's hearings, in its turn after `start`.
+// Whether this continues one of the joint hearing's cases, in its turn after `start`.
 spec fn is_continued_as(
-  session: Session,
+  joint: JointHearing,
   day: Day,
   start: Int,
   id: Text,
   continuance: Continuance,
 ) -> Bool {
-  any at, hearing in session.hearings {
+  any at, hearing in joint.hearings {
     hearing.case.id == id
       and continuance.slot.day == day
-      and continuance.slot.start == start + session.minutes_of(at)
+      and continuance.slot.start == start + joint.minutes_of(at)
       and continuance.present == hearing.present
   }
 }
@@ -306,22 +306,22 @@ spec fn is_noticed(town: Town, case: Case) -> Bool {
     and every notice in case.notices { concerns.is_given(town, case, notice, first.day) }
 }
 
-// Continues a session's hearings to the meeting on `day`, at the time that the list offers.
-pub fn continue_to(plan: Plan, session: Session, day: Day) -> Change {
+// Continues a joint hearing to the meeting on `day`, at the time that the list offers.
+pub fn continue_to(plan: Plan, joint: JointHearing, day: Day) -> Change {
   // Only a session that has been held, after all of its notices, goes on. All of its hearings do.
   claim if succeeds {
-    session.day <= plan.today <= day and session.day < day and every hearing in session.hearings {
+    joint.day <= plan.today <= day and joint.day < day and every hearing in joint.hearings {
       is_noticed(plan.town, hearing.case) and result.lines.has(hearing.case.id)
     }
   }
 
   // It's refused only for one of those, for a meeting with no time, or for names that get confused.
-  claim if fails and session.day <= plan.today <= day and session.day < day {
+  claim if fails and joint.day <= plan.today <= day and joint.day < day {
     (every meeting in plan.town.meetings { meeting.day != day })
       or (any meeting in plan.town.meetings {
-        meeting.day == day and session.offer(plan, meeting) is :ruled_out(_)
+        meeting.day == day and joint.offer(plan, meeting) is :ruled_out(_)
       })
-      or any hearing in session.hearings {
+      or any hearing in joint.hearings {
         not is_noticed(plan.town, hearing.case)
           or (hearing.present is some(names) and not reads_back(plan.town, names))
       }
@@ -331,19 +331,19 @@ pub fn continue_to(plan: Plan, session: Session, day: Day) -> Change {
   claim if succeeds {
     plan.town.meetings.first_where(meeting => meeting.day == day) is some(meeting)
       and any start: Minute {
-        session.is_due_at(plan, meeting, start) and every id, line in result.lines {
+        joint.is_due_at(plan, meeting, start) and every id, line in result.lines {
           result.continuances.get(id) is some(continuance)
-            and is_continued_as(session, day, start, id, continuance)
+            and is_continued_as(joint, day, start, id, continuance)
             and line == continued_line(continuance)
         }
       }
   }
 
   meeting = find_meeting(plan, day)
-  start = "{session.ids()} can't be continued"
-  if day <= session.day {
+  start = "{joint.ids()} can't be continued"
+  if day <= joint.day {
     fail Refusal {
-      message: "{start} to {show(day)}, which isn't after the session on {show(session.day)}",
+      message: "{start} to {show(day)}, which isn't after the session on {show(joint.day)}",
     }
   }
 
@@ -351,24 +351,22 @@ pub fn continue_to(plan: Plan, session: Session, day: Day) -> Change {
     fail Refusal { message: "{start} to {show(day)}, which has passed" }
   }
 
-  first = match session.offer(plan, meeting) {
+  first = match joint.offer(plan, meeting) {
     :at(minute) => Slot { day, start: minute }
     :ruled_out(reason) => fail Refusal { message: "{start} to {show(day)}: {reason}" }
   }
 
-  if session.day > plan.today {
-    fail Refusal {
-      message: "{start} yet, since the session on {show(session.day)} is still to come",
-    }
+  if joint.day > plan.today {
+    fail Refusal { message: "{start} yet, since the session on {show(joint.day)} is still to come" }
   }
 
   var change = Change {
-    summary: "Continued {session.ids()}. No new notice is needed.\n\n",
+    summary: "Continued {joint.ids()}. No new notice is needed.\n\n",
     agenda: meeting,
   }
 
-  for at, slot in session.slots_from(first) {
-    hearing = session.hearings[at]
+  for at, slot in joint.slots_from(first) {
+    hearing = joint.hearings[at]
     check_notices(plan, hearing.case)
     if hearing.present is some(names) and not reads_back(plan.town, names) {
       fail Refusal {
