@@ -27,7 +27,7 @@ pub spec fn has_the_floor(town: Town, placements: [Placement], index: Int, slot:
 // either the first of them or begins just as another ends.
 pub spec fn is_back_to_back(town: Town, placements: [Placement], group: Size, slot: Slot) -> Bool {
   every index, case in town.cases {
-    if case.group == group and case.advertised is none {
+    if case.group == group and case.sessions.is_empty() {
       placements.get(index) is some(:proposed(theirs))
         and theirs.day == slot.day
         and (theirs.start >= slot.start or follows_relative(town, placements, group, slot))
@@ -38,7 +38,7 @@ pub spec fn is_back_to_back(town: Town, placements: [Placement], group: Size, sl
 spec fn follows_relative(town: Town, placements: [Placement], group: Size, slot: Slot) -> Bool {
   any index, case in town.cases {
     case.group == group
-      and case.advertised is none
+      and case.sessions.is_empty()
       and placements.get(index) is some(:proposed(theirs))
       and theirs.start + case.length == slot.start
   }
@@ -112,7 +112,7 @@ fn is_with_group(town: Town, placements: [Placement], group: Size, slot: Slot) -
   for index, case in town.cases {
     invariant if follows_another { follows_relative(town, placements, group, slot) }
 
-    if case.group != group or case.advertised is not none { continue }
+    if case.group != group or not case.is_waiting() { continue }
     :proposed(other) = placements[index] else return false
     if other.day != slot.day { return false }
     if other.start < slot.start { is_first = false }

@@ -1,5 +1,5 @@
-import ./helpers { day, sample_case, sample_town }
-import ./town { Continuance, HeardSession, Minute }
+import ./helpers { day, sample_case, sample_town, session }
+import ./town { HeardCase, Minute, Session }
 
 fn at(date: Str, start: Minute) -> Placement { :proposed(Slot { day: day(date), start }) }
 
@@ -41,7 +41,8 @@ test "the audit rejects a pause or a stranger between related cases, in any orde
 
 test "the audit rejects a hearing on top of an advertised one" {
   slot = Slot { day: day("2027-01-26"), start: 19 * 60 }
-  town = sample_town([Case { ..sample_case("A", 0), advertised: slot }, sample_case("B", 1)])
+  town =
+    sample_town([Case { ..sample_case("A", 0), sessions: [Session { slot }] }, sample_case("B", 1)])
   expect is_sound(town, day("2027-01-07"), [:advertised(slot), at("2027-01-26", 20 * 60)])
   expect not is_sound(town, day("2027-01-07"), [:advertised(slot), at("2027-01-26", 20 * 60 - 1)])
 }
@@ -53,15 +54,13 @@ test "the audit rejects a hearing that's proposed for a day gone by" {
 }
 
 test "the audit rejects a hearing on top of a session that's off the agenda" {
-  slot = Slot { day: day("2027-01-26"), start: 19 * 60 }
-  later = Slot { ..slot, day: day("2027-02-09") }
-  continued = [Continuance { slot: later, present: none }]
+  (first, later) = (session("2027-01-26", 19 * 60), session("2027-02-09", 19 * 60))
   var town = sample_town([
-    Case { ..sample_case("A", 0), advertised: slot, continued, length: 30 },
+    Case { ..sample_case("A", 0), sessions: [first, later], length: 30 },
     Case { ..sample_case("B", 1), notices: [], length: 30 },
   ])
-  town.heard = [HeardSession { slot: Slot { ..slot, start: 20 * 60 }, length: 30, group: 2 }]
+  town.heard = [HeardCase { group: 2, length: 30, sessions: [session("2027-01-26", 20 * 60)] }]
   minutes = each(29, 30, 31, 89, 90)
-  expect is_sound(town, slot.day, [:advertised(later), at("2027-01-26", Minute(19 * 60 + minutes))])
-    == (minutes is 30 | 90)
+  proposed = at("2027-01-26", Minute(19 * 60 + minutes))
+  expect is_sound(town, first.slot.day, [:advertised(later.slot), proposed]) == (minutes is 30 | 90)
 }

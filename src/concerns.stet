@@ -86,11 +86,11 @@ spec fn is_badly_timed(
 // Whether the case at `index` has no hearing, or has an advertised one that's past or in trouble.
 pub spec fn needs_attention(town: Town, today: Day, placements: [Placement], index: Int) -> Bool {
   case = town.cases.get(index) else return false
-  first = case.advertised else return placements.get(index) is some(:left_off | :undecided)
-  slot = case.continued.last()?.slot else first
+  if case.sessions.is_empty() { return placements.get(index) is some(:left_off | :undecided) }
+  (first, slot) = (case.sessions[0].slot, case.sessions[case.sessions.size - 1].slot)
   slot.day < today
     or first.day > case.deadline
-    or (case.continued.size > 0 and case.finish_by is some(last) and slot.day > last)
+    or (case.sessions.size > 1 and case.finish_by is some(last) and slot.day > last)
     or town.voters(case, slot.day) < case.voters_needed
     or (any notice in case.notices { is_in_doubt(town, case, notice, first.day, today) })
     or is_badly_timed(town, placements, index, case, slot)
@@ -139,7 +139,7 @@ pub fn find(town: Town, today: Day, placements: [Placement]) -> List<Concern> {
   for index in 0..town.cases.size {
     invariant every other, case in town.cases {
       if needs_attention(town, today, placements, other)
-          and (other < index or case.advertised is none) {
+          and (other < index or case.sessions.is_empty()) {
         is_about(found, other)
       }
     }
@@ -153,15 +153,15 @@ pub fn find(town: Town, today: Day, placements: [Placement]) -> List<Concern> {
 // What's wrong with the hearing of the case at `index`, if that's advertised.
 fn in_trouble(town: Town, today: Day, placements: [Placement], index: Size) -> Concern? {
   claim (result is not none)
-    == (town.cases[index].advertised is not none
+    == (not town.cases[index].sessions.is_empty()
       and needs_attention(town, today, placements, index))
   claim if result is some(concern) {
     concern.cases == [index] and concern.heading.contains(town.cases[index].id)
   }
 
   case = town.cases[index]
-  first = try case.advertised
-  slot = try case.latest_session()
+  first = try case.first_slot()
+  slot = try case.latest_slot()
   var details = notice_troubles(town, case, first.day, today)
   if not town.has_enough_voters(case, slot.day) { details.push(shortage(town, case, slot.day)) }
 

@@ -1,4 +1,4 @@
-import ./helpers { day, sample_case, sample_town }
+import ./helpers { day, sample_case, sample_town, session }
 import ./town { Continuance, Sent, Span }
 
 fn lines(town: Town, today: Str) -> List<Text> {
@@ -11,7 +11,7 @@ fn lines(town: Town, today: Str) -> List<Text> {
 fn advertised(id: Str, mailed: [Str] = []) -> Case {
   Case {
     ..sample_case(id, 0),
-    advertised: Slot { day: day("2027-02-09"), start: 19 * 60 },
+    sessions: [session("2027-02-09", 19 * 60)],
     sent: mailed.map(date => Sent { notice: "mail", appears: [day(date)] }),
   }
 }
@@ -106,11 +106,9 @@ test "a board that's too small is reported, though nobody is missing" {
 
 // It was opened on February 9, and goes on after its old deadline.
 fn continued(id: Str) -> Case {
-  slot = Slot { day: day("2027-03-23"), start: 19 * 60 }
-  Case {
-    ..advertised(id, ["2027-01-26"]),
-    continued: [Continuance { slot, present: ["Ann", "Bo"] }],
-  }
+  var case = advertised(id, ["2027-01-26"])
+  case.go_on(Continuance { present: ["Ann", "Bo"], next: session("2027-03-23", 19 * 60).slot })
+  case
 }
 
 test "a continued hearing needs no attention up to its day to finish, if it has one" {

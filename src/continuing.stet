@@ -36,7 +36,9 @@ fn Hearing.continued_to(self, slot: Slot) -> Case {
     member.is_eligible(result, slot.day) == @is_voter(member, slot.day)
   }
 
-  Case { ..@case, continued: @case.continued + [Continuance { slot, present: @present }] }
+  var case = copy @case
+  case.go_on(Continuance { present: @present, next: slot })
+  case
 }
 
 // Relatives' hearings that are continued as one, in their evening's order. `day` is that of their
@@ -48,9 +50,9 @@ pub fn find_joint_hearing(town: Town, id: Str, attendance: Attendance) -> JointH
   // It has each relative whose latest session is that evening, and no other case.
   claim if succeeds {
     town.cases.first_where(case => case.id == id) is some(named)
-      and named.latest_session()?.day == result.day
+      and named.latest_slot()?.day == result.day
       and (every index, case in town.cases {
-        if case.group == named.group and case.latest_session()?.day == result.day {
+        if case.group == named.group and case.latest_slot()?.day == result.day {
           any hearing in result.hearings { hearing.index == index }
         }
       })
@@ -58,7 +60,7 @@ pub fn find_joint_hearing(town: Town, id: Str, attendance: Attendance) -> JointH
         town.cases.get(hearing.index) is some(case)
           and identical(case, hearing.case)
           and case.group == named.group
-          and case.latest_session() == Slot { day: result.day, start: hearing.start }
+          and case.latest_slot() == Slot { day: result.day, start: hearing.start }
           and hearing.present == attendance.present(town, case, result.day)
       }
   }
@@ -73,7 +75,7 @@ pub fn find_joint_hearing(town: Town, id: Str, attendance: Attendance) -> JointH
   named = town.cases.first_where(case => case.id == id)
     else fail Refusal { message: "the file has no case named '{id}'" }
 
-  day = named.latest_session()?.day else fail Refusal { message: "{id} isn't advertised" }
+  day = named.latest_slot()?.day else fail Refusal { message: "{id} isn't advertised" }
   for name in attendance.absent {
     if not town.members.any(member => member.name == name) {
       fail Refusal { message: "the file has no member named '{name}'" }
@@ -84,12 +86,12 @@ pub fn find_joint_hearing(town: Town, id: Str, attendance: Attendance) -> JointH
   for index, case in town.cases {
     // Without this, the first claim is proved only by the longer search.
     invariant every at in 0..index {
-      if town.cases[at].group == named.group and town.cases[at].latest_session()?.day == day {
+      if town.cases[at].group == named.group and town.cases[at].latest_slot()?.day == day {
         any hearing in hearings { hearing.index == at }
       }
     }
 
-    if case.group == named.group and case.latest_session() is some(slot) and slot.day == day {
+    if case.group == named.group and case.latest_slot() is some(slot) and slot.day == day {
       present = attendance.present(town, case, day)
       hearings.push(Hearing { index, case, start: slot.start, present })
     }
@@ -113,7 +115,8 @@ spec fn Hearing.voters(self, town: Town, day: Day) -> Int {
 spec fn Hearing.is_voter(self, member: Member, day: Day) -> Bool {
   member.is_eligible(@case, day)
     and if @present is some(names) {
-      names.has(member.name) and not member.is_away_for(@case.session_before(@case.continued.size))
+      names.has(member.name)
+        and not (@case.sessions.last() is some(latest) and member.is_away_for(latest))
     } else {
       true
     }
@@ -211,7 +214,7 @@ pub fn JointHearing.slots_from(self, first: Slot) -> List<Slot> {
 // use or by moving its relative.
 fn JointHearing.affects_waiting_cases(self, plan: Plan, day: Day) -> Bool {
   plan.town.cases.any(case => {
-    case.advertised is none
+    case.is_waiting()
       and (@hearings.any(hearing => hearing.case.group == case.group)
         or plan.town.obstacle(case, day, plan.today) is none)
   })

@@ -1,7 +1,7 @@
 import time
 import ./days { Calendar, Day, Period }
 import ./notices { Notice }
-import ./town { Case, Meeting, Member, Town }
+import ./town { Case, Meeting, Member, Minute, Session, Slot, Town }
 
 pub fn day(text: Str) -> Day {
   (time.Date.parse(text) else panic("not a date")).day_number()
@@ -27,6 +27,10 @@ pub fn sample_case(id: Str, group: Size) -> Case {
     notices: [Notice { name: "mail", at_least: Period { days: 14, unit: :calendar, ends: :last } }],
     group,
   }
+}
+
+pub fn session(date: Str, start: Minute) -> Session {
+  Session { slot: Slot { day: day(date), start } }
 }
 
 // Its three members meet from 7 to 9 pm on four Tuesdays.

@@ -9,7 +9,7 @@ import ./days { Day }
 import ./recording { Change, Refusal }
 import ./report { Plan }
 import ./sections { Mistake }
-import ./town { Continuance, Meeting, Town }
+import ./town { Case, Continuance, Meeting, Town }
 import ./town_file
 
 // Assigns applications to zoning board meetings, and gives the last safe date for every notice.
@@ -87,10 +87,16 @@ fn changed_as_meant(
   kept = was.cases.filter(case => not closed.has(case.id))
   kept.size == now.cases.size and every index, case in kept {
     now.cases[index].id == case.id
-      and (case.advertised is none or now.cases[index].advertised == case.advertised)
-      and now.cases[index].continued
-        == if added.get(case.id) is some(last) { case.continued + [last] } else { case.continued }
+      and has_sessions_meant(case, now.cases[index], added.get(case.id))
   }
+}
+
+fn has_sessions_meant(was: Case, now: Case, added: Continuance?) -> Bool {
+  if was.is_waiting() { return added is none and not now.is_continued() }
+  continuance = added else return now.sessions == was.sessions
+  var meant = copy was
+  meant.go_on(continuance)
+  now.sessions == meant.sessions
 }
 
 // Every command that changes the file goes through here, and takes its turn with other runs.

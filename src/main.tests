@@ -5,6 +5,7 @@ import server/scenarios {
 import ./concerns
 import ./helpers { day }
 import ./schedule { Schedule }
+import ./town { Slot }
 
 const example: [u8] = embed "../examples/maple-glen.txt"
 
@@ -1075,7 +1076,9 @@ test "the check before a save notices a session that has moved, gone or been mis
   line = "  continued: 2027-03-09 at 7:45 pm, after a session with Ann, Bo\n"
   text = elm_falls + march_9 + filing("A", 4, 45, opens_february_9)
   (opened, continued) = (town_file.parse(text), town_file.parse(text + line))
-  added: Map<Text, Continuance> = Map.of_pairs([("A", continued.cases[0].continued[0])])
+  next = Slot { day: day("2027-03-09"), start: 19 * 60 + 45 }
+  added: Map<Text, Continuance> =
+    Map.of_pairs([("A", Continuance { present: ["Ann", "Bo"], next })])
   expect changed_as_meant(opened, continued, added) and changed_as_meant(continued, continued)
   expect not changed_as_meant(opened, continued)
 

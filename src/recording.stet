@@ -6,7 +6,7 @@ import ./days { Day, show }
 import ./notices { Notice }
 import ./report { Plan, show_all }
 import ./sections { Field }
-import ./town { Case, Continuance, Meeting, Minute, Slot, Town }
+import ./town { Case, Continuance, Meeting, Minute, Session, Slot, Town }
 import ./values { show_minute }
 
 // The command can't be carried out, and nothing was recorded.
@@ -60,7 +60,7 @@ fn advertised_line(slot: Slot) -> Text {
 spec fn is_proposed_as(plan: Plan, day: Day, id: Text, line: Text) -> Bool {
   any index, case in plan.town.cases {
     case.id == id
-      and case.advertised is none
+      and case.sessions.is_empty()
       and plan.placements.get(index) is some(:proposed(slot) | :advertised(slot))
       and slot.day == day
       and line == advertised_line(slot)
@@ -78,7 +78,7 @@ pub fn advertise(plan: Plan, day: Day) -> Change {
   // Each hearing that's proposed for that evening gets a line.
   claim if succeeds {
     every index, case in plan.town.cases {
-      if case.advertised is none
+      if case.sessions.is_empty()
           and plan.placements.get(index) is some(:proposed(slot))
           and slot.day == day {
         result.lines.has(case.id)
@@ -100,15 +100,15 @@ pub fn advertise(plan: Plan, day: Day) -> Change {
   var lines = Map<Text, Text>(), fixed = copy plan
   for done, (index, slot) in hearings {
     invariant every at in 0..done {
-      if plan.town.cases.get(hearings[at].0) is some(case) and case.advertised is none {
+      if plan.town.cases.get(hearings[at].0) is some(case) and case.sessions.is_empty() {
         lines.has(case.id)
       }
     }
 
     case = plan.town.cases[index]
-    if case.advertised is not none { continue }
+    if not case.is_waiting() { continue }
     lines[case.id] = advertised_line(slot)
-    fixed.town.cases[index].advertised = slot
+    fixed.town.cases[index].sessions.push(Session { slot })
   }
 
   news = if lines.is_empty() {
@@ -122,7 +122,7 @@ pub fn advertise(plan: Plan, day: Day) -> Change {
 
 // The notice of `case` that a `sent` command is about, if it's about that case at all.
 spec fn chosen_notice(case: Case, day: Day, name: Str, only: [Text]) -> Notice? {
-  if case.advertised is some(slot) and slot.day == day and (only.is_empty() or only.has(case.id)) {
+  if case.sessions.first()?.slot.day == day and (only.is_empty() or only.has(case.id)) {
     case.notices.first_where(notice => notice.name == name)
   } else {
     none
@@ -193,7 +193,7 @@ pub fn sent(plan: Plan, day: Day, name: Str, only: [Text], dates: [Day]) -> Chan
       }
     }
 
-    if case.advertised?.day != day or not (only.is_empty() or only.has(case.id)) { continue }
+    if case.first_slot()?.day != day or not (only.is_empty() or only.has(case.id)) { continue }
     notice = case.notices.first_where(notice => notice.name == name) else continue
     found.add(case.id)
     if concerns.progress(plan.town, case, notice, day, plan.today) is :sent(earlier) {
@@ -295,14 +295,14 @@ spec fn is_continued_as(
 ) -> Bool {
   any at, hearing in joint.hearings {
     hearing.case.id == id
-      and continuance.slot.day == day
-      and continuance.slot.start == start + joint.minutes_of(at)
+      and continuance.next.day == day
+      and continuance.next.start == start + joint.minutes_of(at)
       and continuance.present == hearing.present
   }
 }
 
 spec fn is_noticed(town: Town, case: Case) -> Bool {
-  case.advertised is some(first)
+  case.sessions.first()?.slot is some(first)
     and every notice in case.notices { concerns.is_given(town, case, notice, first.day) }
 }
 
@@ -374,7 +374,7 @@ pub fn continue_to(plan: Plan, joint: JointHearing, day: Day) -> Change {
       }
     }
 
-    continuance = Continuance { slot, present: hearing.present }
+    continuance = Continuance { present: hearing.present, next: slot }
     change.lines[hearing.case.id] = continued_line(continuance)
     change.continuances[hearing.case.id] = continuance
   }
@@ -383,7 +383,7 @@ pub fn continue_to(plan: Plan, joint: JointHearing, day: Day) -> Change {
 }
 
 fn continued_line(continuance: Continuance) -> Text {
-  slot = continuance.slot
+  slot = continuance.next
   members = continuance.present.map(names => ", after a session with {names.join(", ")}")
   "continued: {file_date(slot.day)} at {show_minute(slot.start)}{members else ""}"
 }
@@ -392,7 +392,7 @@ fn continued_line(continuance: Continuance) -> Text {
 fn check_notices(plan: Plan, case: Case) {
   claim succeeds == is_noticed(plan.town, case)
 
-  first = case.advertised else panic("a case with a session is advertised")
+  first = case.first_slot() else panic("a case with a session is advertised")
   for notice in case.notices {
     if concerns.progress(plan.town, case, notice, first.day, plan.today) is not :sent(_) {
       fail Refusal {
@@ -410,9 +410,7 @@ fn reads_back(town: Town, names: [Text]) -> Bool {
 }
 
 spec fn is_chosen(case: Case, day: Day, only: [Text]) -> Bool {
-  case.advertised is some(first)
-    and (case.continued.last()?.slot else first).day == day
-    and (only.is_empty() or only.has(case.id))
+  case.sessions.last()?.slot.day == day and (only.is_empty() or only.has(case.id))
 }
 
 // Whether there's a case to close on `day`, and one for each id in `only`.
@@ -439,7 +437,7 @@ fn cases_to_close(town: Town, day: Day, only: [Text]) -> List<Case> {
     }
   }
 
-  held = town.cases.filter(case => case.latest_session()?.day == day)
+  held = town.cases.filter(case => case.latest_slot()?.day == day)
   if only.first_where(id => not held.any(case => case.id == id)) is some(id) {
     fail Refusal { message: "{id} isn't an open case whose latest session is on {show(day)}" }
   }
@@ -452,7 +450,7 @@ fn cases_to_close(town: Town, day: Day, only: [Text]) -> List<Case> {
 }
 
 fn latest_start(case: Case) -> Minute {
-  case.latest_session()?.start else panic("a case that was heard has a session")
+  case.latest_slot()?.start else panic("a case that was heard has a session")
 }
 
 spec fn was_sound(town: Town, case: Case, day: Day) -> Bool {
@@ -463,7 +461,7 @@ spec fn was_sound(town: Town, case: Case, day: Day) -> Bool {
 fn flaws(plan: Plan, case: Case, day: Day) -> List<Text> {
   claim result.is_empty() == was_sound(plan.town, case, day)
 
-  first = case.advertised else panic("a case with a session is advertised")
+  first = case.first_slot() else panic("a case with a session is advertised")
   var found = List<Text>()
   for notice in case.notices {
     if concerns.progress(plan.town, case, notice, first.day, plan.today) is not :sent(_) {
@@ -514,13 +512,13 @@ pub fn heard(plan: Plan, day: Day, only: [Text]) -> Change {
     every id, _ in result.lines {
       any case in plan.town.cases {
         case.id == id
-          and case.latest_session() is some(last)
+          and case.latest_slot() is some(last)
           and last.day <= plan.today
           and is_noticed(plan.town, case)
           and plan.town.members.count(member => not member.was_away_for_evidence(case))
             >= case.voters_needed
-          and every continuance in case.continued {
-            if continuance.present is some(names) {
+          and every session in case.sessions {
+            if session.present is some(names) {
               plan.town.members.count(member => names.has(member.name)) >= case.voters_needed
             }
           }

@@ -164,7 +164,7 @@ pub fn Plan.agenda(self, meeting: Meeting) -> Text {
 fn headline(case: Case, slot: Slot) -> Text {
   claim result.contains(case.id) and result.contains(show_minute(slot.start))
 
-  status = if case.advertised is none {
+  status = if case.is_waiting() {
     "proposed"
   } else if case.is_continued() {
     "continued"
@@ -186,7 +186,7 @@ fn Plan.entry(self, index: Size, slot: Slot) -> Text {
 }
 
 fn dates(case: Case) -> Text {
-  if case.is_continued() and case.advertised is some(first) {
+  if case.is_continued() and case.first_slot() is some(first) {
     limit = case.finish_by.map(last => ", to be finished by {show(last)}")
     "opened {show(first.day)}{limit else ""}"
   } else {
@@ -274,7 +274,7 @@ pub fn Plan.notices_due(self) -> Text {
       batch = Batch {
         send_by: timing.send_by,
         hearing: slot.day,
-        is_proposed: case.advertised is none,
+        is_proposed: case.is_waiting(),
         task: "{notice.name}: {@instruction(case, notice, slot.day, timing)}",
       }
 

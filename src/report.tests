@@ -1,7 +1,7 @@
 // Reads the agendas and the list of notices as the clerk would, and compares them.
 import random
 import ./helpers { day, rules_text }
-import ./town { Continuance, Minute, Sent }
+import ./town { Minute, Sent, Session }
 import ./town_file
 
 // One notice that's due for one case, in the words that are printed.
@@ -63,15 +63,14 @@ fn busy_town(edit rng: random.Rng) -> Town {
   for edit case in town.cases {
     if rng.below(2) == 0 { continue }
     hearing = town.meetings[rng.below(4)].day
-    case.advertised = Slot { day: hearing, start: Minute(19 * 60 + 40 * rng.below(3)) }
+    slot = Slot { day: hearing, start: Minute(19 * 60 + 40 * rng.below(3)) }
+    case.sessions.push(Session { slot })
     if rng.below(3) == 0 {
       case.sent.push(Sent { notice: "mail", appears: [hearing - 5 - rng.below(20)] })
     }
 
     last = Slot { day: town.meetings[3].day, start: 19 * 60 }
-    if hearing < last.day and rng.below(4) == 0 {
-      case.continued.push(Continuance { slot: last, present: none })
-    }
+    if hearing < last.day and rng.below(4) == 0 { case.sessions.push(Session { slot: last }) }
   }
 
   town

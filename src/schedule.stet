@@ -31,14 +31,14 @@ pub data Group { number: Size, cases: List<Size> = [], joins: List<Day> = [] }
 
 pub spec fn Group.is_waiting(self, town: Town) -> Bool {
   every index in @cases {
-    town.cases.get(index) is some(case) and case.advertised is none and case.group == @number
+    town.cases.get(index) is some(case) and case.sessions.is_empty() and case.group == @number
   }
 }
 
 pub spec fn Group.joins_relatives(self, town: Town) -> Bool {
   every day in @joins {
     any case in town.cases {
-      case.group == @number and case.latest_session() is some(slot) and slot.day == day
+      case.group == @number and case.latest_slot() is some(slot) and slot.day == day
     }
   }
 }
@@ -46,7 +46,7 @@ pub spec fn Group.joins_relatives(self, town: Town) -> Bool {
 // The groups are in the order of their first filings.
 pub fn waiting_groups(town: Town) -> List<Group> {
   claim every index, case in town.cases {
-    if case.advertised is none {
+    if case.sessions.is_empty() {
       any group in result { group.cases.has(index) }
     }
   }
@@ -60,7 +60,7 @@ pub fn waiting_groups(town: Town) -> List<Group> {
       group.number == number and group.is_waiting(town) and group.joins.is_empty()
     }
 
-    if case.advertised is none {
+    if case.is_waiting() {
       groups.get_or_insert(case.group, Group { number: case.group }).cases.push(index)
     }
   }
@@ -70,7 +70,7 @@ pub fn waiting_groups(town: Town) -> List<Group> {
       group.number == number and group.is_waiting(town) and group.joins_relatives(town)
     }
 
-    slot = case.latest_session() else continue
+    slot = case.latest_slot() else continue
     if edit groups.get(case.group) is some(group) { group.joins.push(slot.day) }
   }
 
@@ -342,7 +342,7 @@ fn propose(town: Town, today: Day, effort: Int?) -> Schedule {
 // Whether each advertised case is at its latest session, and no other passes for advertised.
 pub spec fn keeps_advertised(town: Town, placements: [Placement]) -> Bool {
   placements.size == town.cases.size and every index, case in town.cases {
-    if case.latest_session() is some(slot) {
+    if case.latest_slot() is some(slot) {
       placements[index] == :advertised(slot)
     } else {
       placements[index] is not :advertised(_)
@@ -359,11 +359,7 @@ pub fn place_cases(town: Town, today: Day, effort: Int? = none) -> Schedule {
 
   Schedule { placements: proposals, apart_in_doubt } = propose(town, today, effort)
   placements: List<Placement> = List.filled_by(town.cases.size, index => {
-    if town.cases[index].latest_session() is some(slot) {
-      :advertised(slot)
-    } else {
-      proposals[index]
-    }
+    if town.cases[index].latest_slot() is some(slot) { :advertised(slot) } else { proposals[index] }
   })
 
   if not audit.is_sound(town, today, placements) { panic("the calendar breaks a rule") }

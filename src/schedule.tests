@@ -1,6 +1,6 @@
 import random
-import ./helpers { day, sample_case, sample_town }
-import ./town { Case, Continuance, HeardSession, Length, Span }
+import ./helpers { day, sample_case, sample_town, session }
+import ./town { Case, HeardCase, Length, Session, Span }
 import ./values
 
 fn agenda(town: Town, effort: Int? = none) -> List<Text> {
@@ -11,7 +11,7 @@ fn agenda(town: Town, effort: Int? = none) -> List<Text> {
 }
 
 fn advertised(id: Str, group: Size, date: Str, start: Minute) -> Case {
-  Case { ..sample_case(id, group), advertised: Slot { day: day(date), start } }
+  Case { ..sample_case(id, group), sessions: [session(date, start)] }
 }
 
 fn urgent(id: Str, group: Size) -> Case {
@@ -105,7 +105,7 @@ test "a companion comes just before a relative that's advertised for after hours
 }
 
 fn continued(take case: Case, date: Str, start: Minute) -> Case {
-  case.continued.push(Continuance { slot: Slot { day: day(date), start }, present: none })
+  case.sessions.push(session(date, start))
   case
 }
 
@@ -184,7 +184,7 @@ fn random_town(edit rng: random.Rng) -> Town {
     case.deadline = day("2027-01-20") + rng.below(70)
     if rng.below(5) == 0 {
       start = Minute(18 * 60 + 45 + 15 * rng.below(11))
-      case.advertised = Slot { day: town.meetings[rng.below(4)].day, start }
+      case.sessions.push(Session { slot: Slot { day: town.meetings[rng.below(4)].day, start } })
     }
 
     if rng.below(3) == 0 { town.members[rng.below(3)].sits_out.add(case.id) }
@@ -220,8 +220,7 @@ test "an unrelated new filing never costs an older case its place on the calenda
 // A file's cases all need a notice, which keeps them off today's meeting anyway.
 test "no hearing is proposed on top of one that was held today, but later it may be" {
   var town = sample_town([Case { ..sample_case("A", 0), notices: [] }])
-  slot = Slot { day: day("2027-01-26"), start: 19 * 60 }
-  town.heard = [HeardSession { slot, length: 45, group: 1 }]
+  town.heard = [HeardCase { group: 1, length: 45, sessions: [session("2027-01-26", 19 * 60)] }]
   expect place_cases(town, day("2027-01-26")).placements[0].slot()?.start == 19 * 60 + 45
   expect place_cases(town, day("2027-01-25")).placements[0].slot()?.start == 19 * 60
 }
@@ -237,7 +236,7 @@ test "losses are those of the next plan, and if some are missing it says so" (se
     before = place_cases(town, today, effort).placements
 
     slot = Slot { day: town.meetings[rng.below(3)].day, start: 19 * 60 }
-    town.cases[town.cases.size - 1].continued.push(Continuance { slot, present: none })
+    town.cases[town.cases.size - 1].sessions.push(Session { slot })
     var lost = List<Size>()
     for index, placement in place_cases(town, today, effort).placements {
       if before[index] is :proposed(_) and placement.slot() is none { lost.push(index) }

@@ -2,24 +2,21 @@
 // It shares only the test of whether a case may be heard on a day.
 import random
 import ./days { Day }
-import ./helpers { day, sample_case, sample_town }
+import ./helpers { day, sample_case, sample_town, session }
 import ./report { Plan }
 import ./schedule { Placement, Schedule }
-import ./town { Case, Continuance, Length, Minute, Slot, Span, Town }
+import ./town { Case, Length, Minute, Session, Slot, Span, Town }
 
-fn sessions(case: Case) -> List<Slot> {
-  first = case.advertised else return []
-  [first] + case.continued.map(each => each.slot)
-}
+fn slots(case: Case) -> List<Slot> { case.sessions.map(each => each.slot) }
 
 // A run of a meeting's minutes that no advertised or continued hearing takes.
 data Stretch { day: Day, start: Int, minutes: Int }
 
 // Whether the latest session of `case` is on that evening, with no other session in between.
 fn Stretch.is_next_to(self, case: Case, town: Town) -> Bool {
-  slot = sessions(case).last() else return false
+  slot = slots(case).last() else return false
   slot.day == @day and not town.cases.any(other => {
-    sessions(other).any(between => {
+    slots(other).any(between => {
       between.day == @day and min(@start, slot.start) < between.start < max(@start, slot.start)
     })
   })
@@ -31,7 +28,7 @@ fn stretches_in(town: Town) -> List<Stretch> {
     var start = Int(meeting.starts)
     for minute in meeting.starts..=meeting.ends {
       is_taken = town.cases.any(case => {
-        sessions(case).any(slot => {
+        slots(case).any(slot => {
           slot.day == meeting.day and slot.start <= minute < slot.start + case.length
         })
       })
@@ -56,9 +53,9 @@ fn parties_in(town: Town) -> List<Party> {
   var parties = List<Party>()
   for first, case in town.cases {
     related = town.cases.filter(other => other.group == case.group)
-    waiting = related.filter(other => other.advertised is none)
+    waiting = related.filter(other => other.sessions.is_empty())
     if waiting.first()?.id == case.id {
-      advertised = related.filter(other => other.advertised is not none)
+      advertised = related.filter(other => not other.sessions.is_empty())
       parties.push(Party { first, waiting, advertised })
     }
   }
@@ -69,7 +66,7 @@ fn parties_in(town: Town) -> List<Party> {
 fn Party.minutes(self) -> Int { @waiting.sum(case => Int(case.length)) }
 
 fn Party.joins_in(self, stretch: Stretch?) -> Bool {
-  stretch is some(heard) and @advertised.any(case => sessions(case).last()?.day == heard.day)
+  stretch is some(heard) and @advertised.any(case => slots(case).last()?.day == heard.day)
 }
 
 // Where each party is heard, if it is.
@@ -145,18 +142,15 @@ fn crowded_town(edit rng: random.Rng) -> Town {
       if rng.below(3) == 0 { start += 15 * (1 + rng.below(3)) }
       var case = sample_case("advertised {town.cases.size}", rng.below(4))
       case.length = Length(15 * (1 + rng.below(3)))
-      case.advertised = Slot { day: meeting.day, start: Minute(start) }
+      case.sessions.push(Session { slot: Slot { day: meeting.day, start: Minute(start) } })
       start += case.length
       town.cases.push(case)
     }
 
     if rng.below(3) == 0
-        and edit town.cases.first_where(case => sessions(case).all(slot => slot.day < meeting.day))
+        and edit town.cases.first_where(case => slots(case).all(slot => slot.day < meeting.day))
           is some(case) {
-      case.continued.push(Continuance {
-        slot: Slot { day: meeting.day, start: Minute(start) },
-        present: none,
-      })
+      case.sessions.push(Session { slot: Slot { day: meeting.day, start: Minute(start) } })
     }
 
     if rng.below(2) == 0 {
@@ -217,7 +211,7 @@ fn has_caveat(agendas: Str, case: Case) -> Bool {
 fn check_caveats(plan: Plan, parties: [Party], arrangements: [Arrangement]) {
   agendas = plan.calendar()
   found = scheduled(plan.town, parties, plan.placements)
-  expect not plan.town.cases.any(case => case.advertised is not none and has_caveat(agendas, case))
+  expect not plan.town.cases.any(case => not case.sessions.is_empty() and has_caveat(agendas, case))
   for at, party in parties {
     is_apart = found[at] is not none and not party.joins_in(found[at])
     joining = arrangements.filter(other => party.joins_in(other[at]))
@@ -310,8 +304,8 @@ test "those efforts are small enough to give up, both on a hearing and on joinin
 test "a companion says that the search gave up, if that left an earlier one in its way" {
   late = Case { ..sample_case("B", 2), filed: day("2027-01-20"), length: 30 }
   town = sample_town([
-    Case { ..sample_case("A", 0), advertised: Slot { day: day("2027-02-09"), start: 19 * 60 } },
-    Case { ..sample_case("E", 1), advertised: Slot { day: day("2027-01-26"), start: 19 * 60 } },
+    Case { ..sample_case("A", 0), sessions: [session("2027-02-09", 19 * 60)] },
+    Case { ..sample_case("E", 1), sessions: [session("2027-01-26", 19 * 60)] },
     late,
     Case { ..late, id: "D", group: 3 },
     Case { ..sample_case("C", 0), deadline: day("2027-02-09") },

@@ -14,9 +14,9 @@ pub data Meeting { day: Day, starts: Minute, ends: Minute }
 // When a hearing begins.
 pub data Slot { day: Day, start: Minute }
 
-// A hearing goes on at `slot`. `present` has the members who heard the session before, and is none
-// if that took no evidence.
-pub data Continuance { slot: Slot, present: List<Text>? }
+// One evening of a case's hearing. `present` has the members who heard that evening's evidence, and
+// is none if there wasn't any. They're recorded only when the hearing is continued.
+pub data Session { slot: Slot, present: List<Text>? = none }
 
 // The clerk's record that a notice has gone out, or that its ad has been ordered.
 pub data Sent { notice: Text, appears: List<Day> }
@@ -31,14 +31,13 @@ pub data Case {
   length: Length,
   voters_needed: Positive,
   notices: List<Notice>,
-  group: Size,                        // Related cases have the same one.
-  advertised: Slot? = none,           // its first session
-  continued: List<Continuance> = [],  // its later ones, in order of date
+  group: Size,                   // Related cases have the same one.
+  sessions: List<Session> = [],  // the one that was advertised, and then those it was continued to
   sent: List<Sent> = [],
-}
+} where sessions.last()?.present is none
 
-// A session of a case that's closed as heard.
-pub data HeardSession { slot: Slot, length: Length, group: Size }
+// What's left of a case that's closed as heard: enough to tell what time its sessions took.
+pub data HeardCase { group: Size, length: Length, sessions: List<Session> }
 
 pub data Town {
   board: Text,
@@ -47,49 +46,61 @@ pub data Town {
   meetings: List<Meeting>,    // in order of date
   cases: List<Case>,          // the open ones, in order of filing
   closed: Set<Text> = Set(),  // the ids of the others
-  heard: List<HeardSession> = [],
+  heard: List<HeardCase> = [],
 }
 
-pub fn Case.is_continued(self) -> Bool { not @continued.is_empty() }
+pub fn Case.is_waiting(self) -> Bool { @sessions.is_empty() }
 
-pub fn Case.latest_session(self) -> Slot? {
-  first = try @advertised
-  @continued.last()?.slot else first
+pub fn Case.is_continued(self) -> Bool { @sessions.size > 1 }
+
+pub fn Case.first_slot(self) -> Slot? { @sessions.first()?.slot }
+
+pub fn Case.latest_slot(self) -> Slot? { @sessions.last()?.slot }
+
+// What a `continued` line says: who was present at the latest session, and when the next begins.
+pub data Continuance { present: List<Text>?, next: Slot }
+
+// Records who was at the latest session, and adds the next.
+pub fn Case.go_on(edit self, continuance: Continuance) {
+  require not @is_waiting()
+  claim identical(self, Case { ..old self, sessions: @sessions })
+  claim @sessions.size == (old @sessions).size + 1 and every at, session in @sessions {
+    session
+      == if at == @sessions.size - 1 {
+        Session { slot: continuance.next }
+      } else if at == @sessions.size - 2 {
+        Session { slot: (old @sessions)[at].slot, present: continuance.present }
+      } else {
+        (old @sessions)[at]
+      }
+  }
+
+  @sessions.push(Session { slot: continuance.next })
+  @sessions[@sessions.size - 2].present = continuance.present
 }
 
-spec fn Case.is_clear_of(self, slot: Slot, day: Day, start: Int, end: Int) -> Bool {
-  slot.day != day or slot.start + @length <= start or end <= slot.start
-}
-
-spec fn Case.leaves_free(self, day: Day, start: Int, end: Int) -> Bool {
-  (if @advertised is some(slot) { @is_clear_of(slot, day, start, end) } else { true })
-    and every continuance in @continued { @is_clear_of(continuance.slot, day, start, end) }
-}
-
-// Whether a closed case was heard today during these minutes. At a later meeting it never will be.
-spec fn HeardSession.was_held_in(self, day: Day, today: Day, start: Int, end: Int) -> Bool {
-  @slot.day == day and day == today and @slot.start < end and start < @slot.start + @length
+// Whether none of these sessions, which each take `length`, overlaps these minutes of `day`.
+spec fn are_clear_of(sessions: [Session], length: Length, day: Day, start: Int, end: Int) -> Bool {
+  every session in sessions {
+    session.slot.day != day or session.slot.start + length <= start or end <= session.slot.start
+  }
 }
 
 // Whether these minutes overlap no session of an open case, and no hearing that was held today.
+// A closed case's session at a later meeting never will be held.
 pub spec fn Town.is_free(self, day: Day, today: Day, start: Int, end: Int) -> Bool {
-  (every case in @cases { case.leaves_free(day, start, end) })
-    and every session in @heard { not session.was_held_in(day, today, start, end) }
+  (every case in @cases { are_clear_of(case.sessions, case.length, day, start, end) })
+    and if day == today {
+      every case in @heard { are_clear_of(case.sessions, case.length, day, start, end) }
+    } else {
+      true
+    }
 }
 
 // The minutes that one of a case's sessions takes. `is_latest` is only for an open case's.
 pub data Booking { start: Int, end: Int, group: Size, is_latest: Bool }
 
 pub Booking is Ordered
-
-fn Case.booking(self, slot: Slot) -> Booking {
-  Booking {
-    start: slot.start,
-    end: slot.start + @length,
-    group: @group,
-    is_latest: slot == @latest_session(),
-  }
-}
 
 pub spec fn leave_free(bookings: [Booking], start: Int, end: Int) -> Bool {
   every each in bookings { each.end <= start or end <= each.start }
@@ -104,61 +115,33 @@ pub fn Town.bookings_on(self, day: Day, today: Day) -> List<Booking> {
     }
   }
 
-  var bookings = @heard_today(day, today)
-  spec held = bookings
-  for index, case in @cases {
-    invariant every start: Int {
-      every end: Int {
-        leave_free(bookings, start, end)
-          == (leave_free(held, start, end)
-            and every at in 0..index { @cases[at].leaves_free(day, start, end) })
-      }
-    }
+  heard = if day == today { @heard[..] } else { [] }
+  heard.flat_map(case => book(case.sessions, case.length, case.group, day, is_open: false))
+    + @cases.flat_map(case => book(case.sessions, case.length, case.group, day, is_open: true))
+}
 
-    case.book(edit bookings, day)
+fn book(
+  sessions: [Session],
+  length: Length,
+  group: Size,
+  day: Day,
+  is_open: Bool,
+) -> List<Booking> {
+  claim every start: Int {
+    every end: Int {
+      leave_free(result, start, end) == are_clear_of(sessions, length, day, start, end)
+    }
+  }
+
+  var bookings = List<Booking>()
+  for at, session in sessions {
+    if session.slot.day != day { continue }
+    start = session.slot.start
+    is_latest = is_open and at == sessions.size - 1
+    bookings.push(Booking { start, end: start + length, group, is_latest })
   }
 
   bookings
-}
-
-fn Town.heard_today(self, day: Day, today: Day) -> List<Booking> {
-  claim every start: Int {
-    every end: Int {
-      leave_free(result, start, end)
-        == every session in @heard { not session.was_held_in(day, today, start, end) }
-    }
-  }
-
-  if day != today { return [] }
-  @heard.filter(session => session.slot.day == day).map(session => Booking {
-    start: session.slot.start,
-    end: session.slot.start + session.length,
-    group: session.group,
-    is_latest: false,
-  })
-}
-
-fn Case.book(self, edit bookings: List<Booking>, day: Day) {
-  claim every start: Int {
-    every end: Int {
-      leave_free(bookings, start, end)
-        == (leave_free(old bookings, start, end) and @leaves_free(day, start, end))
-    }
-  }
-
-  if @advertised is some(slot) and slot.day == day { bookings.push(@booking(slot)) }
-  spec before = bookings
-  for done, continuance in @continued {
-    invariant every start: Int {
-      every end: Int {
-        leave_free(bookings, start, end)
-          == (leave_free(before, start, end)
-            and every at in 0..done { @is_clear_of(@continued[at].slot, day, start, end) })
-      }
-    }
-
-    if continuance.slot.day == day { bookings.push(@booking(continuance.slot)) }
-  }
 }
 
 // Why a member can't vote on a case.
@@ -179,28 +162,20 @@ fn Member.is_away(self, day: Day) -> Bool { @away.any(span => span.first <= day 
 // An absence may have been entered after the `continued` line was written, so it outranks the line.
 fn Member.missed_evidence(self, case: Case) -> Bool {
   claim result
-    == (@was_away_for_evidence(case) or any continuance in case.continued {
-      continuance.present is some(names) and not names.has(@name)
-    })
+    == (@was_away_for_evidence(case)
+      or any session in case.sessions { session.present is some(names) and not names.has(@name) })
 
-  var session = case.advertised
-  for continuance in case.continued {
-    if continuance.present is some(names) {
-      if not names.has(@name) or (session is some(slot) and @is_away(slot.day)) { return true }
-    }
-
-    session = continuance.slot
-  }
-
-  false
+  case.sessions.any(session => {
+    session.present is some(names) and (not names.has(@name) or @is_away(session.slot.day))
+  })
 }
 
 pub fn Member.can_vote(self, case: Case, day: Day) -> Bool {
   claim result == @is_eligible(case, day)
 
   // A member who missed evidence is never counted, whatever has happened since.
-  claim every continuance in case.continued {
-    if continuance.present is some(names) and not names.has(@name) { not result }
+  claim every session in case.sessions {
+    if session.present is some(names) and not names.has(@name) { not result }
   }
 
   // Nor is one who was away for any, whatever names were written down.
@@ -211,25 +186,19 @@ pub fn Member.can_vote(self, case: Case, day: Day) -> Bool {
 
 // Whether a member is entered as away for a session that a `continued` line says took evidence.
 pub spec fn Member.was_away_for_evidence(self, case: Case) -> Bool {
-  any at, continuance in case.continued {
-    continuance.present is not none and @is_away_for(case.session_before(at))
-  }
+  any session in case.sessions { session.present is not none and @is_away_for(session) }
 }
 
-pub spec fn Member.is_away_for(self, session: Slot?) -> Bool {
-  session is some(slot) and any span in @away { span.first <= slot.day <= span.last }
-}
-
-pub spec fn Case.session_before(self, at: Int) -> Slot? {
-  if at == 0 { @advertised } else { @continued.get(at - 1)?.slot }
+pub spec fn Member.is_away_for(self, session: Session) -> Bool {
+  any span in @away { span.first <= session.slot.day <= span.last }
 }
 
 pub spec fn Member.is_eligible(self, case: Case, day: Day) -> Bool {
   not @sits_out.has(case.id)
     and (every span in @away { day < span.first or day > span.last })
     and not @was_away_for_evidence(case)
-    and every continuance in case.continued {
-      if continuance.present is some(names) { names.has(@name) }
+    and every session in case.sessions {
+      if session.present is some(names) { names.has(@name) }
     }
 }
 

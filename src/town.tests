@@ -1,4 +1,4 @@
-import ./helpers { day, sample_case, sample_town }
+import ./helpers { day, sample_case, sample_town, session }
 
 fn obstacle_on(town: Town, hearing: Str, today: Str = "2027-01-07") -> Obstacle? {
   town.obstacle(sample_case("A", 0), day(hearing), day(today))
@@ -32,15 +32,16 @@ test "absences and recusals add up" {
 test "a member who's missing from any session's list can't vote, even if newly appointed" {
   slot = Slot { day: day("2027-03-09"), start: 19 * 60 }
   var case = sample_case("A", 0)
-  lists: List<List<Text>?> = [["Ann", "Bo"], none, ["Ann", "Cy"]]
-  case.continued = lists.map(present => Continuance { slot, present })
+  lists: List<List<Text>?> = [["Ann", "Bo"], none, ["Ann", "Cy"], none]
+  case.sessions = lists.map(present => Session { slot, present })
   expect Member { name: "Ann" }.can_vote(case, slot.day)
   expect Member { name: each("Bo", "Cy", "Di") }.absence(case, slot.day) == :missed_session
 }
 
 test "sitting out is the first reason, and being away is the last" {
   slot = Slot { day: day("2027-03-09"), start: 19 * 60 }
-  case = Case { ..sample_case("A", 0), continued: [Continuance { slot, present: ["Ann"] }] }
+  var case = Case { ..sample_case("A", 0), sessions: [session("2027-02-09", 19 * 60)] }
+  case.go_on(Continuance { present: ["Ann"], next: slot })
   ann = Member { name: "Ann", away: [Span { first: slot.day, last: slot.day }] }
   expect ann.absence(case, slot.day) == :away
   expect Member { ..ann, name: "Bo" }.absence(case, slot.day) == :missed_session

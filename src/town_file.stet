@@ -4,7 +4,7 @@ import unicode
 import ./days { Day, Period }
 import ./rulebook { Kind, Rulebook, unknown }
 import ./sections { Field, Mistake, Section, headings }
-import ./town { Case, Continuance, HeardSession, Length, Meeting, Member, Sent, Slot, Town }
+import ./town { Case, Continuance, HeardCase, Length, Meeting, Member, Sent, Session, Slot, Town }
 import ./values
 
 // Whether a section is that of a case that isn't closed.
@@ -40,7 +40,7 @@ pub fn parse(text: Str) -> Town {
     if section.word == "meeting" { meetings.push(read_meeting(section, rules)) }
   }
 
-  var closed = Set<Text>(), heard = List<HeardSession>()
+  var closed = Set<Text>(), heard = List<HeardCase>()
   groups = read_groups(case_sections, positions)
   for position, section in case_sections {
     invariant every at in 0..position {
@@ -53,7 +53,7 @@ pub fn parse(text: Str) -> Town {
       cases.push(read_case(section, groups[position], rules, members, meetings))
     } else {
       closed.add(section.name)
-      heard.append(read_heard_sessions(section, groups[position], rules))
+      if read_heard_case(section, groups[position], rules) is some(case) { heard.push(case) }
     }
   }
 
@@ -141,14 +141,16 @@ fn is_open(section: Section) -> Bool {
 }
 
 // A closed case's lines may be stale, so a time or a length that can't be read is no mistake.
-fn read_heard_sessions(section: Section, group: Size, rules: Rulebook) -> List<HeardSession> {
-  if not section.required("closed").value.equals_no_case_ascii("heard") { return [] }
-  length = closed_length(section, rules) else return []
-  (section.repeated("advertised") + section.repeated("continued")).filter_map(field => {
+fn read_heard_case(section: Section, group: Size, rules: Rulebook) -> HeardCase? {
+  if not section.required("closed").value.equals_no_case_ascii("heard") { return none }
+  length = try closed_length(section, rules)
+  sessions = (section.repeated("advertised") + section.repeated("continued")).filter_map(field => {
     when = Field { ..field, value: field.value.cut_text(before_names).0 }
     slot = values.slot(when) catch _ { return none }
-    HeardSession { slot, length, group }
+    Session { slot }
   })
+
+  HeardCase { group, length, sessions }
 }
 
 fn closed_length(section: Section, rules: Rulebook) -> Length? {
@@ -175,7 +177,8 @@ fn read_case(
       and result.voters_needed == kind.voters_needed
       and identical(result.notices, kind.notices)
       and result.deadline == read_deadline(section, result.filed, kind, rules)
-      and result.finish_by == read_finish_by(section, result.advertised?.day, kind, rules)
+      and result.finish_by
+        == read_finish_by(section, result.sessions.first()?.slot.day, kind, rules)
   }
 
   kind_field = section.required("kind")
@@ -203,15 +206,15 @@ fn read_case(
       fail field.mistake("there's no meeting on that day. {how_to_start_over}")
     }
 
-    case.advertised = slot
+    case.sessions.push(Session { slot })
   }
 
   for field in section.repeated("continued") {
-    previous = case.latest_session() else fail field.mistake("the case isn't advertised")
-    case.continued.push(read_continuance(field, previous, members, meetings))
+    previous = case.latest_slot() else fail field.mistake("the case isn't advertised")
+    case.go_on(read_continuance(field, previous, members, meetings))
   }
 
-  case.finish_by = read_finish_by(section, case.advertised?.day, kind, rules)
+  case.finish_by = read_finish_by(section, case.first_slot()?.day, kind, rules)
   for field in section.repeated("sent") { case.sent.push(read_sent(field, case)) }
 
   case
@@ -303,7 +306,8 @@ fn read_continuance(
   }
 
   known = members.map(member => member.name)
-  Continuance { slot, present: names.map(value => values.names(Field { ..field, value }, known)) }
+  present = names.map(value => values.names(Field { ..field, value }, known))
+  Continuance { present, next: slot }
 }
 
 // Reads "ad on 2027-01-21, 2027-01-28 for 2027-02-09". The line names its hearing, so that a notice
@@ -313,7 +317,7 @@ fn read_sent(field: Field, case: Case) -> Sent {
   words = field.value.words().list()
   [.., "for", hearing] = words else fail malformed
   on = words.find_last_where(word => word == "on") else fail malformed
-  if values.day(Field { ..field, value: hearing }) != case.advertised?.day {
+  if values.day(Field { ..field, value: hearing }) != case.first_slot()?.day {
     fail field.mistake("the case isn't advertised for {hearing}. {how_to_start_over}")
   }
 

@@ -1,4 +1,4 @@
-import ./helpers { day, rules_text }
+import ./helpers { day, rules_text, session }
 import ./town { Slot, Span }
 
 fn case_text(id: Str, filed: Str, more: Str = "") -> Text {
@@ -61,7 +61,7 @@ test "what was advertised and sent" {
   case = parse(
     rules_text + case_text("A", "2027-01-04", advertised + sent) + "meeting 2027-02-09"
   ).cases[0]
-  expect case.advertised == Slot { day: day("2027-02-09"), start: 19 * 60 + 30 }
+  expect case.sessions == [session("2027-02-09", 19 * 60 + 30)]
   expect case.sent == [Sent { notice: "ad", appears: [day("2027-01-21"), day("2027-01-28")] }]
 }
 
@@ -149,11 +149,12 @@ const to_march_9 = "  continued: 2027-03-09 at 7:45 pm, after a session with Ann
 
 test "the sessions of a hearing that was continued" {
   case = parse(rules_text + with_sessions(to_february_23 + advertised + to_march_9)).cases[0]
-  last = Slot { day: day("2027-03-09"), start: 19 * 60 + 45 }
-  expect case.advertised?.day == day("2027-02-09") and case.latest_session() == last
-  expect case.continued == [
-    Continuance { slot: Slot { day: day("2027-02-23"), start: 19 * 60 }, present: none },
-    Continuance { slot: last, present: ["Ann", "Bo"] },
+  last = session("2027-03-09", 19 * 60 + 45)
+  expect case.first_slot()?.day == day("2027-02-09") and case.latest_slot() == last.slot
+  expect case.sessions == [
+    session("2027-02-09", 19 * 60 + 30),
+    Session { ..session("2027-02-23", 19 * 60), present: ["Ann", "Bo"] },
+    last,
   ]
 }
 
