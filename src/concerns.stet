@@ -62,6 +62,22 @@ pub fn progress(town: Town, case: Case, notice: Notice, hearing: Day, today: Day
   if timing.send_by >= today { :due(timing) } else { :missed(timing.send_by) }
 }
 
+// Whether a case is advertised, and each notice of its first session counts as sent.
+pub spec fn is_noticed(town: Town, case: Case) -> Bool {
+  case.sessions.first()?.slot is some(first)
+    and every notice in case.notices { is_given(town, case, notice, first.day) }
+}
+
+// Words for each notice of an advertised case's first session that doesn't count as sent.
+pub fn unsent_notices(town: Town, case: Case, today: Day) -> List<Text> {
+  claim result.is_empty() == is_noticed(town, case)
+
+  first = case.first_slot() else panic("the case is advertised")
+  case.notices
+    .filter(notice => progress(town, case, notice, first.day, today) is not :sent(_))
+    .map(notice => "'{notice.name}' for {show(first.day)} doesn't count as sent")
+}
+
 // `cases` are the positions of those that it's about.
 pub data Concern { cases: List<Size>, heading: Text, details: List<Text> }
 

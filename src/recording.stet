@@ -1,6 +1,6 @@
 // Adds lines to the town's file, and leaves everything that the clerk typed as it is.
 import time
-import ./concerns
+import ./concerns { is_noticed }
 import ./continuing { Hearing, JointHearing }
 import ./days { Day, show }
 import ./notices { Notice }
@@ -18,7 +18,7 @@ pub data Change {
   continuances: Map<Text, Continuance> = Map(),  // what the `continued` lines have to read back as
   closed: List<Text> = [],                       // the cases that have to read back as closed
   summary: Text,
-  agenda: Meeting? = none,  // It's printed after the summary, as it is once the lines are saved.
+  agenda: Meeting? = none,  // It's printed after the summary, from the plan for the saved file.
 }
 
 fn file_date(day: Day) -> Text { "{time.Date.from_day_number(day)}" }
@@ -97,6 +97,10 @@ pub fn advertise(plan: Plan, day: Day) -> Change {
     fail Refusal { message: "no hearing is proposed for {show(day)}" }
   }
 
+  // The notices are sent from the agenda that's printed, so it has to be the one that's being
+  // fixed. A new plan starts afresh. It might propose another case for that evening, or move a
+  // relative, and it would no longer know that the search gave up on a companion. So the old one is
+  // patched.
   var lines = Map<Text, Text>(), fixed = copy plan
   for done, (index, slot) in hearings {
     invariant every at in 0..done {
@@ -274,14 +278,14 @@ spec fn may_record(plan: Plan, case: Case, notice: Notice, appears: [Day], heari
 fn check_dates(plan: Plan, case: Case, notice: Notice, appears: [Day], hearing: Day) {
   claim succeeds == may_record(plan, case, notice, appears, hearing)
 
-  start = "'{notice.name}' for {case.id} on {show_all(appears)}"
+  subject = "'{notice.name}' for {case.id} on {show_all(appears)}"
   if notice.defect(plan.town.office, case.filed, appears, hearing) is some(defect) {
-    fail Refusal { message: "{start} doesn't count, because {defect.message}" }
+    fail Refusal { message: "{subject} doesn't count, because {defect.message}" }
   }
 
   // An ad is recorded when it's ordered, so only its dates may be still to come.
   if notice.newspaper is none and appears.any(day => day > plan.today) {
-    fail Refusal { message: "{start} can't be recorded until it has gone out" }
+    fail Refusal { message: "{subject} can't be recorded until it has gone out" }
   }
 }
 
@@ -299,11 +303,6 @@ spec fn is_continued_as(
       and continuance.next.start == start + joint.minutes_of(at)
       and continuance.present == hearing.present
   }
-}
-
-spec fn is_noticed(town: Town, case: Case) -> Bool {
-  case.sessions.first()?.slot is some(first)
-    and every notice in case.notices { concerns.is_given(town, case, notice, first.day) }
 }
 
 // Continues a joint hearing to the meeting on `day`, at the time that the list offers.
@@ -340,26 +339,30 @@ pub fn continue_to(plan: Plan, joint: JointHearing, day: Day) -> Change {
   }
 
   meeting = find_meeting(plan, day)
-  start = "{joint.ids()} can't be continued"
+  cannot = "{joint.ids()} can't be continued"
   if day <= joint.day {
     fail Refusal {
-      message: "{start} to {show(day)}, which isn't after the session on {show(joint.day)}",
+      message: "{cannot} to {show(day)}, which isn't after the session on {show(joint.day)}",
     }
   }
 
   if day < plan.today {
-    fail Refusal { message: "{start} to {show(day)}, which has passed" }
+    fail Refusal { message: "{cannot} to {show(day)}, which has passed" }
   }
 
   first = match joint.offer(plan, meeting) {
     :at(minute) => Slot { day, start: minute }
-    :ruled_out(reason) => fail Refusal { message: "{start} to {show(day)}: {reason}" }
+    :ruled_out(reason) => fail Refusal { message: "{cannot} to {show(day)}: {reason}" }
   }
 
   if joint.day > plan.today {
-    fail Refusal { message: "{start} yet, since the session on {show(joint.day)} is still to come" }
+    fail Refusal {
+      message: "{cannot} yet, since the session on {show(joint.day)} is still to come",
+    }
   }
 
+  // Proposed hearings give way to these, and companions join them, so unlike `advertise` this has
+  // its agenda printed from the new plan.
   var change = Change {
     summary: "Continued {joint.ids()}. No new notice is needed.\n\n",
     agenda: meeting,
@@ -392,14 +395,8 @@ fn continued_line(continuance: Continuance) -> Text {
 fn check_notices(plan: Plan, case: Case) {
   claim succeeds == is_noticed(plan.town, case)
 
-  first = case.first_slot() else panic("a case with a session is advertised")
-  for notice in case.notices {
-    if concerns.progress(plan.town, case, notice, first.day, plan.today) is not :sent(_) {
-      fail Refusal {
-        message: "{case.id} can't be continued, since its '{notice.name}' for {show(first.day)} doesn't count as sent",
-      }
-    }
-  }
+  unsent = concerns.unsent_notices(plan.town, case, plan.today).first() else return
+  fail Refusal { message: "{case.id} can't be continued, since its {unsent}" }
 }
 
 // If there's a member "Lee, Ann", a list of "Lee" and "Ann" would give their votes to her.
@@ -461,14 +458,8 @@ spec fn was_sound(town: Town, case: Case, day: Day) -> Bool {
 fn flaws(plan: Plan, case: Case, day: Day) -> List<Text> {
   claim result.is_empty() == was_sound(plan.town, case, day)
 
-  first = case.first_slot() else panic("a case with a session is advertised")
-  var found = List<Text>()
-  for notice in case.notices {
-    if concerns.progress(plan.town, case, notice, first.day, plan.today) is not :sent(_) {
-      found.push("{case.id}'s '{notice.name}' for {show(first.day)} doesn't count as sent")
-    }
-  }
-
+  unsent = concerns.unsent_notices(plan.town, case, plan.today)
+  var found = unsent.map(words => "{case.id}'s {words}")
   if not plan.town.has_enough_voters(case, day) {
     found.push(concerns.shortage(plan.town, case, day))
   }
