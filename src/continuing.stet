@@ -1,9 +1,12 @@
-// Works out when hearings that have been opened can go on, and lists the meetings for the clerk.
-import ./concerns
+// The command `continue`, which works out when hearings that have been opened can go on. It lists
+// the meetings for the clerk, or with `--to` records one, and both go by `JointHearing.offer`.
+import ./concerns { is_noticed }
 import ./days { Day, show }
-import ./recording { Refusal }
+import ./recording { Change, file_date }
+import ./refusal { Refusal, find_meeting }
 import ./report { Plan }
 import ./schedule { Losses }
+import ./sections { Field }
 import ./town { Case, Continuance, Meeting, Member, Minute, Slot, Town }
 import ./values { show_minute }
 
@@ -100,7 +103,7 @@ pub fn find_joint_hearing(town: Town, id: Str, attendance: Attendance) -> JointH
   JointHearing { day, hearings: hearings.sorted_by(hearing => hearing.start) }
 }
 
-pub fn JointHearing.ids(self) -> Text { @hearings.map(hearing => hearing.case.id).join(", ") }
+fn JointHearing.ids(self) -> Text { @hearings.map(hearing => hearing.case.id).join(", ") }
 
 // Whether a hearing is in time on `day`, and enough of those who heard all its evidence can vote.
 spec fn Hearing.may_go_on(self, town: Town, day: Day) -> Bool {
@@ -123,7 +126,7 @@ spec fn Hearing.is_voter(self, member: Member, day: Day) -> Bool {
 }
 
 // How long the first `count` hearings take.
-pub spec fn JointHearing.minutes_of(self, count: Int) -> Int {
+spec fn JointHearing.minutes_of(self, count: Int) -> Int {
   if 0 <= count <= @hearings.size {
     @hearings[..count].sum(hearing => Int(hearing.case.length))
   } else {
@@ -143,15 +146,15 @@ spec fn JointHearing.may_go_on(self, plan: Plan, meeting: Meeting, start: Int) -
 }
 
 // Whether `start` is the earliest time at which all of the hearings may go on at this meeting.
-pub spec fn JointHearing.is_due_at(self, plan: Plan, meeting: Meeting, start: Int) -> Bool {
+spec fn JointHearing.is_due_at(self, plan: Plan, meeting: Meeting, start: Int) -> Bool {
   @may_go_on(plan, meeting, start)
     and every sooner in 0..start { not @may_go_on(plan, meeting, sooner) }
 }
 
 // When the first of the hearings would begin at a meeting, or why they can't go on there.
-pub type Offer = at(Minute) | ruled_out(Text)
+type Offer = at(Minute) | ruled_out(Text)
 
-pub fn JointHearing.offer(self, plan: Plan, meeting: Meeting) -> Offer {
+fn JointHearing.offer(self, plan: Plan, meeting: Meeting) -> Offer {
   claim if result is :at(start) { @is_due_at(plan, meeting, start) }
   claim if result is :ruled_out(_) {
     every start: Int { not @may_go_on(plan, meeting, start) }
@@ -195,7 +198,7 @@ fn earliest_start(plan: Plan, meeting: Meeting, minutes: Int) -> Minute? {
 }
 
 // A slot for each hearing, back to back from `first`.
-pub fn JointHearing.slots_from(self, first: Slot) -> List<Slot> {
+fn JointHearing.slots_from(self, first: Slot) -> List<Slot> {
   claim result.size == @hearings.size
   claim every at, slot in result {
     slot.day == first.day and slot.start == first.start + @minutes_of(at)
@@ -267,4 +270,121 @@ pub fn JointHearing.choices(self, plan: Plan) -> Text {
   top = "{@ids()} could be continued from {show(@day)} to:\n"
   if meetings.is_empty() { return "{top}  There are no more meetings.\n" }
   report.page(top, meetings.map(meeting => @choice(plan, meeting)))
+}
+
+// Whether this continues one of the joint hearing's cases, in its turn after `start`.
+spec fn is_continued_as(
+  joint: JointHearing,
+  day: Day,
+  start: Int,
+  id: Text,
+  continuance: Continuance,
+) -> Bool {
+  any at, hearing in joint.hearings {
+    hearing.case.id == id
+      and continuance.next.day == day
+      and continuance.next.start == start + joint.minutes_of(at)
+      and continuance.present == hearing.present
+  }
+}
+
+// Continues a joint hearing to the meeting on `day`, at the time that the list offers.
+pub fn continue_to(plan: Plan, joint: JointHearing, day: Day) -> Change {
+  // Only a session that has been held, after all of its notices, goes on. All of its hearings do.
+  claim if succeeds {
+    joint.day <= plan.today <= day and joint.day < day and every hearing in joint.hearings {
+      is_noticed(plan.town, hearing.case) and result.lines.has(hearing.case.id)
+    }
+  }
+
+  // It's refused only for one of those, for a meeting with no time, or for names that get confused.
+  claim if fails and joint.day <= plan.today <= day and joint.day < day {
+    (every meeting in plan.town.meetings { meeting.day != day })
+      or (any meeting in plan.town.meetings {
+        meeting.day == day and joint.offer(plan, meeting) is :ruled_out(_)
+      })
+      or any hearing in joint.hearings {
+        not is_noticed(plan.town, hearing.case)
+          or (hearing.present is some(names) and not reads_back(plan.town, names))
+      }
+  }
+
+  // The hearings go back to back from the time that the list offers. No other case gets a line.
+  claim if succeeds {
+    plan.town.meetings.first_where(meeting => meeting.day == day) is some(meeting)
+      and any start: Minute {
+        joint.is_due_at(plan, meeting, start) and every id, line in result.lines {
+          result.continuances.get(id) is some(continuance)
+            and is_continued_as(joint, day, start, id, continuance)
+            and line == continued_line(continuance)
+        }
+      }
+  }
+
+  meeting = find_meeting(plan.town, day)
+  cannot = "{joint.ids()} can't be continued"
+  if day <= joint.day {
+    fail Refusal {
+      message: "{cannot} to {show(day)}, which isn't after the session on {show(joint.day)}",
+    }
+  }
+
+  if day < plan.today {
+    fail Refusal { message: "{cannot} to {show(day)}, which has passed" }
+  }
+
+  first = match joint.offer(plan, meeting) {
+    :at(minute) => Slot { day, start: minute }
+    :ruled_out(reason) => fail Refusal { message: "{cannot} to {show(day)}: {reason}" }
+  }
+
+  if joint.day > plan.today {
+    fail Refusal {
+      message: "{cannot} yet, since the session on {show(joint.day)} is still to come",
+    }
+  }
+
+  // Proposed hearings give way to these, and companions join them, so unlike `advertise` this has
+  // its agenda printed from the new plan.
+  var change = Change {
+    summary: "Continued {joint.ids()}. No new notice is needed.\n\n",
+    agenda: meeting,
+  }
+
+  for at, slot in joint.slots_from(first) {
+    hearing = joint.hearings[at]
+    check_notices(plan, hearing.case)
+    if hearing.present is some(names) and not reads_back(plan.town, names) {
+      fail Refusal {
+        message: "'{names.join(", ")}' could mean other members, so take the commas out of their names",
+      }
+    }
+
+    continuance = Continuance { present: hearing.present, next: slot }
+    change.lines[hearing.case.id] = continued_line(continuance)
+    change.continuances[hearing.case.id] = continuance
+  }
+
+  change
+}
+
+fn continued_line(continuance: Continuance) -> Text {
+  slot = continuance.next
+  members = continuance.present.map(names => ", after a session with {names.join(", ")}")
+  "continued: {file_date(slot.day)} at {show_minute(slot.start)}{members else ""}"
+}
+
+// The announcement of a new date is only good if the first session was properly noticed.
+fn check_notices(plan: Plan, case: Case) {
+  claim succeeds == is_noticed(plan.town, case)
+
+  unsent = concerns.unsent_notices(plan.town, case, plan.today).first() else return
+  fail Refusal { message: "{case.id} can't be continued, since its {unsent}" }
+}
+
+// If there's a member "Lee, Ann", a list of "Lee" and "Ann" would give their votes to her.
+fn reads_back(town: Town, names: [Text]) -> Bool {
+  listed = Field { line: 0, key: "continued", value: names.join(", ") }
+  found = values.names(listed, town.members.map(member => member.name)) catch _ { return false }
+  found == names
 }

@@ -4,12 +4,16 @@ import io
 import system
 import time
 import zone
+import ./advertising
+import ./closing
 import ./continuing { Attendance }
 import ./days { Day }
-import ./recording { Change, Refusal }
+import ./recording { Change, changed_as_meant }
+import ./refusal { Refusal }
 import ./report { Plan }
 import ./sections { Mistake }
-import ./town { Case, Continuance, Meeting, Town }
+import ./sending
+import ./town { Meeting }
 import ./town_file
 
 // Assigns applications to zoning board meetings, and gives the last safe date for every notice.
@@ -75,30 +79,6 @@ fn print_with_warnings(plan: Plan, text: Str) -> u8 {
   print(text, 0)
 }
 
-// Whether just the cases in `closed` have been closed, and every other has all of its sessions
-// still, and no new one but those that are `added`.
-fn changed_as_meant(
-  was: Town,
-  now: Town,
-  added: Map<Text, Continuance> = Map(),
-  closed: Set<Text> = Set(),
-) -> Bool {
-  if now.closed.difference(was.closed) != closed { return false }
-  kept = was.cases.filter(case => not closed.has(case.id))
-  kept.size == now.cases.size and every index, case in kept {
-    now.cases[index].id == case.id
-      and has_sessions_meant(case, now.cases[index], added.get(case.id))
-  }
-}
-
-fn has_sessions_meant(was: Case, now: Case, added: Continuance?) -> Bool {
-  if was.is_waiting() { return added is none and not now.is_continued() }
-  continuance = added else return now.sessions == was.sessions
-  var meant = copy was
-  meant.go_on(continuance)
-  now.sessions == meant.sessions
-}
-
 // Every command that changes the file goes through here, and takes its turn with other runs.
 fn record<E>(path: Path, today: Day, decide: readonly fn(Plan) -> Change fails E) -> u8 {
   var summary = "", saved = "", agenda: Meeting? = none
@@ -129,7 +109,7 @@ fn continue_hearing(path: Path, today: Day, id: Str, options: Continuing) -> u8 
   if options.to is some(meeting) {
     return record(path, today, plan => {
       joint = continuing.find_joint_hearing(plan.town, id, attendance)
-      recording.continue_to(plan, joint, meeting.day_number())
+      continuing.continue_to(plan, joint, meeting.day_number())
     })
   }
 
@@ -180,14 +160,14 @@ fn run(options: Options) -> u8 {
     :plan => show_plan(path, today, plan => plan.calendar())
     :notices => show_plan(path, today, plan => plan.notices_due())
     :advertise(meeting) =>
-      record(path, today, plan => recording.advertise(plan, meeting.day_number()))
-    :sent(meeting, notice, sending) => record(path, today, plan => {
-      dates = sending.dates.map(date => date.day_number())
-      recording.sent(plan, meeting.day_number(), notice, sending.cases, dates)
+      record(path, today, plan => advertising.advertise(plan, meeting.day_number()))
+    :sent(meeting, notice, asked) => record(path, today, plan => {
+      dates = asked.dates.map(date => date.day_number())
+      sending.sent(plan, meeting.day_number(), notice, asked.cases, dates)
     })
     :continue(id, asked) => continue_hearing(path, today, id, asked)
-    :heard(meeting, closing) =>
-      record(path, today, plan => recording.heard(plan, meeting.day_number(), closing.cases))
+    :heard(meeting, asked) =>
+      record(path, today, plan => closing.heard(plan, meeting.day_number(), asked.cases))
   }
 }
 

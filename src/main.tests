@@ -5,7 +5,7 @@ import server/scenarios {
 import ./concerns
 import ./helpers { day }
 import ./schedule { Schedule }
-import ./town { Slot }
+import ./town { Continuance, Slot }
 
 const example: [u8] = embed "../examples/maple-glen.txt"
 
@@ -512,7 +512,7 @@ test "a companion that the search gave up on says so, and needs no attention" {
   expect concerns.find(town, today, placements).is_empty()
 
   plan = Plan { town, today, placements, apart_in_doubt, concerns: [] }
-  for text in [plan.calendar(), recording.advertise(plan, day("2027-02-23")).summary] {
+  for text in [plan.calendar(), advertising.advertise(plan, day("2027-02-23")).summary] {
     expect text.count("not every arrangement") == 1
     expect text.contains(
       "related to A (apart, on Tue 2027-02-09, though not every arrangement was tried)\n"
