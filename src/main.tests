@@ -3,6 +3,10 @@ import server/scenarios {
   CommandResult, check_all_or_nothing, check_concurrent, read_file, run_command, write_file,
 }
 import ./concerns
+import ./elm_falls {
+  advertised, away, closed_line, crowded_weeks, elm_falls, february_23, filing, finishing_in,
+  letters_sent, march_9, meetings, noticed, rival_commands, rivals,
+}
 import ./helpers { day }
 import ./schedule { Schedule }
 import ./town { Continuance, Slot }
@@ -12,8 +16,9 @@ const example: [u8] = embed "../examples/maple-glen.txt"
 // Its dates were checked by hand against a calendar.
 const example_plan: [u8] = embed "../examples/maple-glen.plan.txt"
 
-fn with_example(scene: fn()) {
-  files: [(Str, [u8])] = [("town", example)]
+// Runs `scene` on a machine whose file "town" has this text.
+fn with_town(text: [u8], scene: fn()) {
+  files: [(Str, [u8])] = [("town", text)]
   scenarios.run(main, autostart: false, files: files, scene)
 }
 
@@ -28,14 +33,27 @@ fn edit_town(from: Str, to: Str) {
   write_file("town", town_text().replace(from, to))
 }
 
+// What a command says when it's refused, which has to leave the file as it was.
+fn refused(command: Str, today: Str = "2027-01-07") -> Text {
+  before = town_text()
+  outcome = zoning(command, today)
+  expect outcome.exit_code == 1 and outcome.stdout == "" and town_text() == before
+  outcome.stderr
+}
+
+// Runs one command on Elm Falls, with these entries added to its file.
+fn expect_output(command: Str, today: Str, entries: [Text], expected: CommandResult) {
+  with_town(elm_falls + entries.join(""), () => { expect zoning(command, today) == expected })
+}
+
 test "plan prints the example's agendas" with scenarios {
-  with_example(() => {
+  with_town(example, () => {
     expect zoning("plan") == CommandResult { stdout: example_plan.utf8_lossy() }
   })
 }
 
 test "plan exits with 1 when something needs attention, and says that first" with scenarios {
-  with_example(() => {
+  with_town(example, () => {
     outcome = zoning("plan", today: "2027-01-20")
     expect outcome.exit_code == 1 and outcome.stdout.lines()[3] == "NEEDS ATTENTION"
     expect outcome.stdout.contains("27-04 has no hearing, and must be heard by Mon 2027-02-22")
@@ -44,14 +62,14 @@ test "plan exits with 1 when something needs attention, and says that first" wit
 }
 
 test "plan says when related cases are apart" with scenarios {
-  with_example(() => {
+  with_town(example, () => {
     edit_town("kind: appeal", "kind: appeal\n  related: 26-41")
     expect zoning("plan").stdout.contains("related to 26-41 (apart, on Tue 2027-01-26)")
   })
 }
 
 test "a bad file or a bad option exits with 2" with scenarios {
-  with_example(() => {
+  with_town(example, () => {
     expect zoning("plan", today: "tomorrow").exit_code == 2
     expect run_command("none plan")
       == CommandResult { exit_code: 2, stderr: "zoning: \"none\": no such file or folder\n" }
@@ -65,7 +83,7 @@ test "a bad file or a bad option exits with 2" with scenarios {
 }
 
 test "notices lists what's still to send, in order of date" with scenarios {
-  with_example(() => {
+  with_town(example, () => {
     expect zoning("notices").stdout.lines()[3..9] == [
       "letters: send by Fri 2027-01-08",
       "  for 26-41, to be heard Tue 2027-01-26",
@@ -83,7 +101,7 @@ test "notices lists what's still to send, in order of date" with scenarios {
 const urgent_case = "case 27-05\n  kind: appeal\n  filed: 2027-01-07\n  deadline: 2027-02-09\n"
 
 test "a newer application can move a proposed hearing" with scenarios {
-  with_example(() => {
+  with_town(example, () => {
     write_file("town", town_text() + urgent_case)
     outcome = zoning("plan")
     expect outcome.exit_code == 0 and outcome.stdout.contains("8:00 pm  27-05  [proposed]")
@@ -92,7 +110,7 @@ test "a newer application can move a proposed hearing" with scenarios {
 }
 
 test "a newer application can't move an advertised hearing" with scenarios {
-  with_example(() => {
+  with_town(example, () => {
     (news, some(agenda)) =
       zoning("advertise 2027-02-09").stdout.cut_text("\n\n") else panic("no agenda")
     expect news == "Advertised 27-01, 27-02, 27-04. Send the notices from this agenda."
@@ -107,7 +125,7 @@ test "a newer application can't move an advertised hearing" with scenarios {
 }
 
 test "advertise changes nothing when there's nothing to fix" with scenarios {
-  with_example(() => {
+  with_town(example, () => {
     expect zoning("advertise 2027-01-26").stdout
       .starts_with("These hearings were advertised already.")
     expect zoning("advertise 2027-02-10")
@@ -123,7 +141,7 @@ test "advertise changes nothing when there's nothing to fix" with scenarios {
 }
 
 test "advertise and sent warn of a hearing that has lost its members" with scenarios {
-  with_example(() => {
+  with_town(example, () => {
     edit_town("member Ann Lee\n", "member Ann Lee\n  away: 2027-01-26\n")
     edit_town("member Dev Patel\n", "member Dev Patel\n  away: 2027-01-26\n")
     outcome = zoning(each("advertise 2027-01-26", "advertise 2027-02-09", "sent 2027-01-26 sign"))
@@ -137,7 +155,7 @@ test "advertise and sent warn of a hearing that has lost its members" with scena
 }
 
 test "a record that mends a hearing brings no warning about it" with scenarios {
-  with_example(() => {
+  with_town(example, () => {
     expect zoning("plan", today: "2027-01-11").exit_code == 1
     expect zoning("sent 2027-01-26 letters --on 2027-01-08", today: "2027-01-11")
       == CommandResult { stdout: "26-41: recorded letters for Fri 2027-01-08\n" }
@@ -145,11 +163,11 @@ test "a record that mends a hearing brings no warning about it" with scenarios {
 }
 
 test "whatever fails, the file has all of a meeting's hearings or none" with scenarios {
-  with_example(() => check_all_or_nothing("town advertise 2027-02-09 --today 2027-01-07"))
+  with_town(example, () => check_all_or_nothing("town advertise 2027-02-09 --today 2027-01-07"))
 }
 
 test "a notice that's recorded as sent is no longer due, and is recorded once" with scenarios {
-  with_example(() => {
+  with_town(example, () => {
     expect zoning("sent 2027-01-26 letters")
       == CommandResult { stdout: "26-41: recorded letters for Thu 2027-01-07\n" }
     expect zoning("sent 2027-01-26 letters", today: "2027-01-08")
@@ -162,7 +180,7 @@ test "a notice that's recorded as sent is no longer due, and is recorded once" w
 }
 
 test "an ad is recorded for the planned issues, or for those that are named" with scenarios {
-  with_example(() => {
+  with_town(example, () => {
     expect zoning("advertise 2027-02-09").exit_code == 0
     expect zoning("sent 2027-02-09 'legal ad' --case 27-04 --on 2027-01-21 --on 2027-01-14").stdout
       == "27-04: recorded legal ad for Thu 2027-01-14 and Thu 2027-01-21\n"
@@ -176,41 +194,34 @@ test "an ad is recorded for the planned issues, or for those that are named" wit
   })
 }
 
-fn refusal(command: Str, today: Str = "2027-01-07") -> Text {
-  before = town_text()
-  outcome = zoning(command, today)
-  expect outcome.exit_code == 1 and outcome.stdout == "" and town_text() == before
-  outcome.stderr
-}
-
 test "a notice that wouldn't count isn't recorded" with scenarios {
-  with_example(() => {
-    expect refusal("sent 2027-01-26 letters", today: "2027-01-11")
+  with_town(example, () => {
+    expect refused("sent 2027-01-26 letters", today: "2027-01-11")
       .contains("too close to the hearing")
-    expect refusal("sent 2027-01-26 sign --on 2027-01-05").contains("too long before the hearing")
-    expect refusal("sent 2027-01-26 letters --on 2026-12-11").contains("before the application")
-    expect refusal("sent 2027-01-26 letters --on 2027-01-08").contains("until it has gone out")
-    expect refusal("sent 2027-01-26 letters --case 27-01").contains("27-01 isn't advertised")
-    expect refusal("sent 2027-02-09 letters").contains("no case is advertised")
+    expect refused("sent 2027-01-26 sign --on 2027-01-05").contains("too long before the hearing")
+    expect refused("sent 2027-01-26 letters --on 2026-12-11").contains("before the application")
+    expect refused("sent 2027-01-26 letters --on 2027-01-08").contains("until it has gone out")
+    expect refused("sent 2027-01-26 letters --case 27-01").contains("27-01 isn't advertised")
+    expect refused("sent 2027-02-09 letters").contains("no case is advertised")
 
     expect zoning("advertise 2027-02-09").exit_code == 0
     ad = "sent 2027-02-09 'legal ad' --on 2027-01-14"
-    expect refusal(ad).contains("as many times")
-    expect refusal("{ad} --on 2027-01-22").contains("doesn't come out")
-    expect refusal("{ad} --on 2027-01-28").contains("as far apart")
+    expect refused(ad).contains("as many times")
+    expect refused("{ad} --on 2027-01-22").contains("doesn't come out")
+    expect refused("{ad} --on 2027-01-28").contains("as far apart")
   })
 }
 
 test "a notice that wouldn't count for one case is recorded for none" with scenarios {
-  with_example(() => {
+  with_town(example, () => {
     edit_town("filed: 2027-01-04\n  related", "filed: 2027-01-06\n  related")
     expect zoning("advertise 2027-02-09").exit_code == 0
-    expect refusal("sent 2027-02-09 letters --on 2027-01-05").contains("for 27-02")
+    expect refused("sent 2027-02-09 letters --on 2027-01-05").contains("for 27-02")
   })
 }
 
 test "a letter that did go out on a closed day counts" with scenarios {
-  with_example(() => {
+  with_town(example, () => {
     expect zoning("sent 2027-01-26 letters --on 2027-01-02").exit_code == 0
     expect zoning("plan").stdout.contains("letters: sent Sat 2027-01-02")
   })
@@ -227,7 +238,7 @@ test "two commands at once act as if one ran after the other" (
   first: Concurrent,
   second: Concurrent,
 ) with scenarios {
-  with_example(() => check_concurrent(first.arguments, second.arguments))
+  with_town(example, () => check_concurrent(first.arguments, second.arguments))
 }
 
 test "the check before a save notices a hearing that has moved or gone" {
@@ -239,41 +250,9 @@ test "the check before a save notices a hearing that has moved or gone" {
   expect not changed_as_meant(was, town_file.parse(changed))
 }
 
-// Its evenings are 150 minutes long, and the first is on February 9.
-const elm_falls = """
-  board Elm Falls Zoning Board
-    office open: Mon, Tue, Wed, Thu, Fri
-    counting: the last day
-    deadline on a closed day: next business day
-    meetings start: 7:00 pm
-    meetings end by: 9:30 pm
-  notice letters
-    at least: 14 calendar days
-  kind variance
-    heard within: 65 calendar days
-    needs: 3 members
-    takes: 45 minutes
-    notices: letters
-  member Ann
-  member Bo
-  member Cy
-  meeting 2027-02-09
-
-  """
-
-const february_23 = "meeting 2027-02-23\n"
-const opens_february_9 = "advertised: 2027-02-09 at 7:00 pm"
-
-// A case that was filed on that day of January.
-fn filing(id: Str, filed: Int, minutes: Int, line: Str = "") -> Text {
-  "case {id}\n  kind: variance\n  filed: 2027-01-0{filed}\n  takes: {minutes} minutes\n  {line}\n"
-}
-
 // Checks the exit code and the output, apart from each hearing's deadline, voters and notices.
 fn expect_outline(command: Str, entries: [Text], exit_code: u8, outline: Str) {
-  text = elm_falls + entries.join("")
-  files: [(Str, [u8])] = [("town", text.bytes)]
-  scenarios.run(main, autostart: false, files: files, () => {
+  with_town(elm_falls + entries.join(""), () => {
     outcome = zoning(command)
     omitted = ["Elm Falls", "Hearing calendar", "variance", "can vote", "letters"]
     lines = outcome.stdout.lines().map(line => line.trim())
@@ -286,7 +265,7 @@ fn expect_outline(command: Str, entries: [Text], exit_code: u8, outline: Str) {
 test "a proposed hearing gives way to a companion of an advertised one" with scenarios {
   entries = [
     february_23,
-    filing("A", 4, 90, opens_february_9),
+    advertised("A", "02-09 at 7:00", 90),
     filing("B", 5, 45),
     filing("C", 6, 30, "related: A"),
   ]
@@ -312,7 +291,7 @@ test "a proposed hearing gives way to a companion of an advertised one" with sce
 test "of two that could give way to a companion, the later filing does" with scenarios {
   entries = [
     february_23,
-    filing("A", 4, 60, opens_february_9),
+    advertised("A", "02-09 at 7:00", 60),
     filing("B", 5, 45),
     filing("D", 6, 45),
     filing("C", 7, 30, "related: A"),
@@ -333,7 +312,7 @@ test "several proposed hearings move along for a companion" with scenarios {
   entries = [
     february_23,
     "meeting 2027-03-09\n",
-    filing("A", 4, 90, opens_february_9),
+    advertised("A", "02-09 at 7:00", 90),
     filing("B", 5, 45, "deadline: 2027-02-23"),
     filing("D", 6, 120),
     filing("C", 7, 30, "related: A"),
@@ -354,8 +333,8 @@ test "several proposed hearings move along for a companion" with scenarios {
 test "the first companion filed has first claim, and the file's order breaks a tie" with scenarios {
   entries = [
     february_23,
-    filing("E", 4, 45, opens_february_9),
-    filing("A", 4, 60, "advertised: 2027-02-09 at 7:45 pm"),
+    advertised("E", "02-09 at 7:00"),
+    advertised("A", "02-09 at 7:45", 60),
     filing("B", 5, 45),
     filing("C", 6, 30, "related: A"),
     filing("F", each(7, 6), 30, "related: E"),
@@ -378,7 +357,7 @@ test "the first companion filed has first claim, and the file's order breaks a t
 test "a companion is heard apart if joining would cost a case its hearing" with scenarios {
   entries = [
     february_23,
-    filing("A", 4, 90, opens_february_9),
+    advertised("A", "02-09 at 7:00", 90),
     filing("B", 5, 45, "deadline: 2027-02-15"),
     filing("C", 6, 30, "related: A"),
   ]
@@ -395,7 +374,7 @@ test "a companion is heard apart if joining would cost a case its hearing" with 
 
 test "a companion that's filed last waits when the evenings are full" with scenarios {
   entries = [
-    filing("A", 4, 90, opens_february_9),
+    advertised("A", "02-09 at 7:00", 90),
     filing("B", 5, 45),
     filing("C", 6, 30, "related: A"),
   ]
@@ -438,46 +417,36 @@ test "related cases that could only meet their deadlines apart are all left off"
     """)
 }
 
-// Eight weekly meetings, and cases c0, c1 and so on, with these minutes and deadlines in March.
-fn crowded_weeks(lengths: Str, due_days: Str) -> Text {
-  evenings = ["02-16", "02-23", "03-02", "03-09", "03-16", "03-23", "03-30"]
-  var text = elm_falls + evenings.map(date => "meeting 2027-{date}\n").join("")
-  for n, due in due_days.words().list() {
-    minutes = lengths.words().get(n)?.to_int() else panic("each case has a length")
-    text.add(filing("c{n}", 4, minutes, "deadline: 2027-03-{due}"))
-  }
-
-  text
-}
-
 test "26 cases that just fit before their deadlines are all heard" with scenarios {
   set_time_limit(120s)
   text = crowded_weeks(
+    "2027-02-09",
+    8,
     "25 25 40 90 40 60 25 60 25 90 75 20 25 30 90 30 20 30 90 25 25 60 20 20 30 90",
     "30 30 23 30 30 30 16 16 30 30 30 30 30 16 30 23 30 23 23 23 30 16 16 30 30 30",
   )
 
-  with_example(() => {
-    write_file("town", text)
+  with_town(text, () => {
     outcome = zoning("plan")
     expect outcome.exit_code == 0 and outcome.stdout.count("[proposed]") == 26
   })
 }
 
-// A case that opens the meeting on `date`, and has one relative.
-fn anchor(id: Str, date: Str, relative: Str) -> Text {
-  filing(id, 4, 45, "advertised: {date} at 7:00 pm\n  deadline: 2027-03-30\n  related: {relative}")
-}
+const relatives_of_c17_and_c26 = advertised("a0", "02-16 at 7:00")
+  + "  deadline: 2027-03-30\n  related: c17\n"
+  + advertised("a1", "03-02 at 7:00")
+  + "  deadline: 2027-03-30\n  related: c26\n"
 
 test "companions join their relatives in a calendar that's too full for every case" with scenarios {
   set_time_limit(120s)
   text = crowded_weeks(
+    "2027-02-09",
+    8,
     "20 90 20 40 20 30 90 40 25 30 40 75 40 25 20 20 25 30 30 90 20 25 90 20 90 30 30 25",
     "30 23 30 16 23 30 30 23 30 30 16 30 16 23 23 16 30 30 23 16 30 23 23 16 30 23 30 30",
   )
 
-  with_example(() => {
-    write_file("town", text + anchor("a0", "2027-02-16", "c17") + anchor("a1", "2027-03-02", "c26"))
+  with_town(text + relatives_of_c17_and_c26, () => {
     outcome = zoning("plan")
     expect outcome.stdout.contains("related to a0\n") and outcome.stdout.contains("related to a1\n")
     expect outcome.stdout.count("[proposed]") == 27
@@ -488,11 +457,13 @@ test "companions join their relatives in a calendar that's too full for every ca
 // Here c9 is due too soon to trade with c26, which can join only if c5 moves as well.
 test "a companion joins in a crowded calendar, where no single trade would do" with scenarios {
   text = crowded_weeks(
+    "2027-02-09",
+    8,
     "20 90 20 40 20 30 90 40 25 30 40 75 40 25 20 20 25 30 30 90 20 25 90 20 90 30 30",
     "30 23 30 16 23 30 30 23 30 23 16 30 16 23 23 16 30 30 23 16 30 23 23 16 30 23 30",
   )
 
-  with_town(text + anchor("a0", "2027-02-16", "c17") + anchor("a1", "2027-03-02", "c26"), () => {
+  with_town(text + relatives_of_c17_and_c26, () => {
     outcome = zoning("plan")
     expect outcome.exit_code == 0 and not outcome.stdout.contains("(apart")
   })
@@ -502,7 +473,7 @@ test "a companion joins in a crowded calendar, where no single trade would do" w
 test "a companion that the search gave up on says so, and needs no attention" {
   entries = [
     february_23,
-    filing("A", 4, 90, opens_february_9),
+    advertised("A", "02-09 at 7:00", 90),
     filing("B", 5, 30),
     filing("D", 6, 30),
     filing("C", 7, 60, "related: A"),
@@ -528,18 +499,13 @@ test "plan says that not every arrangement was tried for a companion, and exits 
     36 50 44 63 35 48 63 36 70 109 85 94 74 74 89 76 65 79 93 105 30 105 57 30 54
     90 26 98 84 53 31 73 54 36 89 107 79 49 54 51 77 46 64 67 26 38 77 64 66 71
     """
-  later = """
-    02-02 02-16 02-23 03-02 03-09 03-16 03-23 03-30 04-06 04-13 04-20
-    04-27 05-04 05-11 05-18 05-25 06-01 06-08 06-15 06-22 06-29 07-06
-    """
-  var text = elm_falls.replace("65 calendar", "400 calendar") + meetings(later)
-  for n, minutes in lengths.words().list() {
-    text.add(filing("c{n}", 4, minutes.to_int() else panic("a length is a number")))
-  }
-
-  text.add(filing("a0", 4, 44, "advertised: 2027-06-15 at 7:00 pm\n  related: c11"))
-  text.add(filing("a1", 4, 56, "advertised: 2027-03-16 at 7:00 pm\n  related: c10"))
-  text.add(filing("a2", 4, 37, "advertised: 2027-03-23 at 7:00 pm\n  related: c19"))
+  text = crowded_weeks("2027-02-02", 23, lengths)
+    + advertised("a0", "06-15 at 7:00", 44)
+    + "  related: c11\n"
+    + advertised("a1", "03-16 at 7:00", 56)
+    + "  related: c10\n"
+    + advertised("a2", "03-23 at 7:00", 37)
+    + "  related: c19\n"
   with_town(text, () => {
     outcome = zoning("plan")
     expect outcome.exit_code == 0 and outcome.stderr == ""
@@ -552,13 +518,13 @@ test "plan says that not every arrangement was tried for a companion, and exits 
 }
 
 test "a notice is recorded only for the cases whose kind has it" with scenarios {
-  with_example(() => {
+  with_town(example, () => {
     expect zoning("advertise 2027-02-09").exit_code == 0
     for due_sooner in ["2027-01-26 letters", "2027-01-26 sign", "2027-02-09 'legal ad'"] {
       expect zoning("sent {due_sooner}").exit_code == 0
     }
 
-    expect refusal("sent 2027-02-09 sign --case 27-02", today: "2027-01-20")
+    expect refused("sent 2027-02-09 sign --case 27-02", today: "2027-01-20")
       .contains("27-02 isn't advertised for Tue 2027-02-09 with a notice named 'sign'")
     expect zoning("sent 2027-02-09 sign", today: "2027-01-20")
       == CommandResult { stdout: "27-01: recorded sign for Wed 2027-01-20\n" }
@@ -566,7 +532,7 @@ test "a notice is recorded only for the cases whose kind has it" with scenarios 
 }
 
 test "an ad that was ordered is flagged once one of its issues is canceled" with scenarios {
-  with_example(() => {
+  with_town(example, () => {
     edit_town("no issue: 2027-02-18", "no issue: 2027-01-14")
     outcome = zoning(each("plan", "notices"))
     expect outcome.exit_code == 1
@@ -578,30 +544,18 @@ test "an ad that was ordered is flagged once one of its issues is canceled" with
 }
 
 test "cases are still reported when there are no more meetings" with scenarios {
-  with_example(() => {
+  with_town(example, () => {
     outcome = zoning("plan", today: "2027-03-10")
     expect outcome.exit_code == 1 and outcome.stdout.ends_with("\n\nThere are no more meetings.\n")
     expect outcome.stdout.contains("  27-03 has no hearing")
   })
 }
 
-// Runs one command on Elm Falls, with these entries added to its file.
-fn expect_output(command: Str, today: Str, entries: [Text], expected: CommandResult) {
-  text = elm_falls + entries.join("")
-  files: [(Str, [u8])] = [("town", text.bytes)]
-  scenarios.run(main, autostart: false, files: files, () => {
-    expect zoning(command, today) == expected
-  })
-}
-
-const march_9 = "meeting 2027-03-09\n"
-const letters_sent = "  sent: letters on 2027-01-26 for 2027-02-09\n"
-
 test "a hearing whose day has passed needs attention until its case is closed" with scenarios {
   entries = [
     march_9,
-    filing("A", 4, 45, opens_february_9) + letters_sent,
-    filing("B", 4, 45, "advertised: 2027-02-09 at 7:45 pm") + letters_sent + "  closed: heard\n",
+    noticed("A", "02-09 at 7:00"),
+    noticed("B", "02-09 at 7:45") + "  closed: heard\n",
   ]
   stdout = """
     Elm Falls Zoning Board
@@ -620,7 +574,7 @@ test "a hearing whose day has passed needs attention until its case is closed" w
 }
 
 test "a hearing needs no attention on its own day" with scenarios {
-  entries = [march_9, filing("A", 4, 45, opens_february_9) + letters_sent]
+  entries = [march_9, noticed("A", "02-09 at 7:00")]
   stdout = """
     Elm Falls Zoning Board
     Hearing calendar as of Tue 2027-02-09
@@ -638,7 +592,7 @@ test "a hearing needs no attention on its own day" with scenarios {
 }
 
 test "a hearing whose day has passed is still said to be after its deadline" with scenarios {
-  entries = [march_9, filing("A", 4, 45, opens_february_9) + "  deadline: 2027-02-05\n"]
+  entries = [march_9, advertised("A", "02-09 at 7:00") + "  deadline: 2027-02-05\n"]
   stdout = """
     Elm Falls Zoning Board
     Notices to send as of Thu 2027-04-01
@@ -658,13 +612,8 @@ test "a hearing whose day has passed is still said to be after its deadline" wit
 }
 
 test "advertise and sent warn of a hearing whose day has passed" with scenarios {
-  entries = [
-    march_9,
-    filing("A", 4, 45, opens_february_9) + letters_sent,
-    filing("B", 4, 45, "advertised: 2027-03-09 at 7:00 pm"),
-  ]
-  with_example(() => {
-    write_file("town", elm_falls + entries.join(""))
+  entries = [march_9, noticed("A", "02-09 at 7:00"), advertised("B", "03-09 at 7:00")]
+  with_town(elm_falls + entries.join(""), () => {
     outcome = zoning(each("advertise 2027-03-09", "sent 2027-03-09 letters"), today: "2027-02-10")
     expect outcome.exit_code == 0
       and outcome.stderr.lines().first_items(3) == [
@@ -678,7 +627,7 @@ test "advertise and sent warn of a hearing whose day has passed" with scenarios 
 const under_a_comment = "this line is under a heading that's commented out"
 
 test "commenting out a meeting doesn't change the time of the one above it" with scenarios {
-  with_example(() => {
+  with_town(example, () => {
     edit_town("meeting 2027-02-23", "# meeting 2027-02-23")
     before = town_text()
     expect zoning(each("plan", "notices", "advertise 2027-02-09", "sent 2027-01-26 sign"))
@@ -729,7 +678,7 @@ fn expect_notices(today: Str, weekday: Str, entries: [Text], listed: Str) {
 }
 
 test "a notice is still listed on its last safe date" with scenarios {
-  expect_notices("2027-01-26", "Tue", [march_9, filing("A", 4, 45, opens_february_9)], """
+  expect_notices("2027-01-26", "Tue", [march_9, advertised("A", "02-09 at 7:00")], """
     letters: send by Tue 2027-01-26
       for A, to be heard Tue 2027-02-09
     """)
@@ -738,8 +687,8 @@ test "a notice is still listed on its last safe date" with scenarios {
 test "the most urgent notice comes first, whichever hearing it's for" with scenarios {
   text = elm_falls.replace("notices: letters", "notices: letters, sign")
     + "notice sign\n  at least: 5 calendar days\nmeeting 2027-02-16\n"
-    + filing("A", 4, 45, opens_february_9)
-    + filing("B", 4, 45, "advertised: 2027-02-16 at 7:00 pm")
+    + advertised("A", "02-09 at 7:00")
+    + advertised("B", "02-16 at 7:00")
   stdout = """
     Elm Falls Zoning Board
     Notices to send as of Thu 2027-01-07
@@ -754,15 +703,12 @@ test "the most urgent notice comes first, whichever hearing it's for" with scena
       for B, to be heard Tue 2027-02-16
 
     """
-  with_example(() => {
-    write_file("town", text)
-    expect zoning("notices") == CommandResult { stdout }
-  })
+  with_town(text, () => { expect zoning("notices") == CommandResult { stdout } })
 }
 
 test "a proposed hearing's notice is marked so, though another that evening is advertised"
     with scenarios {
-  entries = [march_9, filing("A", 4, 45, opens_february_9), filing("B", 4, 45)]
+  entries = [march_9, advertised("A", "02-09 at 7:00"), filing("B", 4, 45)]
   expect_notices("2027-01-07", "Thu", entries, """
     letters: send by Tue 2027-01-26
       for A, to be heard Tue 2027-02-09
@@ -775,11 +721,7 @@ test "a continued hearing is shown only at its latest session, with no notices" 
   continued = "  continued: 2027-03-09 at 7:30 pm, after a session with Ann, Bo, Cy\n"
   (agreed, limit) =
     each(("", ""), ("  finish by: 2027-03-27\n", ", to be finished by Sat 2027-03-27"))
-  entries = [
-    march_9,
-    "member Di\n",
-    filing("A", 4, 45, opens_february_9) + letters_sent + continued + agreed,
-  ]
+  entries = [march_9, "member Di\n", noticed("A", "02-09 at 7:00") + continued + agreed]
   stdout = """
     Elm Falls Zoning Board
     Hearing calendar as of Tue 2027-02-09
@@ -797,45 +739,24 @@ test "a continued hearing is shown only at its latest session, with no notices" 
 }
 
 test "sent still records a continued hearing's notice, by its first session's date" with scenarios {
-  with_example(() => {
-    write_file(
-      "town",
-      elm_falls
-        + march_9
-        + filing("A", 4, 45, opens_february_9)
-        + "  continued: 2027-03-09 at 7:00 pm\n",
-    )
+  text =
+    elm_falls + march_9 + advertised("A", "02-09 at 7:00") + "  continued: 2027-03-09 at 7:00 pm\n"
+  with_town(text, () => {
     expect zoning("plan", today: "2027-02-10").stdout
       .contains("'letters' was due by Tue 2027-01-26")
-    expect refusal("sent 2027-03-09 letters", today: "2027-02-10").contains("no case is advertised")
+    expect refused("sent 2027-03-09 letters", today: "2027-02-10").contains("no case is advertised")
     expect zoning("sent 2027-02-09 letters --on 2027-01-26", today: "2027-02-10")
       == CommandResult { stdout: "A: recorded letters for Tue 2027-01-26\n" }
   })
-}
-
-// Elm Falls with a fourth member, where a variance has this many days to finish.
-fn finishing_in(days: Int) -> Text {
-  elm_falls.replace("  needs:", "  finished within: {days} calendar days\n  needs:") + "member Di\n"
-}
-
-fn away(text: Str, member: Str, date: Str) -> Text {
-  text.replace("member {member}\n", "member {member}\n  away: {date}\n")
-}
-
-fn with_town(text: Str, scene: fn()) {
-  files: [(Str, [u8])] = [("town", text.bytes)]
-  scenarios.run(main, autostart: false, files: files, scene)
 }
 
 test "a continued hearing needs attention if it loses a member, or its day passes" with scenarios {
   text = away(finishing_in(32), "Bo", "2027-03-09")
     + february_23
     + march_9
-    + filing("A", 4, 45, opens_february_9)
-    + letters_sent
+    + noticed("A", "02-09 at 7:00")
     + "  continued: 2027-03-09 at 7:00 pm, after a session with Ann, Bo, Cy\n"
-    + filing("B", 4, 45, "advertised: 2027-02-09 at 7:45 pm")
-    + letters_sent
+    + noticed("B", "02-09 at 7:45")
     + "  continued: 2027-02-23 at 7:00 pm, after a session with Ann, Bo, Cy, Di\n"
   stdout = """
     Elm Falls Zoning Board
@@ -861,16 +782,13 @@ test "a continued hearing needs attention if it loses a member, or its day passe
   })
 }
 
-fn meetings(dates: Str) -> Text { dates.words().map(date => "meeting 2027-{date}\n").join("") }
-
 // A opens on February 9, and each later meeting has something else in its way.
 fn busy_spring() -> Text {
   away(finishing_in(35), "Bo", "2027-02-16")
     + meetings("02-16 02-23 03-02 03-09 03-16 03-23")
-    + filing("A", 4, 45, opens_february_9)
-    + letters_sent
-    + filing("B", 4, 120, "advertised: 2027-02-23 at 7:00 pm")
-    + filing("D", 4, 45, "advertised: 2027-03-09 at 7:00 pm")
+    + noticed("A", "02-09 at 7:00")
+    + advertised("B", "02-23 at 7:00", 120)
+    + advertised("D", "03-09 at 7:00")
     + "case C\n  kind: variance\n  filed: 2027-02-05\n  takes: 120 minutes\n  deadline: 2027-03-02\n"
 }
 
@@ -907,7 +825,7 @@ test "the list begins today, and warns as advertise does" with scenarios {
 test "the list names those that would lose a hearing, in order of filing" with scenarios {
   text = elm_falls
     + february_23
-    + filing("A", 4, 150, opens_february_9)
+    + advertised("A", "02-09 at 7:00", 150)
     + filing("never", 7, 60)
     + filing("X", 6, 60)
     + filing("Y", 5, 60)
@@ -918,12 +836,12 @@ test "the list names those that would lose a hearing, in order of filing" with s
 }
 
 test "continue refuses a case that has no session, and an unknown member" with scenarios {
-  with_town(busy_spring() + filing("E", 4, 45, opens_february_9) + "  closed: heard\n", () => {
+  with_town(busy_spring() + advertised("E", "02-09 at 7:00") + "  closed: heard\n", () => {
     to = each("", "--to 2027-03-09")
-    expect refusal("continue Z {to}") == "zoning: the file has no case named 'Z'\n"
-    expect refusal("continue E {to}") == "zoning: E is closed\n"
-    expect refusal("continue C {to}") == "zoning: C isn't advertised\n"
-    expect refusal("continue A {to} --absent Di --absent Ed {each("", "--no-evidence")}")
+    expect refused("continue Z {to}") == "zoning: the file has no case named 'Z'\n"
+    expect refused("continue E {to}") == "zoning: E is closed\n"
+    expect refused("continue C {to}") == "zoning: C isn't advertised\n"
+    expect refused("continue A {to} --absent Di --absent Ed {each("", "--no-evidence")}")
       == "zoning: the file has no member named 'Ed'\n"
   })
 }
@@ -963,10 +881,8 @@ test "relatives go together, in their evening's order, and a companion joins the
     + "member Di\n  sits out: B\n"
     + february_23
     + march_9
-    + filing("A", 4, 45, "advertised: 2027-02-09 at 7:30 pm")
-    + letters_sent
-    + filing("B", 4, 30, opens_february_9)
-    + letters_sent
+    + noticed("A", "02-09 at 7:30")
+    + noticed("B", "02-09 at 7:00", 30)
     + "  related: A\n"
     + "case P\n  kind: variance\n  filed: 2027-02-05\n  takes: 60 minutes\n"
     + "case E\n  kind: variance\n  filed: 2027-02-08\n  takes: 30 minutes\n  related: A\n"
@@ -1009,8 +925,7 @@ test "relatives go together, in their evening's order, and a companion joins the
 test "a hearing is continued again, and a session with no evidence costs no vote" with scenarios {
   text = away(finishing_in(35), "Cy", "2027-02-23")
     + meetings("02-23 03-23")
-    + filing("A", 4, 45, opens_february_9)
-    + letters_sent
+    + noticed("A", "02-09 at 7:00")
     + "  finish by: 2027-03-27\n"
     + "  continued: 2027-02-23 at 7:00 pm, after a session with Ann, Bo, Cy\n"
   stdout = """
@@ -1023,7 +938,7 @@ test "a hearing is continued again, and a session with no evidence costs no vote
 
     """
   with_town(text, () => {
-    expect refusal("continue A --to 2027-03-23", today: "2027-02-24").contains(
+    expect refused("continue A --to 2027-03-23", today: "2027-02-24").contains(
       "2 of the 3 members needed can vote on A (Cy missed a session, Di missed a session)"
     )
     expect zoning("continue A --to 2027-03-23 --no-evidence", today: "2027-02-24")
@@ -1043,21 +958,18 @@ test "continue --to refuses a meeting with no time, and a session that's still t
     ("03-09", "02-08", "the session on Tue 2027-02-09 is still to come"),
   )
   with_town(busy_spring(), () => {
-    expect refusal("continue A --to 2027-{date}", today: "2027-{today}").contains(reason)
+    expect refused("continue A --to 2027-{date}", today: "2027-{today}").contains(reason)
   })
 }
 
 test "no relative is continued if one's notice doesn't count as sent" with scenarios {
   text = elm_falls
     + february_23
-    + filing("A", 4, 45, opens_february_9)
+    + advertised("A", "02-09 at 7:00")
     + each("", letters_sent.replace("01-26", "01-27"))
-    + each(
-      "",
-      filing("B", 4, 45, "advertised: 2027-02-09 at 6:15 pm") + letters_sent + "  related: A\n",
-    )
+    + each("", noticed("B", "02-09 at 6:15") + "  related: A\n")
   with_town(text, () => {
-    expect refusal("continue A --to 2027-02-23", today: "2027-02-09")
+    expect refused("continue A --to 2027-02-23", today: "2027-02-09")
       == "zoning: A can't be continued, since its 'letters' for Tue 2027-02-09 doesn't count as sent\n"
   })
 }
@@ -1065,7 +977,7 @@ test "no relative is continued if one's notice doesn't count as sent" with scena
 test "a comma in a name gives nobody another's vote" with scenarios {
   with_town(busy_spring() + "member Ann, Bo\nmember Di, Jr.\n", () => {
     to = "continue A --to 2027-03-09"
-    expect refusal("{to} --absent 'Ann, Bo'", today: "2027-02-09")
+    expect refused("{to} --absent 'Ann, Bo'", today: "2027-02-09")
       .contains("could mean other members")
     expect zoning("{to} --absent Ann --absent Di", today: "2027-02-09").stdout
       .ends_with("can vote (3 needed): Bo, Cy, Ann, Bo, Di, Jr.\n")
@@ -1074,7 +986,7 @@ test "a comma in a name gives nobody another's vote" with scenarios {
 
 test "the check before a save notices a session that has moved, gone or been misread" {
   line = "  continued: 2027-03-09 at 7:45 pm, after a session with Ann, Bo\n"
-  text = elm_falls + march_9 + filing("A", 4, 45, opens_february_9)
+  text = elm_falls + march_9 + advertised("A", "02-09 at 7:00")
   (opened, continued) = (town_file.parse(text), town_file.parse(text + line))
   next = Slot { day: day("2027-03-09"), start: 19 * 60 + 45 }
   added: Map<Text, Continuance> =
@@ -1087,7 +999,7 @@ test "the check before a save notices a session that has moved, gone or been mis
 }
 
 test "the check before a save notices a case that's closed unsaid, or said to be and isn't" {
-  (a, b) = (filing("A", 4, 45, opens_february_9), filing("B", 4, 45))
+  (a, b) = (advertised("A", "02-09 at 7:00"), filing("B", 4, 45))
   was = town_file.parse(elm_falls + a + b)
   now = town_file.parse(elm_falls + a + "  closed: heard\n" + b)
   just_a: Set<Text> = Set.of(["A"])
@@ -1099,24 +1011,6 @@ test "the check before a save notices a case that's closed unsaid, or said to be
   expect not changed_as_meant(was, town_file.parse(elm_falls + b), closed: just_a)
 }
 
-// February 23 has room for just one of the three cases.
-fn rivals() -> Text {
-  elm_falls
-    + february_23
-    + filing("A", 4, 90, opens_february_9)
-    + letters_sent
-    + filing("B", 4, 90, "advertised: 2027-02-09 at 8:30 pm")
-    + letters_sent
-    + filing("C", 4, 90)
-}
-
-const rival_commands = [
-  "town continue A --to 2027-02-23 --today 2027-02-09",
-  "town continue B --to 2027-02-23 --today 2027-02-09",
-  "town advertise 2027-02-23 --today 2027-02-09",
-  "town continue B --today 2027-02-09",
-]
-
 test "two commands that want one stretch of an evening take turns" with scenarios {
   with_town(rivals(), () => check_concurrent(rival_commands[0], each(rival_commands)))
 }
@@ -1126,19 +1020,12 @@ test "whatever fails, all of the relatives are continued or none" with scenarios
   with_town(text, () => check_all_or_nothing(rival_commands[0]))
 }
 
-const closed_line = "  closed: heard\n"
-
-// A case that's advertised for February 9, and whose letters went out in time.
-fn noticed(id: Str, start: Str, minutes: Int = 45) -> Text {
-  filing(id, 4, minutes, "advertised: 2027-02-09 at {start} pm") + letters_sent
-}
-
-const case_d = filing("D", 4, 45, "advertised: 2027-02-23 at 7:00 pm")
-  + "  sent: letters on 2027-02-09 for 2027-02-23\n"
-
 test "heard closes a meeting's cases, and names them in the order they were heard" with scenarios {
-  (top, a, b) =
-    (elm_falls + "member Di\n" + february_23, noticed("A", "7:30"), noticed("B", "7:00", 30))
+  (top, a, b) = (
+    elm_falls + "member Di\n" + february_23,
+    noticed("A", "02-09 at 7:30"),
+    noticed("B", "02-09 at 7:00", 30),
+  )
   stdout = """
     Elm Falls Zoning Board
     Hearing calendar as of Wed 2027-02-10
@@ -1150,16 +1037,16 @@ test "heard closes a meeting's cases, and names them in the order they were hear
                 letters: sent Tue 2027-02-09
 
     """
-  with_town(top + a + b + case_d, () => {
+  with_town(top + a + b + noticed("D", "02-23 at 7:00"), () => {
     expect zoning("heard 2027-02-09 {each("", "--case A --case B --case A")}", today: "2027-02-10")
       == CommandResult { stdout: "Closed B, A as heard on Tue 2027-02-09.\n" }
-    expect town_text() == top + a + closed_line + b + closed_line + case_d
+    expect town_text() == top + a + closed_line + b + closed_line + noticed("D", "02-23 at 7:00")
     expect zoning("plan", today: "2027-02-10") == CommandResult { stdout }
-    expect refusal("heard 2027-02-09", today: "2027-02-10")
+    expect refused("heard 2027-02-09", today: "2027-02-10")
       == "zoning: no open case has its latest session on Tue 2027-02-09\n"
-    expect refusal("heard 2027-02-23", today: "2027-02-22")
+    expect refused("heard 2027-02-23", today: "2027-02-22")
       == "zoning: the meeting on Tue 2027-02-23 is still to come\n"
-    expect refusal("heard 2027-02-10", today: "2027-02-10")
+    expect refused("heard 2027-02-10", today: "2027-02-10")
       == "zoning: there's no meeting on Wed 2027-02-10\n"
 
     // Deleting a line reopens its case.
@@ -1169,7 +1056,7 @@ test "heard closes a meeting's cases, and names them in the order they were hear
 }
 
 test "heard --case leaves a relative open, and warns of it" with scenarios {
-  (a, k7) = (noticed("A", "7:00"), noticed("K7", "7:45") + "  related: A\n")
+  (a, k7) = (noticed("A", "02-09 at 7:00"), noticed("K7", "02-09 at 7:45") + "  related: A\n")
   stderr = """
     NEEDS ATTENTION
       K7 is advertised for Tue 2027-02-09, and has to be heard by Wed 2027-03-10
@@ -1187,12 +1074,17 @@ test "heard --case leaves a relative open, and warns of it" with scenarios {
 }
 
 test "heard closes nothing if --case names one that isn't among the meeting's" with scenarios {
-  closed = noticed("B", "7:45") + closed_line
+  closed = noticed("B", "02-09 at 7:45") + closed_line
   with_town(
-    elm_falls + february_23 + noticed("A", "7:00") + closed + filing("C", 4, 45) + case_d,
+    elm_falls
+      + february_23
+      + noticed("A", "02-09 at 7:00")
+      + closed
+      + filing("C", 4, 45)
+      + noticed("D", "02-23 at 7:00"),
     () => {
       id = each("B", "C", "D", "Z")
-      expect refusal("heard 2027-02-09 --case A --case {id}", today: "2027-02-23")
+      expect refused("heard 2027-02-09 --case A --case {id}", today: "2027-02-23")
         == "zoning: {id} isn't an open case whose latest session is on Tue 2027-02-09\n"
     },
   )
@@ -1200,17 +1092,18 @@ test "heard closes nothing if --case names one that isn't among the meeting's" w
 
 test "a continued case is closed with its latest session, and not an earlier one" with scenarios {
   top = finishing_in(35) + february_23
-  a = noticed("A", "7:00")
+  a = noticed("A", "02-09 at 7:00")
     + "  continued: 2027-02-23 at 7:45 pm, after a session with Ann, Bo, Cy\n"
-  b = noticed("B", "7:45")
-  with_town(top + a + b + case_d, () => {
+  b = noticed("B", "02-09 at 7:45")
+  with_town(top + a + b + noticed("D", "02-23 at 7:00"), () => {
     today = each("2027-02-09", "2027-02-23")
-    expect refusal("heard 2027-02-09 --case A", today).contains("A isn't an open case whose latest")
+    expect refused("heard 2027-02-09 --case A", today).contains("A isn't an open case whose latest")
     expect zoning("heard 2027-02-09", today)
       == CommandResult { stdout: "Closed B as heard on Tue 2027-02-09.\n" }
     expect zoning("heard 2027-02-23", today: "2027-02-23")
       == CommandResult { stdout: "Closed D, A as heard on Tue 2027-02-23.\n" }
-    expect town_text() == top + [a, b, case_d].join(closed_line) + closed_line
+    expect town_text()
+      == top + [a, b, noticed("D", "02-23 at 7:00")].join(closed_line) + closed_line
   })
 }
 
@@ -1221,18 +1114,18 @@ fn held_again(reasons: Str) -> Text {
 test "heard names each case that lacked a notice or members, and the others can be closed"
     with scenarios {
   text = elm_falls.replace("member Cy\n", "member Cy\n  sits out: B\n")
-    + noticed("A", "7:00")
-    + noticed("B", "8:30")
-    + filing("K7", 4, 45, "advertised: 2027-02-09 at 7:45 pm")
+    + noticed("A", "02-09 at 7:00")
+    + noticed("B", "02-09 at 8:30")
+    + advertised("K7", "02-09 at 7:45")
     + each("", letters_sent.replace("01-26", "01-27"))
     + "  related: A\n"
   unsent = "K7's 'letters' for Tue 2027-02-09 doesn't count as sent"
   short = "2 of the 3 members needed can vote on B (Cy sits out)"
   with_town(text, () => {
     today = each("2027-02-09", "2027-02-10")
-    expect refusal("heard 2027-02-09", today) == held_again("{unsent}; {short}")
-    expect refusal("heard 2027-02-09 --case A --case K7", today) == held_again(unsent)
-    expect refusal("heard 2027-02-09 --case B", today) == held_again(short)
+    expect refused("heard 2027-02-09", today) == held_again("{unsent}; {short}")
+    expect refused("heard 2027-02-09 --case A --case K7", today) == held_again(unsent)
+    expect refused("heard 2027-02-09 --case B", today) == held_again(short)
     expect zoning("heard 2027-02-09 --case A", today).stdout
       == "Closed A as heard on Tue 2027-02-09.\n"
   })
@@ -1240,20 +1133,20 @@ test "heard names each case that lacked a notice or members, and the others can 
 
 test "a continued case needs its first session's notices, and members at its latest"
     with scenarios {
-  k7 = noticed("K7", "7:00")
+  k7 = noticed("K7", "02-09 at 7:00")
     + "  continued: 2027-02-23 at 7:00 pm, after a session with Ann, Bo, Cy\n"
   top = finishing_in(35) + february_23
   with_town(away(top, "Cy", "2027-02-23") + k7, () => {
-    expect refusal("heard 2027-02-23", today: "2027-02-24")
+    expect refused("heard 2027-02-23", today: "2027-02-24")
       == held_again("2 of the 3 members needed can vote on K7 (Cy is away, Di missed a session)")
 
     // These letters would have been in time for the later session.
     write_file("town", top + k7.replace("01-26", "01-27"))
-    expect refusal("heard 2027-02-23", today: "2027-02-24")
+    expect refused("heard 2027-02-23", today: "2027-02-24")
       == held_again("K7's 'letters' for Tue 2027-02-09 doesn't count as sent")
 
     // The first session was short of members, and only set a new date.
-    put_off = noticed("K7", "7:00") + "  continued: 2027-02-23 at 7:00 pm\n"
+    put_off = noticed("K7", "02-09 at 7:00") + "  continued: 2027-02-23 at 7:00 pm\n"
     write_file("town", away(elm_falls, "Cy", "2027-02-09") + february_23 + put_off)
     expect zoning("heard 2027-02-23", today: "2027-02-24")
       == CommandResult { stdout: "Closed K7 as heard on Tue 2027-02-23.\n" }
@@ -1263,10 +1156,10 @@ test "a continued case needs its first session's notices, and members at its lat
 test "a hearing that was late, overlapped another or ran over is closed like any other"
     with scenarios {
   text = elm_falls
-    + noticed("over", "9:15")
-    + noticed("late", "7:00")
+    + noticed("over", "02-09 at 9:15")
+    + noticed("late", "02-09 at 7:00")
     + "  deadline: 2027-02-05\n"
-    + noticed("tied", "7:00").replace("01-04", "01-03")
+    + noticed("tied", "02-09 at 7:00").replace("01-04", "01-03")
   with_town(text, () => {
     expect zoning("heard 2027-02-09", today: "2027-02-10")
       == CommandResult { stdout: "Closed tied, late, over as heard on Tue 2027-02-09.\n" }
@@ -1288,8 +1181,10 @@ test "a member who was away for evidence missed it, though the continued line na
     with scenarios {
   members =
     away(away(elm_falls + "member Di\n", "Cy", "2027-02-09"), "Di", "2027-02-08 to 2027-02-10")
-  text =
-    members + february_23 + noticed("A", "7:00") + "  continued: 2027-02-23 at 7:00 pm{all_four}"
+  text = members
+    + february_23
+    + noticed("A", "02-09 at 7:00")
+    + "  continued: 2027-02-23 at 7:00 pm{all_four}"
   short = "2 of the 3 members needed can vote on A (Cy missed a session, Di missed a session)"
   stdout = """
     Elm Falls Zoning Board
@@ -1308,7 +1203,7 @@ test "a member who was away for evidence missed it, though the continued line na
     """
   with_town(text, () => {
     expect zoning("plan", today: "2027-02-10") == CommandResult { exit_code: 1, stdout }
-    expect refusal("heard 2027-02-23", today: "2027-02-24") == held_again(short)
+    expect refused("heard 2027-02-23", today: "2027-02-24") == held_again(short)
   })
 }
 
@@ -1317,7 +1212,7 @@ test "being away costs a vote only if that day's session took evidence" with sce
     + "member Di\n  away: 2027-02-16\n"
   text = members
     + meetings("02-16 02-23 03-09 03-23")
-    + noticed("A", "7:00")
+    + noticed("A", "02-09 at 7:00")
     + "  continued: 2027-02-16 at 7:00 pm\n  continued: 2027-02-23 at 7:00 pm{all_four}"
   stdout = """
     A could be continued from Tue 2027-02-23 to:
@@ -1330,19 +1225,17 @@ test "being away costs a vote only if that day's session took evidence" with sce
   })
 }
 
-fn february_23_at(start: Str) -> Text { "advertised: 2027-02-23 at {start} pm" }
-
 test "a continuance goes after a hearing that was held that day and closed" with scenarios {
   text = elm_falls
     + "member Di\n"
     + february_23
     + march_9
-    + noticed("A", "7:00")
-    + filing("B", 4, 45, february_23_at("7:00"))
+    + noticed("A", "02-09 at 7:00")
+    + advertised("B", "02-23 at 7:00")
     + closed_line
-    + filing("W", 4, 45, february_23_at("7:45"))
+    + advertised("W", "02-23 at 7:45")
     + "  closed: withdrawn\n"
-    + noticed("H", "7:45")
+    + noticed("H", "02-09 at 7:45")
     + "  continued: 2027-03-09 at 7:00 pm\n"
     + closed_line
   listed = """
@@ -1368,17 +1261,6 @@ test "a continuance goes after a hearing that was held that day and closed" with
   })
 }
 
-// Weekly meetings from February 2, and cases c1, c2 and so on, with these minutes.
-fn nearly_full(later_meetings: Str, lengths: Str) -> Text {
-  var text = elm_falls.replace("65 calendar", "100 calendar")
-    + meetings("02-02 02-16 02-23 03-02 03-09 03-16 {later_meetings}")
-  for n, minutes in lengths.words().list() {
-    text.add(filing("c{n + 1}", 4, minutes.to_int() else panic("a length is a number")))
-  }
-
-  text
-}
-
 // The cases on each evening, as `notices` lists them.
 fn evenings_in(notices: CommandResult) -> List<Text> {
   expect notices.exit_code == 0
@@ -1387,26 +1269,26 @@ fn evenings_in(notices: CommandResult) -> List<Text> {
 }
 
 test "14 cases that just fit are all heard, each as soon as it can be" with scenarios {
-  with_town(nearly_full("", "45 60 90 60 30 45 75 20 45 90 90 120 120 90"), () => {
+  with_town(crowded_weeks("2027-02-02", 7, "45 60 90 60 30 45 75 20 45 90 90 120 120 90"), () => {
     expect evenings_in(zoning("notices"))
-      == ["c1, c3", "c2, c10", "c4, c11", "c5, c6, c7", "c8, c12", "c9, c14", "c13"]
+      == ["c0, c2", "c1, c9", "c3, c10", "c4, c5, c6", "c7, c11", "c8, c13", "c12"]
   })
 }
 
 test "a plan with room for all 23 cases still has it once an evening is advertised" with scenarios {
   lengths = "120 90 45 60 20 45 75 90 60 60 75 75 30 30 90 20 60 30 45 20 120 45 45"
-  with_town(nearly_full("03-23 03-30", lengths), () => {
-    expect zoning("advertise 2027-02-02").stdout.starts_with("Advertised c1, c13.")
+  with_town(crowded_weeks("2027-02-02", 9, lengths), () => {
+    expect zoning("advertise 2027-02-02").stdout.starts_with("Advertised c0, c12.")
     expect evenings_in(zoning("notices")) == [
-      "c1, c13",
-      "c2, c4",
-      "c3, c5, c6, c16, c20",
-      "c7, c11",
-      "c8, c9",
-      "c10, c15",
-      "c12, c14, c19",
-      "c17, c22, c23",
-      "c18, c21",
+      "c0, c12",
+      "c1, c3",
+      "c2, c4, c5, c15, c19",
+      "c6, c10",
+      "c7, c8",
+      "c9, c14",
+      "c11, c13, c18",
+      "c16, c21, c22",
+      "c17, c20",
     ]
   })
 }
