@@ -1,8 +1,8 @@
 // Runs `heard`.
 import server/scenarios { CommandResult, check_all_or_nothing, check_concurrent, write_file }
 import ./elm_falls {
-  advertised, away, closed_line, elm_falls, february_23, filing, finishing_in, letters_sent,
-  noticed, rival_commands, rivals,
+  advertised, away, closed_line, elm_falls, elm_falls_with_ads, february_23, filing, finishing_in,
+  letters_sent, noticed, rival_commands, rivals,
 }
 import ./main { edit_town, refused, town_text, with_town, zoning }
 
@@ -114,6 +114,14 @@ test "heard names each case that lacked a notice or members, and the others can 
     expect refused("heard 2027-02-09 --case B", today) == held_again(short)
     expect zoning("heard 2027-02-09 --case A", today).stdout
       == "Closed A as heard on Tue 2027-02-09.\n"
+  })
+}
+
+test "heard names each of a case's notices that doesn't count as sent" with scenarios {
+  with_town(elm_falls_with_ads + filing("A", 7, 45, "advertised: 2027-02-23 at 7:00 pm"), () => {
+    unsent = "for Tue 2027-02-23 doesn't count as sent"
+    expect refused("heard 2027-02-23", today: "2027-02-23")
+      == held_again("A's 'ad' {unsent}; A's 'letters' {unsent}")
   })
 }
 

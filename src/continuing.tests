@@ -1,11 +1,11 @@
 // Runs `continue`: first its list, and then `--to`.
 import server/scenarios { CommandResult, check_all_or_nothing, check_concurrent }
 import ./elm_falls {
-  advertised, away, closed_line, elm_falls, february_23, filing, finishing_in, letters_sent,
-  march_9, meetings, noticed, rival_commands, rivals,
+  advertised, away, closed_line, elm_falls, elm_falls_with_ads, february_23, filing, finishing_in,
+  letters_sent, march_9, meetings, noticed, rival_commands, rivals,
 }
 import ./helpers { sample_case, sample_town }
-import ./main { refused, town_text, with_town, zoning }
+import ./main { expect_output, refused, town_text, with_town, zoning }
 
 // A opens on February 9, and each later meeting has something else in its way.
 fn busy_spring() -> Text {
@@ -83,6 +83,36 @@ test "being away costs a vote only if that day's session took evidence" with sce
   with_town(text, () => {
     expect zoning("continue A", today: "2027-02-23") == CommandResult { stdout }
   })
+}
+
+test "the list leaves their time to a closed case's session and a continued one's" with scenarios {
+  entries = [
+    "member Di\n",
+    february_23,
+    march_9,
+    noticed("A", "02-09 at 7:00"),
+    noticed("H", "02-09 at 7:45", 60),
+    "  continued: 2027-02-23 at 7:00 pm, after a session with Ann, Bo, Cy\n",
+    closed_line,
+    noticed("B", "02-23 at 8:00"),
+    "  continued: 2027-03-09 at 7:00 pm\n",
+  ]
+  stdout = """
+    A could be continued from Tue 2027-02-09 to:
+      Tue 2027-02-23: 8:45 pm
+      Tue 2027-03-09: 7:45 pm
+
+    """
+  stderr = """
+    NEEDS ATTENTION
+      A is advertised for Tue 2027-02-09, and has to be heard by Wed 2027-03-10
+        If it was held, add the line 'closed: heard' to the case.
+        If it was continued, run 'continue'.
+        To set a new date, delete the case's 'advertised' and 'sent' lines.
+
+
+    """
+  expect_output("continue A", "2027-02-23", entries, CommandResult { stdout, stderr })
 }
 
 test "continue refuses a case that has no session, and an unknown member" with scenarios {
@@ -257,6 +287,13 @@ test "no relative is continued if one's notice doesn't count as sent" with scena
   with_town(text, () => {
     expect refused("continue A --to 2027-02-23", today: "2027-02-09")
       == "zoning: A can't be continued, since its 'letters' for Tue 2027-02-09 doesn't count as sent\n"
+  })
+}
+
+test "continue --to names the first notice that doesn't count as sent" with scenarios {
+  with_town(elm_falls_with_ads + filing("A", 7, 45, "advertised: 2027-02-23 at 7:00 pm"), () => {
+    expect refused("continue A --to 2027-03-09", today: "2027-02-23")
+      == "zoning: A can't be continued, since its 'ad' for Tue 2027-02-23 doesn't count as sent\n"
   })
 }
 

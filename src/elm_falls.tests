@@ -24,6 +24,41 @@ pub const elm_falls = """
 
   """
 
+// Here a variance needs an ad too, and its letters can be too early.
+pub const elm_falls_with_ads = """
+  board Elm Falls Zoning Board
+    office open: Mon, Tue, Wed, Thu, Fri
+    office closed: 2027-01-18, 2027-02-15
+    counting: the last day
+    deadline on a closed day: previous business day
+    meetings start: 7:00 pm
+    meetings end by: 9:30 pm
+  newspaper Courier
+    comes out: Thu
+    no issue: 2027-02-11
+    copy due: 3 business days
+  notice ad
+    newspaper: Courier
+    at least: 14 calendar days
+    runs: 2 times
+    apart: 7 days
+  notice letters
+    at least: 10 business days, counting neither day
+    at most: 30 calendar days
+  kind variance
+    heard within: 65 calendar days
+    needs: 3 members
+    takes: 45 minutes
+    notices: ad, letters
+  member Ann
+  member Bo
+  member Cy
+  meeting 2027-01-26
+  meeting 2027-02-23
+  meeting 2027-03-09
+
+  """
+
 // Elm Falls with a fourth member, where a variance has this many days to finish.
 pub fn finishing_in(days: Int) -> Text {
   elm_falls.replace("  needs:", "  finished within: {days} calendar days\n  needs:") + "member Di\n"
