@@ -1,4 +1,5 @@
 import random
+import ./packing_model { all_fit }
 
 fn item(size: Int, take choices: List<Size>) -> Item { Item { size, choices } }
 
@@ -34,16 +35,6 @@ test "a plain swap moves no other item, even to a bin that it likes better" {
   var packer = Packer([30, 30, 30], [item(30, [0, 2]), item(30, [0, 1]), item(30, [0, 1, 2])])
   expect packer.trade(2, 0, days: [7, 7, 14])
   expect packer.outcomes == [:placed(2), :placed(1), :placed(0)]
-}
-
-// Tries every arrangement.
-fn all_fit(free: [Int], items: [Item]) -> Bool {
-  first = items.first() else return true
-  first.choices.any(bin => {
-    var left = copy free
-    left[bin] -= first.size
-    left[bin] >= 0 and all_fit(left, items[1..])
-  })
 }
 
 // Ten items for four bins.

@@ -1,14 +1,5 @@
 import random
-
-// Tries every arrangement.
-fn all_fit(free: [Int], items: [Item]) -> Bool {
-  first = items.first() else return true
-  first.choices.any(bin => {
-    var left = copy free
-    left[bin] -= first.size
-    left[bin] >= 0 and all_fit(left, items[1..])
-  })
-}
+import ./packing_model { all_fit }
 
 fn is_arrangement(items: [Item], room: [Int], bins: [Size?]) -> Bool {
   var free = copy room

@@ -5,11 +5,13 @@ import os
 import random
 import re
 import resource
-import subprocess
 from collections import Counter
 from datetime import date, timedelta
 
-MEETINGS = [date(2027, 1, 5) + timedelta(weeks=n) for n in range(52)]
+from program import zoning
+
+TODAY = date(2027, 1, 5)
+MEETINGS = [TODAY + timedelta(weeks=n) for n in range(52)]
 CAVEAT = ", though not every arrangement was tried"
 
 
@@ -24,23 +26,20 @@ def backlog(lengths, heard_within):
     return text + "case open\n  kind: variance\n  filed: 2026-12-01\n  advertised: 2027-01-05 at 7:00 pm\n"
 
 
-# It's timed by the processor, since other tests run beside it.
-def zoning(text, *arguments):
-    with open("town", "w") as file:
-        file.write(text)
-    before = resource.getrusage(resource.RUSAGE_CHILDREN).ru_utime
-    command = [os.environ["PROGRAM"], "town", *arguments, "--today", "2027-01-05"]
-    output = subprocess.run(command, capture_output=True, text=True).stdout
-    return output, resource.getrusage(resource.RUSAGE_CHILDREN).ru_utime - before
+# The list is timed by the processor, since other tests run beside it.
+def seconds_used():
+    return resource.getrusage(resource.RUSAGE_CHILDREN).ru_utime
 
 
 def proposed(text):
-    return set(re.findall(r"(c\d+)  \[proposed\]", zoning(text, "plan")[0]))
+    return set(re.findall(r"(c\d+)  \[proposed\]", zoning(TODAY, "plan", town=text).stdout))
 
 
 # What each meeting's line says after its time.
 def costs(text):
-    output, seconds = zoning(text, "continue", "open")
+    before = seconds_used()
+    output = zoning(TODAY, "continue", "open", town=text).stdout
+    seconds = seconds_used() - before
     print(f"the list took {seconds:.1f} s")
     assert seconds < 10
     lines = re.findall(r"  Tue (\S+): 7:00 pm(.*)", output)

@@ -2,12 +2,12 @@
 # Makes up towns, continues their hearings from meeting to meeting, and checks each list, each line
 # that's saved and each agenda against the rules as README.md words them. It shares no code with the
 # program. Only which waiting cases have a hearing is taken from the program, by running `plan`.
-import os
 import random
 import re
-import subprocess
 from collections import Counter
 from datetime import date, timedelta
+
+from program import read_town, zoning
 
 MEETINGS = [date(2027, 2, 9) + timedelta(weeks=n) for n in range(6)]
 STARTS, ENDS = 19 * 60, 21 * 60 + 30
@@ -148,18 +148,9 @@ kind variance
         return start if start >= 0 else f"there's no room for {minutes} minutes before {clock(ENDS)}"
 
 
-def zoning(text, today, *arguments):
-    with open("town", "w") as file:
-        file.write(text)
-    command = [os.environ["PROGRAM"], "town", *map(str, arguments), "--today", str(today)]
-    run = subprocess.run(command, capture_output=True, text=True)
-    with open("town") as file:
-        return run, file.read()
-
-
 # Checks the entry of each case that has a session to come, and returns the proposed cases.
 def check_plan(town, today):
-    plan = zoning(town.text(), today, "plan")[0].stdout
+    plan = zoning(today, "plan", town=town.text()).stdout
     assert not re.search(r"old\d", plan)
     for case in [case for case in town.cases if case.sessions]:
         day, start, _ = case.sessions[-1]
@@ -190,7 +181,7 @@ def check_continuance(town):
     expected = [f"{names} could be continued from {show(session)} to:"]
     for day in [day for day in MEETINGS if day > session and day >= today]:
         offer = town.offer(party, present, day, today)
-        run, saved = zoning(before, today, *command, "--to", day)
+        run, saved = zoning(today, *command, "--to", day, town=before), read_town()
         if isinstance(offer, str):
             assert (run.returncode, run.stdout, saved) == (1, "", before) and offer in run.stderr, day
             expected.append(f"  {show(day)}: {offer}")
@@ -216,7 +207,7 @@ def check_continuance(town):
         expected.append(f"  {show(day)}: {clock(offer)}" + (f", but {lost} would have no hearing" if lost else ""))
         seen["lost"] += bool(lost)
 
-    run, saved = zoning(before, today, *command)
+    run, saved = zoning(today, *command, town=before), read_town()
     assert (run.returncode, saved) == (0, before), run.stderr
     assert run.stdout.splitlines() == expected + ["  There are no more meetings."] * (len(expected) == 1), run.stdout
     for case, added in zip(party, random.choice(options[:2] or [[]])):

@@ -1,12 +1,12 @@
 #!/usr/bin/env python3
 # Makes up untidy files, runs `heard` on them, and checks what it says and each byte that it saves
 # against the rules as README.md words them. It shares no code with the program.
-import os
 import random
 import re
-import subprocess
 from collections import Counter
 from datetime import date, timedelta
+
+from program import read_town, zoning
 
 MEETINGS = [date(2027, 2, 9) + timedelta(weeks=n) for n in range(3)]
 MEMBERS = ["Ann", "Bo", "Cy", "Di", "Ed"]
@@ -81,7 +81,7 @@ kind variance
         for case in self.cases:
             lines += case.lines + ["  closed: heard"] * (case in heard) + case.after
         end = self.newline if self.cases[-1] in heard and not self.cases[-1].after else self.end
-        return (self.mark + self.newline.join(lines) + end).encode()
+        return self.mark + self.newline.join(lines) + end
 
     def lacks(self, case):
         voters = [
@@ -101,15 +101,6 @@ kind variance
             return "notice"
 
 
-def zoning(text, today, *arguments):
-    with open("town", "wb") as file:
-        file.write(text)
-    command = [os.environ["PROGRAM"], "town", *map(str, arguments), "--today", str(today)]
-    run = subprocess.run(command, capture_output=True, text=True)
-    with open("town", "rb") as file:
-        return run, file.read()
-
-
 # Runs the command once, and returns what kind of outcome it had.
 def check(town):
     day = random.choice(MEETINGS * 5 + [date(2027, 2, 10)])
@@ -120,7 +111,8 @@ def check(town):
     chosen.sort(key=lambda case: (case.sessions[-1][1], case.filed))
     strangers = [case for case in only if case not in held]
     lacking = [case for case in chosen if town.lacks(case)]
-    run, saved = zoning(town.text(), today, "heard", day, *[f"--case={case.name}" for case in only])
+    run = zoning(today, "heard", day, *[f"--case={case.name}" for case in only], town=town.text())
+    saved = read_town()
 
     def refused(outcome, words, cases=()):
         assert (run.returncode, run.stdout, saved) == (1, "", town.text()) and words in run.stderr, run
@@ -143,7 +135,7 @@ def check(town):
     assert saved == town.text(chosen), saved
 
     # The warnings are those that `plan` would give if the clerk had typed the lines.
-    warnings = re.findall(r"NEEDS ATTENTION\n.*?\n\n", zoning(saved, today, "plan")[0].stdout, re.S)
+    warnings = re.findall(r"NEEDS ATTENTION\n.*?\n\n", zoning(today, "plan").stdout, re.S)
     assert run.stderr == "".join(warnings), run
     return "several" if len(chosen) > 1 else "one"
 

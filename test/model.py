@@ -1,11 +1,11 @@
 #!/usr/bin/env python3
 # Makes up towns, and checks what the built program prints against the rules as README.md words
 # them. It shares no code with the program, so it also covers reading the file and wording the plan.
-import os
 import random
 import re
-import subprocess
 from datetime import date, timedelta
+
+from program import read_town, write_town, zoning
 
 TODAY = date(2027, 1, 7)
 WEEKDAYS = ["Mon", "Tue", "Wed", "Thu", "Fri", "Sat", "Sun"]
@@ -148,21 +148,6 @@ kind variance
                     return day
 
 
-def write(text):
-    with open("town", "w") as file:
-        file.write(text)
-
-
-def read():
-    with open("town") as file:
-        return file.read()
-
-
-def zoning(today, *arguments):
-    command = [os.environ["PROGRAM"], "town", *map(str, arguments), "--today", str(today)]
-    return subprocess.run(command, capture_output=True, text=True)
-
-
 def is_flagged(case, today):
     run = zoning(today, random.choice(["plan", "notices"]))
     assert run.returncode == ("NEEDS ATTENTION" in run.stdout), run.stderr
@@ -172,7 +157,7 @@ def is_flagged(case, today):
 # Takes one case from its advertising to its hearing, as the clerk would.
 def check_clerk(town, case, hearing, proposed, ad_dates):
     assert zoning(TODAY, "advertise", hearing).returncode == 0
-    advertised = read()
+    advertised = read_town()
 
     # Mail is recorded just if it counts and has gone out, on either side of each limit.
     counting = [d for d in through(town.filed[case], hearing) if town.mail_counts(case, d, hearing)]
@@ -180,19 +165,19 @@ def check_clerk(town, case, hearing, proposed, ad_dates):
         today = plus(day, random.choice([-1, 0, 0, 3]))
         is_good = day in counting and day <= today
         run = zoning(today, "sent", hearing, "mail", "--case", case, "--on", day)
-        assert run.returncode == (0 if is_good else 1) and (read() != advertised) == is_good, (case, day)
-        write(advertised)
+        assert run.returncode == (0 if is_good else 1) and (read_town() != advertised) == is_good, (case, day)
+        write_town(advertised)
 
     # Each notice is flagged the day after its last safe date, unless it went out on that date.
     for day, notice in sorted([(ad_dates[0], "ad"), (max(town.mailings(case, hearing)), "mail")]):
         assert not is_flagged(case, day) and is_flagged(case, plus(day, 1)), (case, notice)
         assert zoning(day, "sent", hearing, notice, "--case", case).returncode == 0, (case, notice)
-    assert f"sent: ad on {join(ad_dates[1:])} for {hearing}" in read(), case
+    assert f"sent: ad on {join(ad_dates[1:])} for {hearing}" in read_town(), case
     assert not is_flagged(case, hearing) and is_flagged(case, plus(hearing, 1)), case
 
     # With just one voter too few it's flagged, and it still has the date and time that were proposed.
     for member in town.voters(case, hearing)[3:]:
-        write(read().replace(f"member {member}\n", f"member {member}\n  away: {hearing}\n"))
+        write_town(read_town().replace(f"member {member}\n", f"member {member}\n  away: {hearing}\n"))
     assert is_flagged(case, hearing), case
     agendas = zoning(hearing, "plan").stdout.split("\n\n")
     agenda = next(each for each in agendas if each.startswith(f"{hearing:%a %Y-%m-%d}"))
@@ -200,7 +185,7 @@ def check_clerk(town, case, hearing, proposed, ad_dates):
 
 
 def check(town):
-    write(town.text())
+    write_town(town.text())
     run = zoning(TODAY, "plan")
     lines, printed = run.stdout.splitlines(), {}
     for at, line in enumerate(lines):

@@ -1,13 +1,14 @@
 #!/usr/bin/env python3
 # Makes up nearly full calendars, with too many cases to list every arrangement, and checks that
 # they get the answer that README.md's rules give. It shares no code with the program.
-import os
 import random
 import re
-import subprocess
 from datetime import date, timedelta
 from functools import cache
 
+from program import write_town, zoning
+
+TODAY = date(2027, 1, 7)
 EVENING = 150
 LENGTHS = [[20, 30, 45, 60, 75, 90, 120], range(30, 91, 15), range(20, 76, 5)]
 
@@ -17,9 +18,8 @@ def meeting(evening):
 
 
 # `lines` has one more line for some of the cases, and `members` has those besides Ann and Bo.
-def write_town(evenings, lengths, lines={}, members="member Cy\n"):
-    with open("town", "w") as file:
-        file.write(f"""board Model
+def town_text(evenings, lengths, lines={}, members="member Cy\n"):
+    text = f"""board Model
   office open: Mon, Tue, Wed, Thu, Fri
   counting: the last day
   deadline on a closed day: same day
@@ -34,20 +34,16 @@ kind variance
   notices: letters
 member Ann
 member Bo
-{members}""")
-        file.writelines(f"meeting {meeting(n)}\n" for n in range(evenings))
-        for n, minutes in enumerate(lengths):
-            file.write(f"case c{n}\n  kind: variance\n  filed: 2027-01-04\n  takes: {minutes} minutes\n  {lines.get(n, '')}\n")
-
-
-def zoning(*arguments):
-    command = [os.environ["PROGRAM"], "town", *map(str, arguments), "--today", "2027-01-07"]
-    return subprocess.run(command, capture_output=True, text=True).stdout
+{members}"""
+    text += "".join(f"meeting {meeting(n)}\n" for n in range(evenings))
+    for n, minutes in enumerate(lengths):
+        text += f"case c{n}\n  kind: variance\n  filed: 2027-01-04\n  takes: {minutes} minutes\n  {lines.get(n, '')}\n"
+    return text
 
 
 # The day of each case that has a hearing.
 def planned():
-    plan, days = zoning("plan"), {}
+    plan, days = zoning(TODAY, "plan").stdout, {}
     assert "too many arrangements" not in plan
     for day, agenda in re.findall(r"^Tue (\S+): .*\n((?: .*\n)*)", plan, re.M):
         days |= {int(n): date.fromisoformat(day) for n in re.findall(r"c(\d+)  \[", agenda)}
@@ -71,7 +67,7 @@ def less(free, at, minutes):
 def check_against_model():
     lengths = random.choices(random.choice(LENGTHS), k=20)
     free = [EVENING] * round(sum(lengths) / EVENING + 0.2)
-    write_town(len(free), lengths)
+    write_town(town_text(len(free), lengths))
     heard, days = [], {}
     for case in range(len(lengths)):
         if all_fit(tuple(sorted(lengths[n] for n in heard + [case])), tuple(free)):
@@ -99,12 +95,12 @@ def check_known_to_fit():
     members = "member Cy\n" + "".join(f"  away: {meeting(n)}\n" for n in away)
     members += "member Di\n" + "".join(f"  sits out: c{n}\n" for n in sits_out)
     lines = {n: f"deadline: {meeting(evening + random.randrange(evenings))}" for n, (_, evening) in enumerate(cases)}
-    write_town(evenings, [minutes for minutes, _ in cases], lines, members)
+    write_town(town_text(evenings, [minutes for minutes, _ in cases], lines, members))
     days = planned()
     assert len(days) == len(cases)
 
     # Following the plan doesn't change it.
-    assert zoning("advertise", min(days.values())).startswith("Advertised")
+    assert zoning(TODAY, "advertise", min(days.values())).stdout.startswith("Advertised")
     assert planned() == days
 
 

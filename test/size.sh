@@ -1,8 +1,11 @@
 #!/bin/sh
-# Runs each command on a file far larger than a town's: 5,000 hearings from the last ten years of
-# weekly meetings, none of them marked closed, and a backlog of 2,000 cases.
+# Runs the commands on three files that are far larger or harder than a town's:
+# 1. Ten years of weekly meetings, with 5,000 hearings that aren't closed and 2,000 waiting cases.
+# 2. One evening with 5,000 hearings, for `sent` and `heard`.
+# 3. A backlog of 80 cases that makes the search give up, for `plan` and `continue`'s list.
 set -eu
 
+# Town 1.
 python3 - > town <<'PYTHON'
 import random
 from datetime import date, timedelta
@@ -94,7 +97,7 @@ grep -q '7:00 pm  old0  \[continued\]' out
 timed 0 heard 2026-12-29
 grep -qx 'Closed old1, old2, old3, old4, old5, old6, old7, old8, old9 as heard on Tue 2026-12-29.' out
 
-# With 5,000 hearings on one evening, `heard` names each that lacks a notice, and closes them all
+# Town 2, under the same rules. `heard` names each hearing that lacks a notice, and closes them all
 # once none does.
 sed '/^member /,$d' town > rules
 mv rules town
@@ -112,7 +115,7 @@ timed 0 sent 2026-12-29 mail --on 2026-12-08 2> err
 timed 0 heard 2026-12-29 $(seq -f '--case old%g' 0 4999)
 [ "$(grep -c '^  closed: heard$' town)" -eq 5000 ]
 
-# Under the same rules, 80 cases of all lengths for 30 evenings make the search give up at its usual limit.
+# Town 3, whose cases of all lengths for 30 evenings make the search give up at its usual limit.
 sed '/^member /,$d' town > rules
 mv rules town
 python3 - >> town <<'PYTHON'
