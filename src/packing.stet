@@ -1,21 +1,15 @@
 // Fits items into bins, first come, first served. An item that has been placed may be moved to make
 // room for a later one, but is never put out. The bins are numbered in order of time.
-import ./search
-
-// `choices` are the bins that it may go in, best first.
-pub data Item { size: Int, choices: List<Size> }
+import ./search { Item }
+import ./steps
 
 // With `no_room`, no arrangement holds the item along with those that were placed before it.
 // With `gave_up`, there were too many arrangements to tell, and `tidy` may yet find it room.
 pub type Outcome = placed(Size) | no_room | gave_up
 
-// About how many steps one search may take. It bounds both time and memory. Fewer items need fewer
-// searches, so each can go on for longer.
-fn usual_effort(items: Size) -> Int { 2_400_000_000 / items.clamp(20, 150) }
-
 pub type Packer {
   pub readonly items: [Item],
-  effort: Int,
+  effort: Int,  // how many steps each search may take
   free: List<Int>,
   allowed: List<List<Size>>,  // for each item, the choices that `settle` has left it
   pub readonly outcomes: List<Outcome> = [],
@@ -74,7 +68,7 @@ pub fn sure_verdicts(capacities: [Int], items: [Item], count: Size, effort: Int?
 fn Packer.empty(capacities: [Int], items: [Item], effort: Int?) -> Packer {
   Packer {
     items,
-    effort: effort else usual_effort(items.size),
+    effort: effort else steps.allowed(items.size),
     free: copy capacities,
     allowed: items.map(item => item.choices),
   }
@@ -169,16 +163,18 @@ pub spec fn is_same_or_rescued(was: Outcome, now: Outcome) -> Bool {
 }
 
 // Whether an item has lost nothing, and if it has moved, it's to a bin that it likes better.
-pub spec fn Item.is_no_worse(self, was: Outcome, now: Outcome) -> Bool {
+pub spec fn is_no_worse(item: Item, was: Outcome, now: Outcome) -> Bool {
   :placed(from) = was else return is_same_or_rescued(was, now)
   :placed(to) = now else return false
-  to == from or (@choices.find(to) is some(at) and not @choices[..at].has(from))
+  to == from or (item.choices.find(to) is some(at) and not item.choices[..at].has(from))
 }
 
 // Hands out the room that's left. This and `trade` come last, and aren't bound by `settle`.
 pub fn Packer.tidy(edit self) {
   claim identical(@items, old @items)
-  claim every index, item in @items { item.is_no_worse((old self).outcome(index), @outcome(index)) }
+  claim every index, item in @items {
+    is_no_worse(item, (old self).outcome(index), @outcome(index))
+  }
 
   while @improve() {}
 }
@@ -276,7 +272,9 @@ fn Packer.move(edit self, index: Size, bin: Size) {
 // one, gave up. Returns whether any moved.
 fn Packer.improve(edit self) -> Bool {
   claim identical(@items, old @items)
-  claim every index, item in @items { item.is_no_worse((old self).outcome(index), @outcome(index)) }
+  claim every index, item in @items {
+    is_no_worse(item, (old self).outcome(index), @outcome(index))
+  }
 
   var moved = false
   for index, item in @items {

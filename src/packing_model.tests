@@ -1,5 +1,5 @@
 // The slow model that the packer and the search are both compared with.
-import ./packing { Item }
+import ./search { Item }
 
 // Tries every arrangement.
 pub fn all_fit(free: [Int], items: [Item]) -> Bool {

@@ -1,7 +1,8 @@
 // Builds the agendas, by fitting each group of related cases into the time that's still free.
 import ./audit
 import ./days { Day }
-import ./packing { Item, Outcome, Packer, is_same_or_rescued, is_same_verdict }
+import ./packing { Outcome, Packer, is_same_or_rescued, is_same_verdict }
+import ./search { Item }
 import ./town { Booking, Meeting, Minute, Slot, Town }
 
 // An `advertised` case is at its latest session. A case is `undecided` if the search for room was

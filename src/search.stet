@@ -1,13 +1,17 @@
 // Looks for a bin for each of some items. It shuffles them from where they are, which soon finds
 // most arrangements that exist. If that fails, it tries the ways to fill each bin in turn.
-import ./packing { Item }
+import ./steps
 import ./weights { Puzzle }
+
+// `choices` are the bins that it may go in, best first.
+pub data Item { size: Int, choices: List<Size> }
 
 // `found` has a bin for each item.
 pub type Answer = found(List<Size>) | impossible | gave_up
 
 // `current` has the bin that each item is in, if any. It's quickest if the largest items come
-// first. `effort` is about how many steps it may take.
+// first. `effort` is about how many steps it may take. A loop is charged a step for each item that
+// it looks at, and steps.stet has the price of everything else.
 pub fn arrange(items: [Item], room: [Int], current: [Size?], effort: Int) -> Answer {
   claim if result is :found(bins) {
     bins.size == items.size and every at, bin in bins { items[at].choices.has(bin) }
@@ -27,7 +31,7 @@ type Search {
   fits: List<List<Bool>>,  // for each item, whether each bin is a choice that's large enough
   last_bins: List<Size?>,  // for each item, the last of those
   bins: List<Size?>,       // for each item, where it has been put
-  effort: Int,
+  effort: Int,             // the steps that are left. It gives up once this is negative.
   dead_ends: Set<(Size, List<Size>)> = Set(),
 }
 
@@ -96,7 +100,7 @@ fn Search.shuffle(edit self, current: [Size?]) -> Bool {
 
   sizes = @items.map(item => item.size)
   var heft = copy sizes
-  reserve = @effort / 2
+  reserve = steps.kept_for_filling(@effort)
   for round in 0..shuffling_rounds {
     for bin in 0..@room.size {
       if @effort <= reserve { break }
@@ -153,7 +157,7 @@ fn Search.fill(edit self, bin: Size) -> Bool {
 
   waiting = @waiting()
   if waiting.is_empty() { return true }
-  @effort -= 4 * (@items.size + @room.size)
+  @effort -= steps.for_turn(@items.size, @room.size)
   if @effort < 0 { return false }
   spare = @spare_room(bin, waiting) else return false
 
@@ -161,7 +165,7 @@ fn Search.fill(edit self, bin: Size) -> Bool {
   if not @dead_ends.put((bin, waiting)) { return false }
 
   // Weights are slow to find, so they wait until the search from here has taken about as long.
-  weigh_at = @effort - 2 * (waiting.size + @room.size - bin).pow(3)
+  weigh_at = @effort - steps.for_weighing(waiting.size + @room.size - bin)
   var turn = Turn { bin, waiting, spare, weigh_at }, left = @room[bin]
   for at in waiting {
     if not @fits[at][bin] { continue }

@@ -2,6 +2,7 @@
 // could hold. For example, no bin of 150 holds two items of 80, so each of those might weigh 1 and
 // smaller ones nothing. Any such weights are a proof, so the arithmetic that finds them needn't be
 // exact.
+import ./steps
 
 // What there is to pack. `takers` has, for each bin, the items that may go in it.
 pub data Puzzle { sizes: List<Int>, room: List<Int>, takers: List<List<Size>> }
@@ -23,7 +24,7 @@ pub fn heaviest(
 
   // Each row has the best weight for each amount of room, using one more item than the row before.
   width = room / unit + 1
-  effort -= (among.size + 1) * (width + 16)
+  effort -= steps.for_table(among.size + 1, width)
   var best = List.filled((among.size + 1) * width, 0)
   for row, item in among {
     (size, weight, above) = (sizes[item] / unit, weights[item], row * width)
@@ -91,16 +92,20 @@ fn Simplex.new(sizes: [Int], bins: Size) -> Simplex {
     inverse: List.filled_by(rows, row => {
       List.filled_by(rows, column => if row == column { 1.0 } else { 0.0 })
     }),
-    // These differ a little, since ties could make it go around in circles.
+    // These differ a little, since ties could make it go around in circles. Stepping by 37 modulo
+    // the prime 101 is just a way to scatter them that's the same on every run.
     shares: List.filled_by(rows, row => 1.0 + F64(row * 37 % 101) * tolerance),
     prices: List.filled(rows, 0.0),
   }
 }
 
+// This keeps a sum of weights from overflowing. Capping them is safe, since any weights will do.
+const max_weight = 1 << 40
+
 // An item weighs less the more readily it's packed.
 fn Simplex.weights(self) -> List<Int> {
   List.filled_by(@sizes.size, item => {
-    ((F64(@sizes[item]) - @prices[item]) / tolerance).to_int_clamped(0, 1 << 40)
+    ((F64(@sizes[item]) - @prices[item]) / tolerance).to_int_clamped(0, max_weight)
   })
 }
 
@@ -122,7 +127,7 @@ fn Simplex.bring_in(edit self, rows: [Size], size: Int, edit effort: Int) -> Boo
   pivot = @inverse[leaving].map(value => value / uses[leaving])
   for row, amount in uses {
     if amount == 0.0 { continue }
-    effort -= pivot.size / 2
+    effort -= steps.for_adding_rows(pivot.size)
     @shares[row] -= amount * limits[leaving]
     add_scaled(edit @inverse[row], pivot, -amount)
   }
