@@ -12,7 +12,7 @@ pub type Packer {
   effort: Int,  // how many steps each search may take
   free: List<Int>,
   allowed: List<List<Size>>,  // for each item, the choices that `settle` has left it
-  pub readonly outcomes: List<Outcome> = [],
+  pub readonly outcomes: List<Outcome> = [],  // for each item that has had its turn
 }
 
 pub spec fn Packer.outcome(self, index: Int) -> Outcome { @outcomes.get(index) else :no_room }
@@ -27,13 +27,15 @@ pub spec fn is_same_verdict(was: Outcome, now: Outcome) -> Bool {
   if was is :placed(_) { now is :placed(_) } else { now == was }
 }
 
-// Whether every item but `newcomer` has kept its verdict, and has moved only where it's allowed.
+// Whether every item has kept its verdict, and has moved only where it's allowed, if it isn't
+// `newcomer`, which hasn't moved at all.
 spec fn Packer.only_made_room(self, was: Packer, newcomer: Int) -> Bool {
   identical(@items, was.items)
     and @allowed == was.allowed
     and @outcomes.size == was.outcomes.size
     and every index, outcome in @outcomes {
-      (index == newcomer or is_same_verdict(was.outcomes[index], outcome))
+      is_same_verdict(was.outcomes[index], outcome)
+        and (index != newcomer or outcome == was.outcomes[index])
         and if outcome is :placed(bin) { was.may_be_in(index, bin) }
     }
 }
@@ -75,9 +77,10 @@ fn Packer.empty(capacities: [Int], items: [Item], effort: Int?) -> Packer {
 }
 
 fn Packer.admit(edit self, index: Size) {
-  is_hopeless = @had_no_room_for_less(@items[index])
-  @outcomes.push(:no_room)
-  if not is_hopeless { @place(index) }
+  item = @items[index]
+  outcome: Outcome = if @had_no_room_for_less(item) { :no_room } else { @make_room(index) }
+  if outcome is :placed(bin) { @free[bin] -= item.size }
+  @outcomes.push(outcome)
 }
 
 // Whether an item that's no larger, and has all of this one's choices, has been left out already.
@@ -131,14 +134,13 @@ pub fn Packer.settle<R: Ordered>(edit self, index: Size, rank: fn(Size) -> R) ->
     }
 
     @allowed[index] = choices.filter(bin => rank(bin) < rank(current))
-    @take_out(index)
-    @place(index)
-    verdict = @outcomes[index]
-    if verdict is not :placed(_) {
+    verdict = @make_room(index)
+    :placed(better) = verdict else {
       @allowed[index] = choices.filter(bin => rank(bin) == rank(current))
-      @move(index, current)
       return verdict is :no_room
     }
+
+    @move(index, better)
   }
 
   @outcomes[index] is :no_room
@@ -169,14 +171,27 @@ pub spec fn is_no_worse(item: Item, was: Outcome, now: Outcome) -> Bool {
   to == from or (item.choices.find(to) is some(at) and not item.choices[..at].has(from))
 }
 
-// Hands out the room that's left. This and `trade` come last, and aren't bound by `settle`.
+// Hands out the room that rearranging has left, to items whose search for a bin, or for a better
+// one, gave up. This and `trade` come last, and aren't bound by `settle`.
 pub fn Packer.tidy(edit self) {
   claim identical(@items, old @items)
   claim every index, item in @items {
     is_no_worse(item, (old self).outcome(index), @outcome(index))
   }
 
-  while @improve() {}
+  var has_moved = true
+  while has_moved {
+    has_moved = false
+    for index, item in @items {
+      current = @outcomes[index]
+      if current is :no_room { continue }
+      best = item.choices.first_where(bin => current == :placed(bin) or @free[bin] >= item.size)
+      if best is some(bin) and current != :placed(bin) {
+        @move(index, bin)
+        has_moved = true
+      }
+    }
+  }
 }
 
 // An item that's in bin `from` before a trade, and has to be on `day` after it.
@@ -247,47 +262,10 @@ pub fn Packer.trade(edit self, first: Size, second: Size, days: [Int]) -> Bool {
   true
 }
 
-fn Packer.place(edit self, index: Size) {
-  claim @only_made_room(old self, index)
-
-  if @allowed[index].first_where(bin => @free[bin] >= @items[index].size) is some(bin) {
-    @move(index, bin)
-  } else {
-    @make_room(index)
-  }
-}
-
-fn Packer.take_out(edit self, index: Size) {
-  if @outcomes[index] is :placed(from) { @free[from] += @items[index].size }
-  @outcomes[index] = :no_room
-}
-
 fn Packer.move(edit self, index: Size, bin: Size) {
-  @take_out(index)
+  if @outcomes[index] is :placed(from) { @free[from] += @items[index].size }
   @free[bin] -= @items[index].size
   @outcomes[index] = :placed(bin)
-}
-
-// Hands out the room that rearranging has left, to items whose search for a bin, or for a better
-// one, gave up. Returns whether any moved.
-fn Packer.improve(edit self) -> Bool {
-  claim identical(@items, old @items)
-  claim every index, item in @items {
-    is_no_worse(item, (old self).outcome(index), @outcome(index))
-  }
-
-  var moved = false
-  for index, item in @items {
-    current = @outcomes[index]
-    if current is :no_room { continue }
-    best = item.choices.first_where(bin => current == :placed(bin) or @free[bin] >= item.size)
-    if best is some(bin) and current != :placed(bin) {
-      @move(index, bin)
-      moved = true
-    }
-  }
-
-  moved
 }
 
 // The newcomer and the items whose moving could help it, and all the bins that they may go in.
@@ -306,7 +284,9 @@ fn Packer.neighborhood(self, newcomer: Size) -> (List<Size>, List<Size>) {
       every item in held { @outcome(item) is :placed(_) }
     }
 
-    if outcome is :placed(bin) and @allowed[index].size > 1 { contents[bin].push(index) }
+    if outcome is :placed(bin) and index != newcomer and @allowed[index].size > 1 {
+      contents[bin].push(index)
+    }
   }
 
   var movers: List<Size> = [newcomer], bins = Set<Size>(), done = 0
@@ -331,33 +311,59 @@ fn Packer.neighborhood(self, newcomer: Size) -> (List<Size>, List<Size>) {
   (movers, bins.keys().sorted())
 }
 
-fn Packer.make_room(edit self, newcomer: Size) {
+// Finds one of an item's allowed bins that has room for it, and moves others to make that room if
+// need be. The caller then puts it there. It may be new, or be in some other bin until then.
+fn Packer.make_room(edit self, newcomer: Size) -> Outcome {
   claim @only_made_room(old self, newcomer)
+  claim if result is :placed(bin) { @allowed[newcomer].has(bin) }
 
-  if @allowed[newcomer].is_empty() { return }
+  if @allowed[newcomer].is_empty() { return :no_room }
+  if @allowed[newcomer].first_where(bin => @free[bin] >= @items[newcomer].size) is some(bin) {
+    return :placed(bin)
+  }
+
   (movers, bins) = @neighborhood(newcomer)
 
-  // The search numbers these bins from 0.
-  var free = bins.map(bin => @free[bin]), items = List<Item>(), current = List<Size?>()
+  // The search numbers these bins from 0, and is told their room as if all the movers were out.
+  var free = bins.map(bin => @room_without(newcomer, bin))
+  var items = List<Item>()
+  var current = List<Size?>()
   for done, index in movers {
     invariant every at in 0..done {
       every choice in items[at].choices {
-        choice < bins.size and @may_be_in(movers[at], bins[choice])
+        choice < bins.size and @allowed[movers[at]].has(bins[choice])
       }
     }
 
     size = @items[index].size
-    from: Size? = if @outcomes[index] is :placed(bin) { position(bins, bin) } else { none }
+    from: Size? = if index != newcomer and @outcomes[index] is :placed(bin) {
+      position(bins, bin)
+    } else {
+      none
+    }
+
     if from is some(bin) { free[bin] += size }
     current.push(from)
     items.push(Item { size, choices: @allowed[index].map(bin => position(bins, bin)) })
   }
 
   match search.arrange(items, free, current, @effort) {
-    :found(chosen) => for at, index in movers { @move(index, bins[chosen[at]]) }
-    :impossible => {}
-    :gave_up => @outcomes[newcomer] = :gave_up
+    :impossible => :no_room
+    :gave_up => :gave_up
+    :found(chosen) => {
+      for at, index in movers {
+        if index != newcomer { @move(index, bins[chosen[at]]) }
+      }
+
+      :placed(bins[chosen[movers.find(newcomer) else panic("it's one of the movers")]])
+    }
   }
+}
+
+// The room that a bin would have if this item weren't in it.
+fn Packer.room_without(self, index: Size, bin: Size) -> Int {
+  is_there = @outcomes.get(index) is some(:placed(own)) and own == bin
+  if is_there { @free[bin] + @items[index].size } else { @free[bin] }
 }
 
 fn position(sorted: [Size], bin: Size) -> Size {

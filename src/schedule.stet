@@ -182,7 +182,16 @@ fn join_relative(edit packer: Packer, index: Size, group: Group, gaps: [Gap]) ->
     has_joined(packer, index, group, gaps)
   }
 
-  packer.settle(index, at => group.is_apart_in(gaps[at]))
+  is_decided = packer.settle(index, at => group.is_apart_in(gaps[at]))
+
+  // Without this, the second claim is proved only by the longer search.
+  prove every at: Size {
+    if packer.outcome(index) is :placed(now) and now < gaps.size and packer.may_be_in(index, at) {
+      at < gaps.size
+    }
+  }
+
+  is_decided
 }
 
 // Whether each group is an item in the packer, which keeps to its choices and likes joining best.
