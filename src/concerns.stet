@@ -1,9 +1,10 @@
 // Finds what needs the clerk's attention: cases with no hearing, and advertised or continued
 // hearings that are past or in trouble.
 import ./audit
+import ./backlog { Group }
 import ./days { Day, show }
 import ./notices { Notice, Timing }
-import ./schedule { Group, Placement }
+import ./schedule { Placement }
 import ./town { Case, Meeting, Slot, Town }
 import ./town_file { how_to_start_over }
 import ./values { show_minute }
@@ -139,7 +140,7 @@ pub fn find(town: Town, today: Day, placements: [Placement]) -> List<Concern> {
   claim every concern in result { is_warranted(town, today, placements, concern) }
 
   var found = List<Concern>()
-  groups = schedule.waiting_groups(town)
+  groups = backlog.waiting_groups(town)
   for done, group in groups {
     invariant every at in 0..done {
       every index in groups[at].cases {

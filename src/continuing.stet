@@ -2,10 +2,10 @@
 // the meetings for the clerk, or with `--to` records one, and both go by `JointHearing.offer`.
 import ./concerns { is_noticed }
 import ./days { Day, show }
+import ./losses { Losses }
 import ./recording { Change, file_date }
 import ./refusal { Refusal, find_meeting }
 import ./report { Plan }
-import ./schedule { Losses }
 import ./sections { Field }
 import ./town { Case, Continuance, Meeting, Member, Minute, Slot, Town }
 import ./values { show_minute }
@@ -231,13 +231,13 @@ fn JointHearing.losses(self, plan: Plan, first: Slot) -> Losses {
     town.cases[@hearings[at].index] = @hearings[at].continued_to(slot)
   }
 
-  schedule.losses(town, plan.today, plan.placements)
+  losses.find(town, plan.today, plan.placements)
 }
 
-fn cost(town: Town, losses: Losses) -> Text {
-  ids = losses.cases.map(index => town.cases[index].id)
+fn cost(town: Town, lost: Losses) -> Text {
+  ids = lost.cases.map(index => town.cases[index].id)
   named = if ids.is_empty() { "" } else { ", but {ids.join(", ")} would have no hearing" }
-  if losses.is_complete { named } else { named + report.caveat }
+  if lost.is_complete { named } else { named + report.caveat }
 }
 
 fn day_and_time(day: Day, start: Minute) -> Text { "  {show(day)}: {show_minute(start)}" }
@@ -250,8 +250,8 @@ fn JointHearing.choice(self, plan: Plan, meeting: Meeting) -> Text {
   match @offer(plan, meeting) {
     :ruled_out(reason) => "  {show(meeting.day)}: {reason}\n"
     :at(start) => {
-      losses = @losses(plan, Slot { day: meeting.day, start })
-      report.page(day_and_time(meeting.day, start), [cost(plan.town, losses), "\n"])
+      lost = @losses(plan, Slot { day: meeting.day, start })
+      report.page(day_and_time(meeting.day, start), [cost(plan.town, lost), "\n"])
     }
   }
 }

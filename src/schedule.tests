@@ -10,7 +10,7 @@ fn agenda(town: Town, effort: Int? = none) -> List<Text> {
   })
 }
 
-fn advertised(id: Str, group: Size, date: Str, start: Minute) -> Case {
+pub fn advertised(id: Str, group: Size, date: Str, start: Minute) -> Case {
   Case { ..sample_case(id, group), sessions: [session(date, start)] }
 }
 
@@ -176,7 +176,7 @@ test "a companion that plainly can't join isn't in doubt, though an earlier one 
   expect place_cases(town, day("2027-01-07"), effort: 50).apart_in_doubt.keys() == [0]
 }
 
-fn random_town(edit rng: random.Rng) -> Town {
+pub fn random_town(edit rng: random.Rng) -> Town {
   var town = sample_town([])
   for n in 0..rng.below(12) {
     var case = sample_case("{n}", rng.below(10))
@@ -223,27 +223,4 @@ test "no hearing is proposed on top of one that was held today, but later it may
   town.heard = [HeardCase { group: 1, length: 45, sessions: [session("2027-01-26", 19 * 60)] }]
   expect place_cases(town, day("2027-01-26")).placements[0].slot()?.start == 19 * 60 + 45
   expect place_cases(town, day("2027-01-25")).placements[0].slot()?.start == 19 * 60
-}
-
-test "losses are those of the next plan, and if some are missing it says so" (seed: u64) {
-  var rng = random.new(seed)
-  today = day("2027-01-07")
-  for _ in 0..20 {
-    var town = random_town(edit rng)
-    town.cases.push(advertised("opened", rng.below(20), "2027-01-05", 19 * 60))
-    efforts: List<Int?> = [0, 50, 200, none]
-    effort = efforts[rng.below(4)]
-    before = place_cases(town, today, effort).placements
-
-    slot = Slot { day: town.meetings[rng.below(3)].day, start: 19 * 60 }
-    town.cases[town.cases.size - 1].sessions.push(Session { slot })
-    var lost = List<Size>()
-    for index, placement in place_cases(town, today, effort).placements {
-      if before[index] is :proposed(_) and placement.slot() is none { lost.push(index) }
-    }
-
-    found = losses(town, today, before, effort)
-    expect found.is_complete or effort is not none
-    expect found.cases == lost.filter(index => found.is_complete or found.cases.has(index))
-  }
 }
