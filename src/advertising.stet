@@ -1,8 +1,9 @@
 // The command `advertise`, which fixes the dates and times of a meeting's proposed hearings.
 import ./days { Day, show }
+import ./plan { Plan }
 import ./recording { Change, file_date }
 import ./refusal { Refusal, find_meeting }
-import ./report { Plan }
+import ./report
 import ./town { Session, Slot }
 import ./values { show_minute }
 
@@ -75,5 +76,5 @@ pub fn advertise(plan: Plan, day: Day) -> Change {
     "Advertised {lines.keys().join(", ")}. Send the notices from this agenda."
   }
 
-  Change { lines, summary: "{news}\n\n{fixed.agenda(meeting)}" }
+  Change { lines, summary: "{news}\n\n{report.agenda(fixed, meeting)}" }
 }

@@ -1,9 +1,9 @@
 // The command `heard`, which closes the cases that were heard at a meeting.
 import ./concerns { is_noticed }
 import ./days { Day, show }
+import ./plan { Plan }
 import ./recording { Change }
 import ./refusal { Refusal, find_meeting }
-import ./report { Plan }
 import ./town { Case, Minute, Town }
 
 spec fn is_chosen(case: Case, day: Day, only: [Text]) -> Bool {

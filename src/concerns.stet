@@ -6,7 +6,7 @@ import ./days { Day, show }
 import ./notices { Notice, Timing }
 import ./schedule { Placement }
 import ./town { Case, Meeting, Slot, Town }
-import ./town_file { how_to_start_over }
+import ./town_file { how_to_start_over, how_to_start_over_continued }
 import ./values { show_minute }
 
 // A missed notice has the last safe day, if there ever was one.
@@ -204,9 +204,6 @@ fn in_trouble(town: Town, today: Day, placements: [Placement], index: Size) -> C
   proof appears_at_starts_with(heading, case.id, 0)
   Concern { cases: [index], heading, details }
 }
-
-const how_to_start_over_continued =
-  "To start over, delete the case's 'advertised', 'sent' and 'continued' lines."
 
 fn standing(case: Case, day: Day) -> Text {
   if not case.is_continued() {

@@ -3,9 +3,10 @@
 import ./concerns { is_noticed }
 import ./days { Day, show }
 import ./losses { Losses }
+import ./plan { Plan }
 import ./recording { Change, file_date }
 import ./refusal { Refusal, find_meeting }
-import ./report { Plan }
+import ./report
 import ./sections { Field }
 import ./town { Case, Continuance, Meeting, Member, Minute, Slot, Town }
 import ./values { show_minute }

@@ -8,9 +8,10 @@ import ./advertising
 import ./closing
 import ./continuing { Attendance }
 import ./days { Day }
+import ./plan { Plan }
 import ./recording { Change, changed_as_meant }
 import ./refusal { Refusal }
-import ./report { Plan }
+import ./report
 import ./sections { Mistake }
 import ./sending
 import ./town { Meeting }
@@ -75,7 +76,7 @@ fn show_plan(path: Path, today: Day, word: fn(Plan) -> Text) -> u8 {
 }
 
 fn print_with_warnings(plan: Plan, text: Str) -> u8 {
-  if not plan.concerns.is_empty() { io.print_error(plan.warnings()) }
+  if not plan.concerns.is_empty() { io.print_error(report.warnings(plan)) }
   print(text, 0)
 }
 
@@ -100,7 +101,7 @@ fn record<E>(path: Path, today: Day, decide: readonly fn(Plan) -> Change fails E
 
   // The warnings are about the file as it is now, since a record may have mended a hearing.
   now = Plan(town_file.parse(saved), today)
-  if agenda is some(meeting) { summary.add(now.agenda(meeting)) }
+  if agenda is some(meeting) { summary.add(report.agenda(now, meeting)) }
   print_with_warnings(now, summary)
 }
 
@@ -121,15 +122,15 @@ fn run(options: Options) -> u8 {
   // No command that goes through is silent about a case that needs attention.
   claim before print(text, _) {
     last Plan.new(_, _) returned plan
-      and (plan.is_flagged_in(text)
-        or (last io.print_error(warning) returned _ and plan.is_flagged_in(warning)))
+      and (report.is_flagged_in(plan, text)
+        or (last io.print_error(warning) returned _ and report.is_flagged_in(plan, warning)))
   }
 
   // `plan` and `notices` name each case that needs attention, and exit with 1 just if there is one.
   claim before print(text, exit_code) {
     if options.command is :plan | :notices {
       last Plan.new(_, _) returned plan
-        and plan.is_flagged_in(text)
+        and report.is_flagged_in(plan, text)
         and exit_code
           == if any index in 0..plan.town.cases.size { plan.needs_attention(index) } {
             1
@@ -142,7 +143,7 @@ fn run(options: Options) -> u8 {
   // `plan` drops no case in silence.
   claim before print(text, _) {
     if options.command is :plan {
-      last Plan.new(_, _) returned plan and plan.drops_no_case_from(text)
+      last Plan.new(_, _) returned plan and report.drops_no_case_from(plan, text)
     }
   }
 
@@ -157,8 +158,8 @@ fn run(options: Options) -> u8 {
   today = read_today(options)
   path = options.file.path()
   match options.command {
-    :plan => show_plan(path, today, plan => plan.calendar())
-    :notices => show_plan(path, today, plan => plan.notices_due())
+    :plan => show_plan(path, today, plan => report.calendar(plan))
+    :notices => show_plan(path, today, plan => report.notices_due(plan))
     :advertise(meeting) =>
       record(path, today, plan => advertising.advertise(plan, meeting.day_number()))
     :sent(meeting, notice, asked) => record(path, today, plan => {

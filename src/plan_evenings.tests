@@ -5,7 +5,8 @@ import ./concerns
 import ./elm_falls { advertised, crowded_weeks, elm_falls, february_23, filing }
 import ./helpers { day }
 import ./main { with_town, zoning }
-import ./report { Plan }
+import ./plan { Plan }
+import ./report
 import ./schedule { Schedule }
 import ./town_file
 
@@ -202,7 +203,7 @@ test "a companion that the search gave up on says so, and needs no attention" {
   expect concerns.find(town, today, placements).is_empty()
 
   plan = Plan { town, today, placements, apart_in_doubt, concerns: [] }
-  for text in [plan.calendar(), advertising.advertise(plan, day("2027-02-23")).summary] {
+  for text in [report.calendar(plan), advertising.advertise(plan, day("2027-02-23")).summary] {
     expect text.count("not every arrangement") == 1
     expect text.contains(
       "related to A (apart, on Tue 2027-02-09, though not every arrangement was tried)\n"

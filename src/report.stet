@@ -1,30 +1,16 @@
 // Words the calendar for the clerk.
-import ./audit
 import ./concerns { Concern }
 import ./days { Day, show }
 import ./notices { Notice, Timing }
-import ./schedule { Placement, Schedule }
-import ./town { Case, Meeting, Slot, Town }
+import ./plan { Plan }
+import ./town { Case, Meeting, Slot }
 import ./values { show_minute }
 
-// A town's cases as they stand on one day.
-pub data Plan {
-  town: Town,
-  today: Day,
-  placements: List<Placement>,
-  apart_in_doubt: Set<Size>,
-  concerns: List<Concern>,
-}
-
-pub spec fn Plan.needs_attention(self, index: Int) -> Bool {
-  concerns.needs_attention(@town, @today, @placements, index)
-}
-
 // Whether `text` has a warning that names each case that needs attention.
-pub spec fn Plan.is_flagged_in(self, text: [u8]) -> Bool {
-  every index, case in @town.cases {
-    if @needs_attention(index) {
-      any concern in @concerns {
+pub spec fn is_flagged_in(plan: Plan, text: [u8]) -> Bool {
+  every index, case in plan.town.cases {
+    if plan.needs_attention(index) {
+      any concern in plan.concerns {
         text.contains(concern.heading) and concern.heading.contains(case.id)
       }
     }
@@ -32,55 +18,15 @@ pub spec fn Plan.is_flagged_in(self, text: [u8]) -> Bool {
 }
 
 // Whether each case either has its line on a coming agenda in `text`, or is named in a warning.
-pub spec fn Plan.drops_no_case_from(self, text: [u8]) -> Bool {
-  every index, case in @town.cases {
-    (@placements.get(index) is some(:advertised(slot) | :proposed(slot))
-        and slot.day >= @today
+pub spec fn drops_no_case_from(plan: Plan, text: [u8]) -> Bool {
+  every index, case in plan.town.cases {
+    (plan.placements.get(index) is some(:advertised(slot) | :proposed(slot))
+        and slot.day >= plan.today
         and text.contains(headline(case, slot)))
-      or any concern in @concerns {
+      or any concern in plan.concerns {
         text.contains(concern.heading) and concern.heading.contains(case.id)
       }
   }
-}
-
-pub fn Plan.new(take town: Town, today: Day) -> Plan {
-  claim identical(result.town, old town) and result.today == today
-  claim audit.keeps_rules(result.town, today, result.placements)
-  claim schedule.keeps_advertised(result.town, result.placements)
-  claim every index, case in result.town.cases {
-    if result.needs_attention(index) {
-      any concern in result.concerns { concern.heading.contains(case.id) }
-    }
-  }
-
-  claim (result.concerns.size > 0)
-    == any index in 0..result.town.cases.size { result.needs_attention(index) }
-
-  Schedule { placements, apart_in_doubt } = schedule.place_cases(town, today)
-  found = concerns.find(town, today, placements)
-  Plan { town, today, placements, apart_in_doubt, concerns: found }
-}
-
-// The positions of the cases that are heard on `day`, in the order in which they're heard.
-pub fn Plan.hearings_on(self, day: Day) -> List<(Size, Slot)> {
-  claim every index, placement in @placements {
-    if placement.slot() is some(slot) and slot.day == day {
-      any hearing in result { hearing.0 == index and hearing.1 == slot }
-    }
-  }
-
-  claim every hearing in result {
-    @placements.get(hearing.0) is some(:advertised(slot) | :proposed(slot))
-      and slot == hearing.1
-      and slot.day == day
-  }
-
-  var hearings = List<(Size, Slot)>()
-  for index, placement in @placements {
-    if placement.slot() is some(slot) and slot.day == day { hearings.push((index, slot)) }
-  }
-
-  hearings.sorted_by(((_, slot)) => slot.start)
 }
 
 // Joins the pieces of a page, and loses nothing that's in them.
@@ -105,31 +51,34 @@ fn line(indent: Str, words: Str) -> Text {
   "{indent}{words}\n"
 }
 
-pub fn Plan.calendar(self) -> Text {
-  claim every concern in @concerns { result.contains(concern.heading) }
-  claim every meeting in @town.meetings {
-    if meeting.day >= @today { @is_listed_in(result, meeting.day) }
+pub fn calendar(plan: Plan) -> Text {
+  claim every concern in plan.concerns { result.contains(concern.heading) }
+  claim every meeting in plan.town.meetings {
+    if meeting.day >= plan.today { is_listed_in(plan, result, meeting.day) }
   }
 
-  meetings = @town.meetings.filter(meeting => meeting.day >= @today)
+  meetings = plan.town.meetings.filter(meeting => meeting.day >= plan.today)
   if meetings.is_empty() {
-    return page(@opening("Hearing calendar"), ["\nThere are no more meetings.\n"])
+    return page(opening(plan, "Hearing calendar"), ["\nThere are no more meetings.\n"])
   }
 
-  page(@opening("Hearing calendar"), meetings.map(meeting => page("\n", [@agenda(meeting)])))
+  page(
+    opening(plan, "Hearing calendar"),
+    meetings.map(meeting => page("\n", [agenda(plan, meeting)])),
+  )
 }
 
-fn Plan.opening(self, title: Str) -> Text {
-  claim every concern in @concerns { result.contains(concern.heading) }
+fn opening(plan: Plan, title: Str) -> Text {
+  claim every concern in plan.concerns { result.contains(concern.heading) }
 
-  top = "{@town.board}\n{title} as of {show(@today)}\n"
-  if @concerns.is_empty() { top } else { page(top, ["\n", @warnings()]) }
+  top = "{plan.town.board}\n{title} as of {show(plan.today)}\n"
+  if plan.concerns.is_empty() { top } else { page(top, ["\n", warnings(plan)]) }
 }
 
-pub fn Plan.warnings(self) -> Text {
-  claim every concern in @concerns { result.contains(concern.heading) }
+pub fn warnings(plan: Plan) -> Text {
+  claim every concern in plan.concerns { result.contains(concern.heading) }
 
-  page("NEEDS ATTENTION\n", @concerns.map(concern => warning(concern)))
+  page("NEEDS ATTENTION\n", plan.concerns.map(concern => warning(concern)))
 }
 
 fn warning(concern: Concern) -> Text {
@@ -139,25 +88,25 @@ fn warning(concern: Concern) -> Text {
 }
 
 // Whether `text` has the time and the name of each case that's heard on `day`.
-pub spec fn Plan.is_listed_in(self, text: [u8], day: Day) -> Bool {
-  every index, case in @town.cases {
-    if @placements.get(index) is some(:advertised(slot) | :proposed(slot)) and slot.day == day {
+pub spec fn is_listed_in(plan: Plan, text: [u8], day: Day) -> Bool {
+  every index, case in plan.town.cases {
+    if plan.placements.get(index) is some(:advertised(slot) | :proposed(slot)) and slot.day == day {
       text.contains(headline(case, slot))
     }
   }
 }
 
-pub fn Plan.agenda(self, meeting: Meeting) -> Text {
-  claim @is_listed_in(result, meeting.day)
+pub fn agenda(plan: Plan, meeting: Meeting) -> Text {
+  claim is_listed_in(plan, result, meeting.day)
 
-  hearings = @hearings_on(meeting.day)
-  end = hearings.map(((index, slot)) => slot.start + @town.cases[index].length).max()
+  hearings = plan.hearings_on(meeting.day)
+  end = hearings.map(((index, slot)) => slot.start + plan.town.cases[index].length).max()
     else return "{show(meeting.day)}: no hearings\n"
 
   count = hearings.size.with_noun("hearing", "hearings")
   page(
     "{show(meeting.day)}: {count}, ending at {show_minute(end)}\n",
-    hearings.map(((index, slot)) => @entry(index, slot)),
+    hearings.map(((index, slot)) => entry(plan, index, slot)),
   )
 }
 
@@ -176,12 +125,12 @@ fn headline(case: Case, slot: Slot) -> Text {
   "{show_minute(slot.start).pad_start(10)}  {name}  [{status}]"
 }
 
-fn Plan.entry(self, index: Size, slot: Slot) -> Text {
-  claim result.contains(headline(@town.cases[index], slot))
+fn entry(plan: Plan, index: Size, slot: Slot) -> Text {
+  claim result.contains(headline(plan.town.cases[index], slot))
 
   page(
-    line("", headline(@town.cases[index], slot)),
-    @details(index, slot.day).map(detail => line("            ", detail)),
+    line("", headline(plan.town.cases[index], slot)),
+    details(plan, index, slot.day).map(detail => line("            ", detail)),
   )
 }
 
@@ -194,25 +143,25 @@ fn dates(case: Case) -> Text {
   }
 }
 
-fn Plan.details(self, index: Size, day: Day) -> List<Text> {
-  case = @town.cases[index]
-  voters = @town.members.filter(member => member.can_vote(case, day)).map(member => member.name)
+fn details(plan: Plan, index: Size, day: Day) -> List<Text> {
+  case = plan.town.cases[index]
+  voters = plan.town.members.filter(member => member.can_vote(case, day)).map(member => member.name)
   var lines: List<Text> = [
     "{case.kind}, {case.length.with_noun("minute", "minutes")}, {dates(case)}",
     "can vote ({case.voters_needed} needed): {if voters.is_empty() { "nobody" } else { voters.join(", ") }}",
   ]
 
-  related = @relatives(index, day)
+  related = relatives(plan, index, day)
   if not related.is_empty() { lines.push("related to {related.join(", ")}") }
   if case.is_continued() { return lines }
   for notice in case.notices {
-    state = match concerns.progress(@town, case, notice, day, @today) {
+    state = match concerns.progress(plan.town, case, notice, day, plan.today) {
       :sent(appears) => if notice.newspaper is none {
         "sent {show_all(appears)}"
       } else {
         "ordered to run {show_all(appears)}"
       }
-      :due(timing) => @instruction(case, notice, day, timing)
+      :due(timing) => instruction(plan, case, notice, day, timing)
       :missed(_) => "MISSED"
     }
 
@@ -224,14 +173,14 @@ fn Plan.details(self, index: Size, day: Day) -> List<Text> {
 
 pub const caveat = ", though not every arrangement was tried"
 
-fn Plan.relatives(self, own: Size, day: Day) -> List<Text> {
-  case = @town.cases[own]
-  is_in_doubt = @placements[own] is :proposed(_) and @apart_in_doubt.has(case.group)
+fn relatives(plan: Plan, own: Size, day: Day) -> List<Text> {
+  case = plan.town.cases[own]
+  is_in_doubt = plan.placements[own] is :proposed(_) and plan.apart_in_doubt.has(case.group)
   doubt = if is_in_doubt { caveat } else { "" }
   var related = List<Text>()
-  for index, other in @town.cases {
+  for index, other in plan.town.cases {
     if other.group != case.group or other.id == case.id { continue }
-    related.push(match @placements[index].slot() {
+    related.push(match plan.placements[index].slot() {
       none => "{other.id} (no hearing)"
       some(slot) if slot.day != day => "{other.id} (apart, on {show(slot.day)}{doubt})"
       some(_) => other.id
@@ -243,13 +192,13 @@ fn Plan.relatives(self, own: Size, day: Day) -> List<Text> {
 
 pub fn show_all(dates: [Day]) -> Text { dates.map(date => show(date)).join(" and ") }
 
-fn Plan.instruction(self, case: Case, notice: Notice, hearing: Day, timing: Timing) -> Text {
+fn instruction(plan: Plan, case: Case, notice: Notice, hearing: Day, timing: Timing) -> Text {
   if notice.newspaper is some(paper) {
     return "order by {show(timing.send_by)}, to run in {paper.name} {show_all(timing.appears)}"
   }
 
-  earliest = notice.first_safe_day(@town.office, case.filed, hearing)
-  if earliest is some(day) and day > @today {
+  earliest = notice.first_safe_day(plan.town.office, case.filed, hearing)
+  if earliest is some(day) and day > plan.today {
     "send by {show(timing.send_by)}, but not before {show(day)}"
   } else {
     "send by {show(timing.send_by)}"
@@ -262,20 +211,20 @@ data Batch { send_by: Day, hearing: Day, is_proposed: Bool, task: Text }
 Batch is Ordered
 
 // The notices that are still to go out, the most urgent first.
-pub fn Plan.notices_due(self) -> Text {
-  claim every concern in @concerns { result.contains(concern.heading) }
+pub fn notices_due(plan: Plan) -> Text {
+  claim every concern in plan.concerns { result.contains(concern.heading) }
 
   var batches = Map<Batch, List<Text>>()
-  for index, case in @town.cases {
-    slot = @placements[index].slot() else continue
+  for index, case in plan.town.cases {
+    slot = plan.placements[index].slot() else continue
     if case.is_continued() { continue }
     for notice in case.notices {
-      :due(timing) = concerns.progress(@town, case, notice, slot.day, @today) else continue
+      :due(timing) = concerns.progress(plan.town, case, notice, slot.day, plan.today) else continue
       batch = Batch {
         send_by: timing.send_by,
         hearing: slot.day,
         is_proposed: case.is_waiting(),
-        task: "{notice.name}: {@instruction(case, notice, slot.day, timing)}",
+        task: "{notice.name}: {instruction(plan, case, notice, slot.day, timing)}",
       }
 
       batches.get_or_insert(batch, []).push(case.id)
@@ -289,5 +238,5 @@ pub fn Plan.notices_due(self) -> Text {
     text.add(if batch.is_proposed { " [proposed]\n" } else { "\n" })
   }
 
-  page(@opening("Notices to send"), [text])
+  page(opening(plan, "Notices to send"), [text])
 }

@@ -1,7 +1,7 @@
 // Reads the agendas and the list of notices as the clerk would, and compares them.
 import random
 import ./helpers { day, rules_text }
-import ./town { Minute, Sent, Session }
+import ./town { Minute, Sent, Session, Town }
 import ./town_file
 
 // One notice that's due for one case, in the words that are printed.
@@ -80,13 +80,13 @@ test "notices lists just what the agendas show as due, the most urgent first" (s
   set_time_limit(120s)
   var rng = random.new(seed)
   town = busy_town(edit rng)
-  expect not due_in_list(Plan(town, day("2027-01-07")).notices_due()).is_empty()
+  expect not due_in_list(notices_due(Plan(town, day("2027-01-07")))).is_empty()
 
   // Each notice reaches its last safe date on one of these days.
   for today in day("2027-01-07")..day("2027-03-10") {
     plan = Plan(town, today)
-    listed = due_in_list(plan.notices_due())
-    expect listed.sorted() == due_on_agendas(plan.calendar()).sorted()
+    listed = due_in_list(notices_due(plan))
+    expect listed.sorted() == due_on_agendas(calendar(plan)).sorted()
     expect listed.map(due => due.last_safe_date()).is_sorted()
   }
 }

@@ -3,7 +3,8 @@
 import random
 import ./days { Day }
 import ./helpers { day, sample_case, sample_town, session }
-import ./report { Plan }
+import ./plan { Plan }
+import ./report
 import ./schedule { Placement, Schedule }
 import ./town { Case, Length, Minute, Session, Slot, Span, Town }
 
@@ -209,7 +210,7 @@ fn has_caveat(agendas: Str, case: Case) -> Bool {
 
 // Checks that a companion says so if it's apart when it needn't be, and that no other case does.
 fn check_caveats(plan: Plan, parties: [Party], arrangements: [Arrangement]) {
-  agendas = plan.calendar()
+  agendas = report.calendar(plan)
   found = scheduled(plan.town, parties, plan.placements)
   expect not plan.town.cases.any(case => not case.sessions.is_empty() and has_caveat(agendas, case))
   for at, party in parties {

@@ -2,9 +2,10 @@
 import ./concerns
 import ./days { Day, show }
 import ./notices { Notice }
+import ./plan { Plan }
 import ./recording { Change, file_date }
 import ./refusal { Refusal, find_meeting }
-import ./report { Plan, show_all }
+import ./report { show_all }
 import ./town { Case }
 
 // The notice of `case` that a `sent` command is about, if it's about that case at all.

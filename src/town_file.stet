@@ -7,6 +7,12 @@ import ./sections { Field, Mistake, Section, headings }
 import ./town { Case, Continuance, HeardCase, Length, Meeting, Member, Sent, Session, Slot, Town }
 import ./values
 
+// Which lines take a hearing off the calendar. Both the mistakes here and the warnings say so.
+pub const how_to_start_over = "To set a new date, delete the case's 'advertised' and 'sent' lines."
+
+pub const how_to_start_over_continued =
+  "To start over, delete the case's 'advertised', 'sent' and 'continued' lines."
+
 // Whether a section is that of a case that isn't closed.
 spec fn is_open_case(section: Section) -> Bool {
   section.word == "case" and every field in section.fields { field.key != "closed" }
@@ -219,8 +225,6 @@ fn read_case(
 
   case
 }
-
-pub const how_to_start_over = "To set a new date, delete the case's 'advertised' and 'sent' lines."
 
 spec fn is_deadline(period: Period, rules: Rulebook, first: Day, end: Day, deadline: Day) -> Bool {
   period.runs_out_on(rules.office, first, end) and rules.roll.moves(rules.office, end, deadline)
